@@ -1,0 +1,17 @@
+# Notes
+
+## Open questions
+SPEC.md is a short brief, so these were decided here.
+- **Which coordinates are in range?** From -131,072 to 131,071 on each axis, in scans 0 to 65,535. That fills a 64-bit key, and covers 262 m in cells of 1 mm.
+- **Which cells are output cells?** Those of a grid that the caller chooses: the input grid itself, a coarser one, or any other. A filter never adds cells.
+- **Is a filter flipped?** No. An output cell reads the input at `cell * stride + offset`, as in neural networks.
+- **Which way does coarsening round?** Down, so that at a stride of 2, cells -2 and -1 both become -1.
+- **How wide are the integers?** Features and weights have 16 bits, and sums have 64.
+
+## Rules that must always hold
+1. At every output cell, my filter gives what it would give on a full grid whose empty cells are zero.
+2. An offset's lists have every pair of cells that are that far apart, once, and no other pair. Using symmetry doesn't change that.
+3. Cells from different scans are never neighbors, and are never merged.
+4. A cell that's out of range is refused. Nothing wraps around from one edge of the grid to the other.
+5. Every coarse cell covers a block of the same size, on either side of zero.
+6. Every cell that I put in a grid has a row of its own, and no other cell has one.

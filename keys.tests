@@ -1,0 +1,24 @@
+import ./cells { max_coordinate, max_scan }
+
+test "the layout, worked by hand" {
+  expect place_of(Cell { scan: 7, x: 0, y: -1, z: 6 })
+    == Place { key: 0x0007_8000_7fff_8001, bit: 0b00_11_10 }
+}
+
+test "the corners of the range use the first key and the last" {
+  low = min_coordinate
+  high = max_coordinate
+  expect place_of(Cell { x: low, y: low, z: low }) == Place { key: 0, bit: 0 }
+  expect place_of(Cell { scan: max_scan, x: high, y: high, z: high })
+    == Place { key: u64.max_value(), bit: 63 }
+}
+
+test "a cell that's out of range has no place" {
+  n = each(min_coordinate - 1, max_coordinate + 1, 1 << 18, Int.min_value(), Int.max_value())
+  expect place_of(Cell { x: n, y: 0, z: 0 }) is none
+  expect place_of(Cell { x: 0, y: n, z: 0 }) is none
+  expect place_of(Cell { x: 0, y: 0, z: n }) is none
+  expect place_of(Cell { scan: each(-1, max_scan + 1), x: 0, y: 0, z: 0 }) is none
+}
+
+test "every place belongs to a cell" (place: Place) { expect place_of(place.cell()) == place }

@@ -4,9 +4,14 @@
 pub module
 
 import ./cells
+import ./grid
 
 pub const min_coordinate = cells.min_coordinate
 pub const max_coordinate = cells.max_coordinate
 pub const max_scan = cells.max_scan
+pub const max_cells = grid.max_cells
 
 pub type Cell = cells.Cell
+pub type Grid = grid.Grid
+pub type Refused = grid.Refused
+pub type OutOfRange = grid.OutOfRange

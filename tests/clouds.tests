@@ -1,0 +1,42 @@
+// Point clouds for the other tests. Cells that were drawn from the whole range would never meet, so
+// these are crowded around the places where a mistake is likely.
+import random
+import voxels { Cell, max_coordinate, max_scan, min_coordinate }
+
+// A cloud is described by a few numbers, so that a test can generate one.
+pub data Cloud { seed: u16, count: u8, width: Int where 1 <= it <= 12 }
+
+// Each axis is near zero or near an edge. Cells at the two edges, and in scans 0 and 1, would be
+// neighbors if a carry could pass from one field of a key into the next.
+pub fn Cloud.cells(self) -> List<Cell> {
+  var rng = random.new(@seed)
+  edge_axis = rng.below(5)  // It's past the last axis in two of five clouds.
+  List.filled_by(Int(@count), _ => Cell {
+    scan: [0, 0, 1, max_scan][rng.below(4)],
+    x: coordinate(edit rng, @width, edge_axis == 0),
+    y: coordinate(edit rng, @width, edge_axis == 1),
+    z: coordinate(edit rng, @width, edge_axis == 2),
+  })
+}
+
+fn coordinate(edit rng: random.Rng, width: Int, is_at_edge: Bool) -> Int {
+  n = rng.below(width)
+  if not is_at_edge {
+    n - width / 2
+  } else if rng.chance(0.5) {
+    min_coordinate + n
+  } else {
+    max_coordinate - n
+  }
+}
+
+// Returns every cell of a cube in scan 0.
+pub fn solid_cube(low: Int, side: Int) -> List<Cell> {
+  List.filled_by(side.pow(3), i => Cell {
+    x: low + i / (side * side),
+    y: low + i / side % side,
+    z: low + i % side,
+  })
+}
+
+pub fn at(x: Int, y: Int, z: Int) -> Cell { Cell { x, y, z } }

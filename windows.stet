@@ -1,0 +1,43 @@
+// The shape of a filter: which cells it reads, relative to the one that it writes.
+
+import ./cells { max_coordinate, min_coordinate }
+
+// No two cells are farther apart than this on any axis.
+pub const max_distance = max_coordinate - min_coordinate
+
+pub type Distance = Int where -max_distance <= it <= max_distance
+pub type Length = Int where 1 <= it <= max_distance + 1
+
+pub data Offset { x: Distance, y: Distance, z: Distance }
+
+// The offsets can make any shape. Lists and weights are numbered in their order.
+pub data Window { offsets: List<Offset> }
+
+pub fn Window.cube(side: Length) -> Window { Window.box(side, side, side) }
+
+// Returns a box around zero, in which z varies fastest. A side of 3 runs from -1 to 1. An even side
+// has its extra cell above zero, so a side of 2 runs from 0 to 1, and one of 4 from -1 to 2.
+pub fn Window.box(x: Length, y: Length, z: Length) -> Window {
+  box_from(Offset { x: -((x - 1) / 2), y: -((y - 1) / 2), z: -((z - 1) / 2) }, x, y, z)
+}
+
+// Spreads the offsets apart. Each has to stay within max_distance.
+pub fn Window.dilated(self, factor: Length) -> Window {
+  Window {
+    offsets: @offsets.map(offset => Offset {
+      x: offset.x * factor,
+      y: offset.y * factor,
+      z: offset.z * factor,
+    }),
+  }
+}
+
+fn box_from(corner: Offset, x: Length, y: Length, z: Length) -> Window {
+  Window {
+    offsets: List.filled_by(x * y * z, i => Offset {
+      x: corner.x + i / (y * z),
+      y: corner.y + i / z % y,
+      z: corner.z + i % z,
+    }),
+  }
+}

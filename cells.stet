@@ -1,10 +1,17 @@
-// The coordinates of cells, and the range that a grid can hold.
+// Cells, the offsets between them, and the range that a grid can hold.
 
 must not panic
 
 pub const min_coordinate = -131_072
 pub const max_coordinate = 131_071
 pub const max_scan = 65_535
+
+// No two cells are farther apart than this on any axis.
+pub const max_distance = max_coordinate - min_coordinate
+
+pub type Distance = Int where -max_distance <= it <= max_distance
+
+pub data Offset { x: Distance, y: Distance, z: Distance }
 
 // A cell of one scan. Its numbers can be anything, since a grid checks them as they come in.
 pub data Cell { scan: Int = 0, x: Int, y: Int, z: Int }

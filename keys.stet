@@ -9,7 +9,7 @@
 
 must not panic
 
-import ./cells { Cell, min_coordinate }
+import ./cells { Cell, Offset, min_coordinate }
 
 pub type Bit = Int where 0 <= it < 64
 
@@ -43,6 +43,24 @@ pub fn Place.cell(self) -> Cell {
     y: min_coordinate + Int(y) * 4 + ((@bit >> 2) & 3),
     z: min_coordinate + Int(z) * 4 + (@bit & 3),
   }
+}
+
+// Returns the key of the brick that's `step` bricks away, or none if that's out of range. Adding to
+// the whole key would be quicker, but a carry could then reach the next axis or the next scan.
+pub inline fn moved(key: u64, step: Offset) -> u64? {
+  spec from = Place { key, bit: 0 }.cell()
+  spec to = Cell {
+    scan: from.scan,
+    x: from.x + 4 * step.x,
+    y: from.y + 4 * step.y,
+    z: from.z + 4 * step.z,
+  }
+
+  claim (result is not none) == to.is_in_range()
+  claim if result is some(found) { Place { key: found, bit: 0 }.cell() == to }
+
+  (scan, x, y, z) = unpack(key)
+  pack(scan, try u16.of(Int(x) + step.x), try u16.of(Int(y) + step.y), try u16.of(Int(z) + step.z))
 }
 
 fn pack(scan: u16, x: u16, y: u16, z: u16) -> u64 {

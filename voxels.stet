@@ -11,14 +11,14 @@ pub const min_coordinate = cells.min_coordinate
 pub const max_coordinate = cells.max_coordinate
 pub const max_scan = cells.max_scan
 pub const max_cells = grid.max_cells
-pub const max_distance = windows.max_distance
+pub const max_distance = cells.max_distance
 
 pub type Cell = cells.Cell
 pub type Grid = grid.Grid
 pub type Refused = grid.Refused
 pub type OutOfRange = grid.OutOfRange
 
-pub type Distance = windows.Distance
+pub type Distance = cells.Distance
 pub type Length = windows.Length
-pub type Offset = windows.Offset
+pub type Offset = cells.Offset
 pub type Window = windows.Window

@@ -1,14 +1,8 @@
 // The shape of a filter: which cells it reads, relative to the one that it writes.
 
-import ./cells { max_coordinate, min_coordinate }
+import ./cells { Offset, max_distance }
 
-// No two cells are farther apart than this on any axis.
-pub const max_distance = max_coordinate - min_coordinate
-
-pub type Distance = Int where -max_distance <= it <= max_distance
 pub type Length = Int where 1 <= it <= max_distance + 1
-
-pub data Offset { x: Distance, y: Distance, z: Distance }
 
 // The offsets can make any shape. Lists and weights are numbered in their order.
 pub data Window { offsets: List<Offset> }

@@ -1,5 +1,7 @@
 // A set of occupied cells, each with a row number.
 
+part search
+
 import ./cells { Cell }
 import ./keys { Bit, Place, place_of }
 import ./table { Table }

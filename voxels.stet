@@ -5,6 +5,7 @@ pub module
 
 import ./cells
 import ./grid
+import ./neighbors
 import ./windows
 
 pub const min_coordinate = cells.min_coordinate
@@ -22,3 +23,4 @@ pub type Distance = cells.Distance
 pub type Length = windows.Length
 pub type Offset = cells.Offset
 pub type Window = windows.Window
+pub type NeighborMap = neighbors.NeighborMap

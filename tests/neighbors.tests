@@ -1,0 +1,88 @@
+import voxels {
+  Cell, Grid, NeighborMap, Offset, Window, max_coordinate, max_distance, min_coordinate,
+}
+import ./clouds { Cloud, at, solid_cube }
+
+// Each offset's pairs as (output, input), in order.
+fn pairs_in(map: NeighborMap) -> List<List<(Int, Int)>> {
+  List.filled_by(map.offset_count(), k => {
+    expect map.gather(k).size == map.scatter(k).size
+    List
+      .filled_by(map.gather(k).size, i => (Int(map.scatter(k)[i]), Int(map.gather(k)[i])))
+      .sorted()
+  })
+}
+
+// The plain version looks up each cell for each offset, with no keys, bricks or symmetry.
+fn plain_pairs(inputs: [Cell], outputs: [Cell], window: Window) -> List<List<(Int, Int)>> {
+  var rows = Map<Cell, Int>()
+  for row, cell in inputs { rows[cell] = row }
+  window.offsets.map(offset => {
+    var pairs = List<(Int, Int)>()
+    for output, cell in outputs {
+      wanted = Cell {
+        scan: cell.scan,
+        x: cell.x + offset.x,
+        y: cell.y + offset.y,
+        z: cell.z + offset.z,
+      }
+
+      if rows.get(wanted) is some(input) { pairs.push((output, input)) }
+    }
+
+    pairs
+  })
+}
+
+type Near = Int where -6 <= it <= 6
+type Side = Int where 1 <= it <= 4
+type Shape = box(Side, Side, Side) | dilated(Side) | any_offsets(List<(Near, Near, Near)>)
+
+fn Shape.window(self) -> Window {
+  match self {
+    :box(x, y, z) => Window.box(x, y, z)
+    :dilated(factor) => Window.cube(3).dilated(factor + 1)
+    :any_offsets(triples) => Window { offsets: triples.map(((x, y, z)) => Offset { x, y, z }) }
+  }
+}
+
+test "the lists of a short line, worked by hand" {
+  grid = Grid([at(0, 0, 0), at(-1, 0, 0), at(2, 0, 0)])
+  map = NeighborMap.between(grid, grid, Window.box(3, 1, 1))
+  expect pairs_in(map) == [[(0, 1)], [(0, 0), (1, 1), (2, 2)], [(1, 0)]]
+  expect map.pair_count() == 5
+}
+
+test "the lists between two grids match the plain version" (a: Cloud, seed: u16, shape: Shape) {
+  inputs = Grid(a.cells())
+  outputs = Grid(Cloud { ..a, seed }.cells() + a.cells()[..Int(a.count) / 2])
+  map = NeighborMap.between(inputs, outputs, shape.window())
+  expect pairs_in(map) == plain_pairs(inputs.cells(), outputs.cells(), shape.window())
+  expect map.input_size == inputs.size() and map.output_size == outputs.size()
+}
+
+test "a solid cube has every pair that fits in it" {
+  grid = Grid(solid_cube(-5, 10))
+  expect NeighborMap.between(grid, grid, Window.cube(3)).pair_count() == (9 + 10 + 9).pow(3)
+}
+
+test "cells in different scans aren't neighbors" {
+  inputs = Grid(solid_cube(-2, 4))
+  outputs = Grid(inputs.cells().map(cell => Cell { ..cell, scan: 1 }))
+  expect NeighborMap.between(inputs, outputs, Window.cube(5)).pair_count() == 0
+}
+
+test "the grid's edges don't join each other, or the next scan" {
+  var corners = List<Cell>()
+  edges = [min_coordinate, max_coordinate]
+  for i in 0..16 {
+    corners.push(Cell { scan: i / 8, x: edges[i / 4 % 2], y: edges[i / 2 % 2], z: edges[i % 2] })
+  }
+
+  grid = Grid(corners)
+  expect NeighborMap.between(grid, grid, Window.cube(9)).pair_count() == 16
+
+  // But a window that's wide enough does reach from one edge to the other.
+  widest = Window.cube(3).dilated(max_distance)
+  expect pairs_in(NeighborMap.between(grid, grid, widest)) == plain_pairs(corners, corners, widest)
+}

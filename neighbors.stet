@@ -1,5 +1,6 @@
 // The gather and scatter lists of a window.
 
+import ./cells { Offset }
 import ./grid { Grid, Pairs, search }
 import ./windows { Window }
 
@@ -10,6 +11,34 @@ pub type NeighborMap {
   pub readonly output_size: Size,
   pub readonly probes: Int,  // How many times the search looked for a key.
   pairs: List<Pairs>,
+  sources: List<Source>,  // One for each offset.
+}
+
+// Which of the pairs an offset uses, and whether it swaps their inputs and outputs.
+type Source { index: Int, is_mirrored: Bool = false }
+
+// Gives the same pairs as `between(grid, grid, window)`, with fewer probes and half of the memory.
+//
+// If A is at some offset from B, then B is at the opposite offset from A. So only the offsets that
+// point forward are searched, and the others borrow their lists. Taking them all from one side
+// means that the bricks on the other side are never probed.
+pub fn NeighborMap.within(grid: Grid, window: Window) -> NeighborMap {
+  var searched = Map<Offset, Int>(), sources = List<Source>()
+  for offset in window.offsets {
+    is_mirrored = (offset.x, offset.y, offset.z) < (0, 0, 0)
+    forward = if is_mirrored { Offset { x: -offset.x, y: -offset.y, z: -offset.z } } else { offset }
+    index = searched.get_or_insert(forward, searched.size)
+    sources.push(Source { index, is_mirrored })
+  }
+
+  found = search(grid, grid, searched.keys())
+  NeighborMap {
+    input_size: grid.size(),
+    output_size: grid.size(),
+    probes: found.probes,
+    pairs: found.pairs,
+    sources,
+  }
 }
 
 // Pairs each output cell with the input cell at `output + offset`, in the same scan.
@@ -20,24 +49,29 @@ pub fn NeighborMap.between(inputs: Grid, outputs: Grid, window: Window) -> Neigh
     output_size: outputs.size(),
     probes: found.probes,
     pairs: found.pairs,
+    sources: List.filled_by(window.offsets.size, index => Source { index }),
   }
 }
 
-pub fn NeighborMap.offset_count(self) -> Size { @pairs.size }
+pub fn NeighborMap.offset_count(self) -> Size { @sources.size }
 
 // The number of pairs for all of the offsets together.
-pub fn NeighborMap.pair_count(self) -> Int { @pairs.sum(pairs => pairs.inputs.size) }
+pub fn NeighborMap.pair_count(self) -> Int {
+  @sources.sum(source => @pairs[source.index].inputs.size)
+}
 
 // Returns the input rows to read for offset number k.
 pub fn NeighborMap.gather(self, k: Int) -> [u32] {
   require 0 <= k < @offset_count()
 
-  @pairs[k].inputs
+  source = @sources[k]
+  if source.is_mirrored { @pairs[source.index].outputs } else { @pairs[source.index].inputs }
 }
 
 // Returns the output rows to add to for offset number k.
 pub fn NeighborMap.scatter(self, k: Int) -> [u32] {
   require 0 <= k < @offset_count()
 
-  @pairs[k].outputs
+  source = @sources[k]
+  if source.is_mirrored { @pairs[source.index].inputs } else { @pairs[source.index].outputs }
 }

@@ -48,7 +48,8 @@ fn Shape.window(self) -> Window {
 
 test "the lists of a short line, worked by hand" {
   grid = Grid([at(0, 0, 0), at(-1, 0, 0), at(2, 0, 0)])
-  map = NeighborMap.between(grid, grid, Window.box(3, 1, 1))
+  map = NeighborMap.within(grid, Window.box(3, 1, 1))
+  expect pairs_in(map) == pairs_in(NeighborMap.between(grid, grid, Window.box(3, 1, 1)))
   expect pairs_in(map) == [[(0, 1)], [(0, 0), (1, 1), (2, 2)], [(1, 0)]]
   expect map.pair_count() == 5
 }
@@ -59,6 +60,24 @@ test "the lists between two grids match the plain version" (a: Cloud, seed: u16,
   map = NeighborMap.between(inputs, outputs, shape.window())
   expect pairs_in(map) == plain_pairs(inputs.cells(), outputs.cells(), shape.window())
   expect map.input_size == inputs.size() and map.output_size == outputs.size()
+}
+
+test "the lists that use symmetry match the plain version" (cloud: Cloud, shape: Shape) {
+  grid = Grid(cloud.cells())
+  map = NeighborMap.within(grid, shape.window())
+  expect pairs_in(map) == plain_pairs(grid.cells(), grid.cells(), shape.window())
+}
+
+test "symmetry saves probes" {
+  grid = Grid(solid_cube(0, 8))
+  bricks = 8
+  expect NeighborMap.between(grid, grid, Window.cube(3)).probes == 27 * bricks
+  expect NeighborMap.within(grid, Window.cube(3)).probes == 18 * bricks
+}
+
+test "an empty grid has empty lists, and an empty window has none" {
+  expect pairs_in(NeighborMap.within(Grid([]), Window.cube(2))) == List.filled(8, [])
+  expect NeighborMap.within(Grid([at(0, 0, 0)]), Window { offsets: [] }).offset_count() == 0
 }
 
 test "a solid cube has every pair that fits in it" {
@@ -81,8 +100,10 @@ test "the grid's edges don't join each other, or the next scan" {
 
   grid = Grid(corners)
   expect NeighborMap.between(grid, grid, Window.cube(9)).pair_count() == 16
+  expect NeighborMap.within(grid, Window.cube(9)).pair_count() == 16
 
   // But a window that's wide enough does reach from one edge to the other.
   widest = Window.cube(3).dilated(max_distance)
   expect pairs_in(NeighborMap.between(grid, grid, widest)) == plain_pairs(corners, corners, widest)
+  expect pairs_in(NeighborMap.within(grid, widest)) == plain_pairs(corners, corners, widest)
 }

@@ -10,6 +10,7 @@ pub const max_scan = 65_535
 pub const max_distance = max_coordinate - min_coordinate
 
 pub type Distance = Int where -max_distance <= it <= max_distance
+pub type Length = Int where 1 <= it <= max_distance + 1
 
 pub data Offset { x: Distance, y: Distance, z: Distance }
 
@@ -23,3 +24,32 @@ pub fn Cell.is_in_range(self) -> Bool {
 }
 
 fn is_coordinate(n: Int) -> Bool { min_coordinate <= n <= max_coordinate }
+
+// How many fine cells make one coarse cell, along each axis.
+pub data Stride { x: Length, y: Length, z: Length }
+
+pub fn Stride.new(length: Length) -> Stride { Stride { x: length, y: length, z: length } }
+
+// Returns the coarse cell that covers this one. It rounds down, since rounding toward zero would
+// make the coarse cell at zero almost twice as wide as the others.
+pub inline fn Cell.coarsened(self, stride: Stride) -> Cell {
+  claim result.scan == @scan
+  claim result.x * stride.x <= @x < (result.x + 1) * stride.x
+  claim result.y * stride.y <= @y < (result.y + 1) * stride.y
+  claim result.z * stride.z <= @z < (result.z + 1) * stride.z
+  claim if @is_in_range() { result.is_in_range() }
+
+  Cell {
+    scan: @scan,
+    x: @x.floor_div(stride.x),
+    y: @y.floor_div(stride.y),
+    z: @z.floor_div(stride.z),
+  }
+}
+
+// Zero isn't special: moving a cell by one stride moves its coarse cell by one, wherever it is.
+pub proof fn coarsening_is_uniform(a: Cell, b: Cell, stride: Stride) {
+  claim if b.x == a.x + stride.x { b.coarsened(stride).x == a.coarsened(stride).x + 1 }
+  claim if b.y == a.y + stride.y { b.coarsened(stride).y == a.coarsened(stride).y + 1 }
+  claim if b.z == a.z + stride.z { b.coarsened(stride).z == a.coarsened(stride).z + 1 }
+}

@@ -2,7 +2,7 @@
 
 part search
 
-import ./cells { Cell }
+import ./cells { Cell, Stride }
 import ./keys { Bit, Place, place_of }
 import ./table { Table }
 
@@ -77,6 +77,17 @@ pub fn Grid.row_of(self, cell: Cell) -> Int? {
   place = try place_of(cell)
   brick = @bricks[try @table.find(place.key)]
   if brick.has(place.bit) { Int(@rows[brick.position(place.bit)]) } else { none }
+}
+
+// Returns the grid of the coarse cells that cover this one's, in the order that they first come up.
+pub fn Grid.coarsened(self, stride: Stride) -> Grid {
+  var builder = Builder {}
+  for row in 0..@size() { builder.add(coarse_place(@cell(row), stride)) }
+  builder.finish()
+}
+
+inline fn coarse_place(cell: Cell, stride: Stride) -> Place {
+  place_of(cell.coarsened(stride)) else panic("coarsening keeps a cell in range")
 }
 
 inline fn Brick.has(self, bit: Bit) -> Bool { (@mask >> bit) & 1 == 1 }

@@ -20,7 +20,8 @@ pub type Refused = grid.Refused
 pub type OutOfRange = grid.OutOfRange
 
 pub type Distance = cells.Distance
-pub type Length = windows.Length
+pub type Length = cells.Length
+pub type Stride = cells.Stride
 pub type Offset = cells.Offset
 pub type Window = windows.Window
 pub type NeighborMap = neighbors.NeighborMap

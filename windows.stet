@@ -1,8 +1,6 @@
 // The shape of a filter: which cells it reads, relative to the one that it writes.
 
-import ./cells { Offset, max_distance }
-
-pub type Length = Int where 1 <= it <= max_distance + 1
+import ./cells { Length, Offset }
 
 // The offsets can make any shape. Lists and weights are numbered in their order.
 pub data Window { offsets: List<Offset> }

@@ -1,7 +1,7 @@
 // Point clouds for the other tests. Cells that were drawn from the whole range would never meet, so
 // these are crowded around the places where a mistake is likely.
 import random
-import voxels { Cell, max_coordinate, max_scan, min_coordinate }
+import voxels { Cell, Stride, max_coordinate, max_scan, min_coordinate }
 
 // A cloud is described by a few numbers, so that a test can generate one.
 pub data Cloud { seed: u16, count: u8, width: Int where 1 <= it <= 12 }
@@ -40,3 +40,8 @@ pub fn solid_cube(low: Int, side: Int) -> List<Cell> {
 }
 
 pub fn at(x: Int, y: Int, z: Int) -> Cell { Cell { x, y, z } }
+
+pub type Side = Int where 1 <= it <= 5
+pub data SmallStride { x: Side, y: Side, z: Side }
+
+pub fn SmallStride.stride(self) -> Stride { Stride { x: @x, y: @y, z: @z } }

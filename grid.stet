@@ -1,6 +1,6 @@
 // A set of occupied cells, each with a row number.
 
-part search
+part search, strides
 
 import ./cells { Cell, Stride }
 import ./keys { Bit, Place, place_of }

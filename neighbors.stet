@@ -1,7 +1,7 @@
 // The gather and scatter lists of a window.
 
-import ./cells { Offset }
-import ./grid { Grid, Pairs, search }
+import ./cells { Offset, Stride }
+import ./grid { Grid, Pairs, search, search_strided }
 import ./windows { Window }
 
 // For the window's offset number k, the input in row gather(k)[i] feeds the output in row
@@ -41,9 +41,14 @@ pub fn NeighborMap.within(grid: Grid, window: Window) -> NeighborMap {
   }
 }
 
-// Pairs each output cell with the input cell at `output + offset`, in the same scan.
-pub fn NeighborMap.between(inputs: Grid, outputs: Grid, window: Window) -> NeighborMap {
-  found = search(inputs, outputs, window.offsets)
+// Pairs each output cell with the input cell at `output * stride + offset`, in the same scan.
+pub fn NeighborMap.between(
+  inputs: Grid,
+  outputs: Grid,
+  window: Window,
+  stride: Stride = Stride(1),
+) -> NeighborMap {
+  found = search_strided(inputs, outputs, window.offsets, stride)
   NeighborMap {
     input_size: inputs.size(),
     output_size: outputs.size(),

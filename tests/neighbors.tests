@@ -1,7 +1,7 @@
 import voxels {
-  Cell, Grid, NeighborMap, Offset, Window, max_coordinate, max_distance, min_coordinate,
+  Cell, Grid, NeighborMap, Offset, Stride, Window, max_coordinate, max_distance, min_coordinate,
 }
-import ./clouds { Cloud, at, solid_cube }
+import ./clouds { Cloud, SmallStride, at, solid_cube }
 
 // Each offset's pairs as (output, input), in order.
 fn pairs_in(map: NeighborMap) -> List<List<(Int, Int)>> {
@@ -14,7 +14,12 @@ fn pairs_in(map: NeighborMap) -> List<List<(Int, Int)>> {
 }
 
 // The plain version looks up each cell for each offset, with no keys, bricks or symmetry.
-fn plain_pairs(inputs: [Cell], outputs: [Cell], window: Window) -> List<List<(Int, Int)>> {
+fn plain_pairs(
+  inputs: [Cell],
+  outputs: [Cell],
+  window: Window,
+  stride: Stride = Stride(1),
+) -> List<List<(Int, Int)>> {
   var rows = Map<Cell, Int>()
   for row, cell in inputs { rows[cell] = row }
   window.offsets.map(offset => {
@@ -22,9 +27,9 @@ fn plain_pairs(inputs: [Cell], outputs: [Cell], window: Window) -> List<List<(In
     for output, cell in outputs {
       wanted = Cell {
         scan: cell.scan,
-        x: cell.x + offset.x,
-        y: cell.y + offset.y,
-        z: cell.z + offset.z,
+        x: cell.x * stride.x + offset.x,
+        y: cell.y * stride.y + offset.y,
+        z: cell.z * stride.z + offset.z,
       }
 
       if rows.get(wanted) is some(input) { pairs.push((output, input)) }
@@ -66,6 +71,38 @@ test "the lists that use symmetry match the plain version" (cloud: Cloud, shape:
   grid = Grid(cloud.cells())
   map = NeighborMap.within(grid, shape.window())
   expect pairs_in(map) == plain_pairs(grid.cells(), grid.cells(), shape.window())
+}
+
+test "the lists with a stride match the plain version" (
+  cloud: Cloud,
+  shape: Shape,
+  by: SmallStride,
+) {
+  fine = Grid(cloud.cells())
+
+  // Some of these outputs cover no input, and some are far outside of the inputs' range.
+  coarse = Grid(fine.coarsened(by.stride()).cells() + cloud.cells())
+  map = NeighborMap.between(fine, coarse, shape.window(), by.stride())
+  expect pairs_in(map) == plain_pairs(fine.cells(), coarse.cells(), shape.window(), by.stride())
+}
+
+test "a block pairs each fine cell with just its coarse cell" (cloud: Cloud, by: SmallStride) {
+  stride = by.stride()
+  fine = Grid(cloud.cells())
+  coarse = fine.coarsened(stride)
+  pairs = pairs_in(NeighborMap.between(fine, coarse, Window.block(stride), stride)).flatten()
+  expect pairs.map(((_, input)) => input).sorted() == List.filled_by(fine.size(), row => row)
+  for (output, input) in pairs {
+    expect coarse.cell(output) == fine.cell(input).coarsened(stride)
+  }
+}
+
+test "the largest strides and offsets match the plain version" {
+  stride = Stride(each(max_coordinate, max_distance, max_distance + 1))
+  window = Window.cube(3).dilated(each(1, max_coordinate, max_distance))
+  fine = Grid(solid_cube(-1, 3) + solid_cube(min_coordinate, 2) + solid_cube(max_coordinate - 1, 2))
+  expect pairs_in(NeighborMap.between(fine, fine, window, stride))
+    == plain_pairs(fine.cells(), fine.cells(), window, stride)
 }
 
 test "symmetry saves probes" {

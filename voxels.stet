@@ -4,6 +4,7 @@
 pub module
 
 import ./cells
+import ./filters
 import ./grid
 import ./neighbors
 import ./windows
@@ -25,3 +26,7 @@ pub type Stride = cells.Stride
 pub type Offset = cells.Offset
 pub type Window = windows.Window
 pub type NeighborMap = neighbors.NeighborMap
+
+pub type Channels = filters.Channels
+pub type Filter = filters.Filter
+pub type Mismatch = filters.Mismatch

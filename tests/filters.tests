@@ -1,0 +1,136 @@
+import random
+import voxels { Cell, Filter, Grid, NeighborMap, Stride, Window }
+import ./clouds { at, solid_cube }
+
+// The full grid has two scans, and runs from -reach up to reach on each axis.
+const reach = 5
+const side = 2 * reach
+
+fn full_index(scan: Int, x: Int, y: Int, z: Int) -> Int? {
+  if not [x, y, z].all(n => -reach <= n < reach) { return none }
+  ((scan * side + x + reach) * side + y + reach) * side + z + reach
+}
+
+// A case of the textbook filter, with random cells, features and weights.
+data Layer {
+  seed: u16,
+  count: u8,
+  size_x: Small,
+  size_y: Small,
+  size_z: Small,
+  dilation: Int where 1 <= it <= 2,
+  input_channels: Int where 1 <= it <= 3,
+  output_channels: Int where 1 <= it <= 3,
+}
+
+type Small = Int where 1 <= it <= 3
+
+fn Layer.window(self) -> Window { Window.box(@size_x, @size_y, @size_z).dilated(@dilation) }
+
+fn Layer.grid(self) -> Grid {
+  var rng = random.new(@seed)
+  Grid(List.filled_by(Int(@count), _ => Cell {
+    scan: rng.below(2),
+    x: rng.below(side) - reach,
+    y: rng.below(side) - reach,
+    z: rng.below(side) - reach,
+  }))
+}
+
+// The filter on a full grid, which multiplies every cell whether or not it's empty. It works out
+// its own offsets, so that it checks the window's order too.
+fn Layer.full_filter(self, full: [i16], weights: [i16], stride: Stride, cell: Cell) -> List<Int> {
+  var sums = List.filled(@output_channels, 0), next_weight = 0
+  for a in 0..@size_x {
+    for b in 0..@size_y {
+      for c in 0..@size_z {
+        index = full_index(
+          cell.scan,
+          cell.x * stride.x + (a - (@size_x - 1) / 2) * @dilation,
+          cell.y * stride.y + (b - (@size_y - 1) / 2) * @dilation,
+          cell.z * stride.z + (c - (@size_z - 1) / 2) * @dilation,
+        )
+
+        for i in 0..@input_channels {
+          feature = if index is some(n) { Int(full[n * @input_channels + i]) } else { 0 }
+          for o in 0..@output_channels { sums[o] += feature * Int(weights[next_weight + o]) }
+          next_weight += @output_channels
+        }
+      }
+    }
+  }
+
+  sums
+}
+
+fn Layer.expect_same_as_full_grid(
+  self,
+  map: NeighborMap,
+  inputs: Grid,
+  outputs: Grid,
+  stride: Stride,
+) {
+  var rng = random.stream(@seed, 1)
+  weight_count = @size_x * @size_y * @size_z * @input_channels * @output_channels
+  weights = List.filled_by(weight_count, _ => i16.wrap(rng.next()))
+  features = List.filled_by(inputs.size() * @input_channels, _ => i16.wrap(rng.next()))
+
+  var full = List.filled(2 * side.pow(3) * @input_channels, i16(0))
+  for row, cell in inputs.cells() {
+    index =
+      full_index(cell.scan, cell.x, cell.y, cell.z) else panic("the cells are in the full grid")
+    full.chunk(index, @input_channels).copy_from(features.chunk(row, @input_channels))
+  }
+
+  filter = Filter { input_channels: @input_channels, output_channels: @output_channels, weights }
+  expect filter.apply(map, features)
+    == outputs.cells().flat_map(cell => @full_filter(full, weights, stride, cell))
+}
+
+test "a filter on a short line, worked by hand" {
+  grid = Grid([at(0, 0, 0), at(-1, 0, 0), at(2, 0, 0)])
+  map = NeighborMap.within(grid, Window.box(3, 1, 1))
+  expect Filter { weights: [100, 10, 1] }.apply(map, [1, 2, 3]) == [210, 21, 30]
+}
+
+test "within a grid, the result is that of a full grid" (layer: Layer) {
+  grid = layer.grid()
+  layer.expect_same_as_full_grid(NeighborMap.within(grid, layer.window()), grid, grid, Stride(1))
+}
+
+test "on a coarser grid, the result is that of a full grid" (
+  layer: Layer,
+  x: Small,
+  y: Small,
+  z: Small,
+) {
+  stride = Stride { x, y, z }
+  fine = layer.grid()
+  coarse = fine.coarsened(stride)
+  map = NeighborMap.between(fine, coarse, layer.window(), stride)
+  layer.expect_same_as_full_grid(map, fine, coarse, stride)
+}
+
+test "on any other grid, the result is that of a full grid" (layer: Layer, length: Small) {
+  inputs = layer.grid()
+  outputs = Grid(solid_cube(-6, 3) + solid_cube(-2, 4))
+  map = NeighborMap.between(inputs, outputs, layer.window(), Stride(length))
+  layer.expect_same_as_full_grid(map, inputs, outputs, Stride(length))
+}
+
+test "the largest features and weights give exact sums" {
+  map = NeighborMap.within(Grid(solid_cube(0, 2)), Window.cube(3))
+  low = i16.min_value()
+  filter = Filter { input_channels: 5, output_channels: 19, weights: List.filled(27 * 5 * 19, low) }
+  expect filter.apply(map, List.filled(8 * 5, low)) == List.filled(8 * 19, 8 * 5 * (1 << 30))
+}
+
+test "weights and features have to fit the map" {
+  map = NeighborMap.within(Grid([at(0, 0, 0), at(0, 0, 0)]), Window.box(2, 1, 1))
+  expect Filter { weights: [1, 2, 3] }.apply(map, [1]) fails :weight_count(3)
+  expect Filter { weights: [1, 2] }.apply(map, [1, 1]) fails :feature_count(2)
+
+  // These channels would need 2^64 weights, which mustn't wrap around to none.
+  huge = Filter { input_channels: 1 << 32, output_channels: 1 << 31, weights: [] }
+  expect huge.apply(map, []) fails :weight_count(0)
+}

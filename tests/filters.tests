@@ -19,8 +19,8 @@ data Layer {
   size_y: Small,
   size_z: Small,
   dilation: Int where 1 <= it <= 2,
-  input_channels: Int where 1 <= it <= 3,
-  output_channels: Int where 1 <= it <= 3,
+  input_channels: Int where 1 <= it <= 4,
+  output_channels: Int where 1 <= it <= 40,
 }
 
 type Small = Int where 1 <= it <= 3
@@ -116,6 +116,23 @@ test "on any other grid, the result is that of a full grid" (layer: Layer, lengt
   outputs = Grid(solid_cube(-6, 3) + solid_cube(-2, 4))
   map = NeighborMap.between(inputs, outputs, layer.window(), Stride(length))
   layer.expect_same_as_full_grid(map, inputs, outputs, Stride(length))
+}
+
+test "every way of splitting the channels and rows gives the result of a full grid" {
+  // These use blocks of 16, 4 and 1 columns, and from 1 to 5 bands of rows.
+  layer = Layer {
+    seed: 1,
+    count: each(0, 2, 101),
+    size_x: 3,
+    size_y: 3,
+    size_z: 3,
+    dilation: 1,
+    input_channels: 4,
+    output_channels: each(3, 4, 15, 16, 21, 40),
+  }
+
+  grid = layer.grid()
+  layer.expect_same_as_full_grid(NeighborMap.within(grid, layer.window()), grid, grid, Stride(1))
 }
 
 test "the largest features and weights give exact sums" {

@@ -41,10 +41,17 @@ pub inline fn Cell.coarsened(self, stride: Stride) -> Cell {
 
   Cell {
     scan: @scan,
-    x: @x.floor_div(stride.x),
-    y: @y.floor_div(stride.y),
-    z: @z.floor_div(stride.z),
+    x: divide_down(@x, stride.x),
+    y: divide_down(@y, stride.y),
+    z: divide_down(@z, stride.z),
   }
+}
+
+// Most strides are powers of two, and a shift is many times quicker than a division.
+inline fn divide_down(n: Int, length: Length) -> Int {
+  claim result == n.floor_div(length)
+
+  if length.is_power_of_two() { n >> length.trailing_zeros() } else { n.floor_div(length) }
 }
 
 // Zero isn't special: moving a cell by one stride moves its coarse cell by one, wherever it is.

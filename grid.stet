@@ -59,7 +59,7 @@ pub fn Grid.new(cells: [Cell]) -> Grid fails Refused {
 // The number of cells. Their rows run from 0 up to this.
 pub fn Grid.size(self) -> Size { @spots.size }
 
-pub fn Grid.cell(self, row: Int) -> Cell {
+pub inline fn Grid.cell(self, row: Int) -> Cell {
   require 0 <= row < @size()
   claim result.is_in_range()
 

@@ -66,7 +66,12 @@ fn Phase.search(take self, outputs: Grid, offsets: [Offset]) -> Found {
 
 // Numbers the positions inside a coarse cell.
 inline fn phase_key(x: Int, y: Int, z: Int, stride: Stride) -> u64 {
-  u64((x.floor_mod(stride.x) * stride.y + y.floor_mod(stride.y)) * stride.z + z.floor_mod(stride.z))
+  coarse = Cell { x, y, z }.coarsened(stride)
+  u64(
+    ((x - coarse.x * stride.x) * stride.y + y - coarse.y * stride.y) * stride.z
+      + z
+      - coarse.z * stride.z
+  )
 }
 
 fn coarse_offset(offset: Offset, stride: Stride) -> Offset {

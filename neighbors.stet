@@ -1,6 +1,6 @@
 // The gather and scatter lists of a window.
 
-import ./cells { Offset, Stride }
+import ./cells { Cell, Offset, Stride }
 import ./grid { Grid, Pairs, search, search_strided }
 import ./windows { Window }
 
@@ -23,6 +23,9 @@ type Source { index: Int, is_mirrored: Bool = false }
 // point forward are searched, and the others borrow their lists. Taking them all from one side
 // means that the bricks on the other side are never probed.
 pub fn NeighborMap.within(grid: Grid, window: Window) -> NeighborMap {
+  tested claim result.stays_in_scans(grid, grid)
+  tested claim result.has_only_neighbors(grid, grid, window, Stride(1))
+
   var searched = Map<Offset, Int>(), sources = List<Source>()
   for offset in window.offsets {
     is_mirrored = (offset.x, offset.y, offset.z) < (0, 0, 0)
@@ -48,6 +51,9 @@ pub fn NeighborMap.between(
   window: Window,
   stride: Stride = Stride(1),
 ) -> NeighborMap {
+  tested claim result.stays_in_scans(inputs, outputs)
+  tested claim result.has_only_neighbors(inputs, outputs, window, stride)
+
   found = search_strided(inputs, outputs, window.offsets, stride)
   NeighborMap {
     input_size: inputs.size(),
@@ -79,4 +85,30 @@ pub fn NeighborMap.scatter(self, k: Int) -> [u32] {
 
   source = @sources[k]
   if source.is_mirrored { @pairs[source.index].inputs } else { @pairs[source.index].outputs }
+}
+
+spec fn NeighborMap.stays_in_scans(self, inputs: Grid, outputs: Grid) -> Bool {
+  every k in 0..@offset_count() {
+    every i, row in @gather(k) { inputs.cell(row).scan == outputs.cell(@scatter(k)[i]).scan }
+  }
+}
+
+spec fn NeighborMap.has_only_neighbors(
+  self,
+  inputs: Grid,
+  outputs: Grid,
+  window: Window,
+  stride: Stride,
+) -> Bool {
+  every k, offset in window.offsets {
+    every i, row in @gather(k) {
+      feeds(inputs.cell(row), outputs.cell(@scatter(k)[i]), offset, stride)
+    }
+  }
+}
+
+spec fn feeds(input: Cell, output: Cell, offset: Offset, stride: Stride) -> Bool {
+  input.x == output.x * stride.x + offset.x
+    and input.y == output.y * stride.y + offset.y
+    and input.z == output.z * stride.z + offset.z
 }

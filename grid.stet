@@ -37,6 +37,20 @@ pub type Grid {
   rows: List<u32>,
   spots: List<Spot>,  // Where each row's cell is.
 }
+  tested claim is_consistent(@table, @bricks, @spots) and every row, spot in @spots {
+    @rows.get(@bricks[spot.brick].position(spot.bit)) == u32(row)
+  }
+
+// The table finds just the bricks, and their masks have just the spots, each of them once.
+spec fn is_consistent(table: Table, bricks: [Brick], spots: [Spot]) -> Bool {
+  table.size == bricks.size
+    and (every number, brick in bricks { table.find(brick.key) == u32(number) })
+    and (every spot in spots {
+      bricks.get(spot.brick) is some(brick) and brick.has(spot.bit)
+    })
+    and bricks.sum(brick => brick.mask.count_ones()) == spots.size
+    and Set.of(spots).size == spots.size
+}
 
 // Gives each cell a row, in the order of the list. A repeated cell keeps the row that it first got.
 pub fn Grid.new(cells: [Cell]) -> Grid fails Refused {
@@ -99,6 +113,7 @@ inline fn Brick.position(self, bit: Bit) -> Int {
 
 // A grid that's still being given cells. Rows can't be laid out until every mask is complete.
 type Builder { table: Table = Table.new(), bricks: List<Brick> = [], spots: List<Spot> = [] }
+  tested claim is_consistent(@table, @bricks, @spots)
 
 inline fn Builder.add(edit self, place: Place) {
   number = @table.add(place.key)

@@ -6,7 +6,11 @@ const vacant = u32.max_value()
 
 type Slot { key: u64 = 0, number: u32 = vacant }
 
-pub type Table { slots: List<Slot>, size: Size } where slots.size.is_power_of_two()
+pub type Table { slots: List<Slot>, pub readonly size: Size } where slots.size.is_power_of_two()
+  // A probe always reaches a vacant slot, and so ends. It finds each key that's there.
+  tested claim @slots.count(slot => slot.number != vacant) == @size
+    and @size * 2 <= @slots.size
+    and every at, slot in @slots { slot.number == vacant or probe(@slots, slot.key) == at }
 
 pub fn Table.new() -> Table { Table { slots: List.filled(8, Slot {}), size: 0 } }
 
@@ -24,17 +28,17 @@ pub inline fn Table.add(edit self, key: u64) -> u32 {
   number = u32(@size)
   @slots[at] = Slot { key, number }
   @size += 1
-  if @size * 2 > @slots.size { @grow() }
+  if @size * 2 > @slots.size { @slots = doubled(@slots) }
   number
 }
 
-fn Table.grow(edit self) {
-  var larger = List.filled(@slots.size * 2, Slot {})
-  for slot in @slots {
+fn doubled(slots: [Slot]) -> List<Slot> {
+  var larger = List.filled(slots.size * 2, Slot {})
+  for slot in slots {
     if slot.number != vacant { larger[probe(larger, slot.key)] = slot }
   }
 
-  @slots = larger
+  larger
 }
 
 // Returns the slot that has the key, or else the vacant one where it belongs.

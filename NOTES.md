@@ -15,3 +15,9 @@ SPEC.md is a short brief, so these were decided here.
 4. A cell that's out of range is refused. Nothing wraps around from one edge of the grid to the other.
 5. Every coarse cell covers a block of the same size, on either side of zero.
 6. Every cell that I put in a grid has a row of its own, and no other cell has one.
+
+## Other rules
+- An offset's pairs aren't sorted by row. Their order depends only on the grids and the window, and not on the number of threads.
+- An offset that's in a window twice gets its lists twice, and its own weights each time.
+- A coarse grid's rows are in the order that its cells first come up among the fine grid's rows.
+- A mistake in the calling code panics, where bad data fails. That covers a row or an offset number that doesn't exist, a side, stride or dilation outside 1 to 262,144, an offset beyond 262,143 cells (even after dilation), and a channel count outside 1 to 2^32.

@@ -1,3 +1,74 @@
 # voxels
+Gather and scatter lists for running small filters over sparse point clouds. The package hashes the occupied cells of a 3D grid, and for each offset of a filter it lists which input cell feeds which output cell. It also builds coarser grids, and applies integer filters by those lists, so that you have exact results to check an accelerator against.
 
-A Stet package that hashes the occupied cells of a 3D grid, and lists which cell feeds which for each offset of a small filter.
+Add it to your program with `stet add PATH_TO_THIS_FOLDER local/voxels`.
+
+```stet
+import local/voxels { Cell, Filter, Grid, NeighborMap, Stride, Window }
+
+fn main() {
+  // These get rows 0, 1 and 2. The last is in another scan, so it's nobody's neighbor.
+  grid = Grid([
+    Cell { x: -1, y: 0, z: 0 },
+    Cell { x: 0, y: 0, z: 0 },
+    Cell { scan: 1, x: 1, y: 0, z: 0 },
+  ])
+
+  // Offset number 0 of this window is (-1, 0, 0), and at that offset row 0 feeds row 1.
+  map = NeighborMap.within(grid, Window.box(3, 1, 1))
+  Console.print("{map.gather(0)} feeds {map.scatter(0)}")  // [0] feeds [1]
+
+  filter = Filter { weights: [100, 10, 1] }
+  Console.print("{filter.apply(map, [1, 2, 3])}")  // [12, 120, 30]
+
+  // The same filter with a stride of 2, onto a coarser grid whose cells are at x = -1, 0 and 0.
+  coarse = grid.coarsened(Stride(2))
+  down = NeighborMap.between(grid, coarse, Window.box(3, 1, 1), Stride(2))
+  Console.print("{filter.apply(down, [1, 2, 3])}")  // [1, 120, 3]
+}
+```
+
+demo/main.stet takes a depth sensor's frame through four grids. Build and run it with `stet build demo/main.stet -o tmp/demo && tmp/demo`.
+
+## The calls
+| Call | What it does |
+|-|-|
+| `Grid(cells)` | Gives each cell a row, in the order of the list. Repeats are merged. It fails with `Refused` if a cell is out of range. |
+| `grid.size()`, `cell(row)`, `cells()`, `row_of(cell)` | Go from rows to cells and back. Use `row_of` to find where each point's features belong. |
+| `grid.coarsened(stride)`, `cell.coarsened(stride)` | Divide coordinates by the stride, rounding down. It's `Stride(2)`, or `Stride { x: 2, y: 2, z: 1 }`. |
+| `Window.cube(3)`, `Window.box(3, 3, 1)` | A filter's offsets, with z varying fastest. A side of 3 runs from -1 to 1, and one of 2 from 0 to 1. |
+| `Window.block(stride)` | The cells under one coarse cell, for pooling. |
+| `window.dilated(2)`, `Window { offsets }` | Spread a window out, or give it any shape. |
+| `NeighborMap.within(grid, window)` | Lists the pairs within one grid. Opposite offsets share one search and one pair of lists. |
+| `NeighborMap.between(inputs, outputs, window, stride)` | Lists the pairs between any two grids. An output reads the input at `output * stride + offset`. |
+| `map.gather(k)`, `map.scatter(k)` | The input rows and the matching output rows for `window.offsets[k]`, as u32s. No row is in a list twice. |
+| `Filter { input_channels, output_channels, weights }` | Holds i16 weights by offset, then input channel, then output channel. |
+| `filter.apply(map, features)` | Takes i16 features by row and then channel, and returns exact 64-bit sums. It fails with `Mismatch` if there are too many or too few features or weights. |
+
+Coordinates run from -131,072 to 131,071, and scans from 0 to 65,535. A grid is made from at most 2^32 - 1 cells.
+
+## How it works
+The flat table has one 64-bit key for each occupied brick of 4 x 4 x 4 cells, and each brick has a mask of its occupied cells. So one probe finds up to 64 cells, and an offset's pairs come from rotating one mask against another. Offsets are searched on several threads. The hash has no secret seed, so a cloud that was crafted to collide would be slow.
+
+These are times from bench/main.stet, on four cores of a 2 GHz Xeon. The plain Map uses one core.
+
+| Cloud | Cells | Grid | 3 x 3 x 3 lists | The same by a plain Map | Lists at stride 2 |
+|-|-:|-:|-:|-:|-:|
+| One 640 x 480 depth frame | 113,810 | 6 ms | 2.5 ms | 111 ms | 6 ms |
+| 16 frames | 1,820,960 | 122 ms | 49 ms | 3,560 ms | 93 ms |
+| Random dust, the worst case for bricks | 999,527 | 138 ms | 114 ms | 1,896 ms | 419 ms |
+
+## What's proved
+- Making a grid fails exactly when a cell is out of range or there are too many. Looking up a cell that's out of range finds nothing.
+- A cell can be read back from its key and bit, so no two cells share them, even in different scans.
+- Stepping from one brick's key to another's moves by just that step. It never changes the scan or wraps around an edge.
+- Coarsening a cell gives the coarse cell whose block covers it, on either side of zero, in the same scan and still in range.
+- A filter fails exactly when its weights or features don't fit the map, and otherwise returns one sum for each output cell and channel.
+
+## What's only tested
+The hash table, a grid's rows, coarse grids as a whole, the lists and the filter's sums aren't proved. So it's tests that show that a result equals the full grid's, and that the lists keep scans apart.
+- Grids and lists are compared with plain versions, on generated clouds around zero and at the edges of the range, in several scans.
+- Filters are compared with a textbook filter on a full grid, with strides, dilation and many channels.
+- test/real_size.stet compares filters with a plain version on two depth frames and on all 65,536 scans, using several threads.
+
+Indexes and overflow are checked at run time wherever they aren't proved safe.

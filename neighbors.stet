@@ -17,7 +17,7 @@ pub type NeighborMap {
 // Which of the pairs an offset uses, and whether it swaps their inputs and outputs.
 type Source { index: Int, is_mirrored: Bool = false }
 
-// Gives the same pairs as `between(grid, grid, window)`, with fewer probes and half of the memory.
+// Gives the same pairs as `between(grid, grid, window)`, with fewer probes and less memory.
 //
 // If A is at some offset from B, then B is at the opposite offset from A. So only the offsets that
 // point forward are searched, and the others borrow their lists. Taking them all from one side

@@ -67,11 +67,10 @@ fn Phase.search(take self, outputs: Grid, offsets: [Offset]) -> Found {
 // Numbers the positions inside a coarse cell.
 inline fn phase_key(x: Int, y: Int, z: Int, stride: Stride) -> u64 {
   coarse = Cell { x, y, z }.coarsened(stride)
-  u64(
-    ((x - coarse.x * stride.x) * stride.y + y - coarse.y * stride.y) * stride.z
-      + z
-      - coarse.z * stride.z
-  )
+  inside_x = x - coarse.x * stride.x
+  inside_y = y - coarse.y * stride.y
+  inside_z = z - coarse.z * stride.z
+  u64((inside_x * stride.y + inside_y) * stride.z + inside_z)
 }
 
 fn coarse_offset(offset: Offset, stride: Stride) -> Offset {

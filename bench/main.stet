@@ -4,21 +4,31 @@ import voxels { Cell, Filter, Grid, NeighborMap, Stride, Window }
 import ../demo/sensor
 
 fn main() {
+  measure("100 cells", sensor.frame(0, 10, 10, 0.4))
   measure("1 depth frame", frames(1))
   measure("16 depth frames", frames(16))
+
+  var rng = random.new(1), shuffled = frames(4)
+  rng.shuffle(edit shuffled)
+  measure("4 depth frames, shuffled", shuffled)
   measure("solid cube", List.filled_by(1_000_000, i => Cell {
     x: i / 10_000,
     y: i / 100 % 100,
     z: i % 100,
   }))
 
-  // This is the worst case for bricks, since few of them have a second cell.
+  // These are the worst cases, since few cells have another nearby.
+  measure("dust", dust(1000))
+  measure("thin dust", dust(100_000))
+}
+
+fn dust(side: Int) -> List<Cell> {
   var rng = random.new(1)
-  measure("dust", List.filled_by(1_000_000, _ => Cell {
-    x: rng.below(1000),
-    y: rng.below(1000),
-    z: rng.below(1000),
-  }))
+  List.filled_by(1_000_000, _ => Cell {
+    x: rng.below(side),
+    y: rng.below(side),
+    z: rng.below(side),
+  })
 }
 
 fn frames(count: Int) -> List<Cell> {
@@ -28,6 +38,7 @@ fn frames(count: Int) -> List<Cell> {
 fn measure(name: Str, points: [Cell]) {
   grid = Grid(points)
   coarse = grid.coarsened(Stride(2))
+  thirds = grid.coarsened(Stride(3))
   window = Window.cube(3)
   map = NeighborMap.within(grid, window)
   filter = Filter {
@@ -41,15 +52,28 @@ fn measure(name: Str, points: [Cell]) {
 
   Console.print("{name}: {points.size} points")
   time("grid", () => Grid(points).size())
+  time("row_of", () => points.sum(point => grid.row_of(point) else 0))
+  time("cells", () => grid.cells().size)
   time("3x3x3 lists", () => NeighborMap.within(grid, window).pair_count())
   time("  without symmetry", () => NeighborMap.between(grid, grid, window).pair_count())
   time("  by a plain Map", () => plain_lists(cells, window).sum(pairs => pairs.size), runs: 1)
+  time("5x5x5 lists", () => NeighborMap.within(grid, Window.cube(5)).pair_count(), runs: 2)
+  time("dilated by 20", () => NeighborMap.within(grid, window.dilated(20)).pair_count())
+  time("coarsen by 3", () => grid.coarsened(Stride(3)).size())
+  time(
+    "3x3x3 lists, stride 3",
+    () => NeighborMap.between(grid, thirds, window, Stride(3)).pair_count(),
+  )
   time("coarsen by 2", () => grid.coarsened(Stride(2)).size())
   time(
     "3x3x3 lists, stride 2",
     () => NeighborMap.between(grid, coarse, window, Stride(2)).pair_count(),
   )
   time("filter, 16 to 16", () => filter.apply(map, features).size)
+  time(
+    "filter, 1 to 1",
+    () => Filter { weights: filter.weights[..27] }.apply(map, features[..grid.size()]).size,
+  )
 }
 
 fn plain_lists(cells: [Cell], window: Window) -> List<List<(u32, u32)>> {
@@ -75,8 +99,8 @@ fn time<E>(name: Str, work: fn() -> Int fails E, runs: Int = 7) fails E {
     best = min(best, Clock.monotonic() - start)
   }
 
-  milliseconds = (best.float_seconds() * 1000.0).to_fixed(2)
+  milliseconds = (best.float_seconds() * 1000.0).to_fixed(3)
   Console.print(
-    "  {name.pad_end(22)} {milliseconds.pad_start(8)} ms {answer.with_commas().pad_start(12)}"
+    "  {name.pad_end(22)} {milliseconds.pad_start(9)} ms {answer.with_commas().pad_start(12)}"
   )
 }

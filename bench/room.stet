@@ -55,10 +55,14 @@ fn depth(ray: Ray, balls: [Ball]) -> F64 {
     along = ray.x * ball.x + ray.y * ball.y + ray.z * ball.z
     gap = ball.x * ball.x + ball.y * ball.y + ball.z * ball.z - ball.radius * ball.radius
     overlap = along * along - length_squared * gap
-    if overlap >= 0.0 { nearest = min(nearest, (along - overlap.sqrt()) / length_squared) }
+    if overlap >= 0.0 {
+      nearest = min(nearest, (along - overlap.sqrt()) / length_squared)
+    }
   }
 
   nearest
 }
 
-fn round_down(n: F64) -> Int { n.floor().to_int() else panic("the room is only a few meters wide") }
+fn round_down(n: F64) -> Int {
+  n.floor().to_int() else panic("the room is only a few meters wide")
+}

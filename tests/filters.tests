@@ -111,6 +111,20 @@ test "on a coarser grid, the result is that of a full grid" (
   layer.expect_same_as_full_grid(map, fine, coarse, stride)
 }
 
+test "a filter with no input cells gives zeros" {
+  map = NeighborMap.between(Grid([]), Grid([at(0, 0, 0)]), Window.cube(1))
+  expect Filter { input_channels: 601, weights: List.filled(601, 7) }.apply(map, []) == [0]
+}
+
+test "a filter with no offsets gives zeros, however many channels it has" {
+  map = NeighborMap.between(Grid([]), Grid([at(0, 0, 0)]), Window { offsets: [] })
+  expect Filter { input_channels: 1 << 32, weights: [] }.apply(map, []) == [0]
+
+  empty = NeighborMap.within(Grid([]), Window { offsets: [] })
+  widest = Filter { input_channels: 1 << 32, output_channels: 1 << 32, weights: [] }
+  expect widest.apply(empty, []) == []
+}
+
 test "on any other grid, the result is that of a full grid" (layer: Layer, length: Small) {
   inputs = layer.grid()
   outputs = Grid(solid_cube(-6, 3) + solid_cube(-2, 4))
@@ -119,7 +133,7 @@ test "on any other grid, the result is that of a full grid" (layer: Layer, lengt
 }
 
 test "every way of splitting the channels and rows gives the result of a full grid" {
-  // These use blocks of 16, 4 and 1 columns, and from 1 to 5 bands of rows.
+  // These make whole groups of output channels, and parts of one.
   layer = Layer {
     seed: 1,
     count: each(0, 2, 101),
@@ -140,6 +154,62 @@ test "the largest features and weights give exact sums" {
   low = i16.min_value()
   filter = Filter { input_channels: 5, output_channels: 19, weights: List.filled(27 * 5 * 19, low) }
   expect filter.apply(map, List.filled(8 * 5, low)) == List.filled(8 * 19, 8 * 5 * (1 << 30))
+}
+
+// Goes through the lists a pair at a time.
+fn plain_apply(filter: Filter, map: NeighborMap, features: [i16]) -> List<Int> {
+  (from, to) = (filter.input_channels, filter.output_channels)
+  var sums = List.filled(map.output_size * to, 0)
+  for k in 0..map.offset_count() {
+    for pair, output in map.scatter(k) {
+      for i, feature in features.chunk(map.gather(k)[pair], from) {
+        for o, weight in filter.weights.chunk(k * from + i, to) {
+          sums[Int(output) * to + o] += Int(feature) * Int(weight)
+        }
+      }
+    }
+  }
+
+  sums
+}
+
+test "long sums of the worst products are exact" {
+  // The weights are those that round worst, and those on each side of needing no estimate. The
+  // channels are on each side of how many fit in a tally, for one offset and for two.
+  weight: i16 = each(-32_768, -32_640, -129, -128, 127, 128, 129, 32_639, 32_767)
+  feature: i16 = each(-32_768, 32_767)
+  channels = each(254, 256, 510, 511, 1100)
+  map = NeighborMap.within(Grid([at(0, 0, 0), at(1, 0, 0), at(2, 0, 0)]), Window.box(3, 1, 1))
+  filter = Filter { input_channels: channels, weights: List.filled(3 * channels, weight) }
+  each_offset = channels * Int(weight) * Int(feature)
+  expect filter.apply(map, List.filled(3 * channels, feature))
+    == [2 * each_offset, 3 * each_offset, 2 * each_offset]
+}
+
+data Wide {
+  from: Int where 1 <= it <= 600,
+  to: Int where 1 <= it <= 18,
+  shift: Int where 0 <= it < 16,
+}
+
+test "many channels, of any magnitude, match the plain version" (seed: u16, wide: Wide) {
+  Wide { from, to, shift } = wide
+  var rng = random.new(seed)
+  map = NeighborMap.within(Grid([at(0, 0, 0), at(1, 0, 0)]), Window.box(2, 1, 1))
+  weights = List.filled_by(2 * from * to, _ => i16.wrap(rng.next()) >> shift)
+  features = List.filled_by(2 * from, _ => i16.wrap(rng.next()))
+  filter = Filter { input_channels: from, output_channels: to, weights }
+  expect filter.apply(map, features) == plain_apply(filter, map, features)
+}
+
+test "several bands of rows match the plain version, whatever order the cells came in" {
+  var rng = random.new(1), cells = solid_cube(-8, 16)
+  if each(false, true) { rng.shuffle(edit cells) }
+  map = NeighborMap.within(Grid(cells), Window.box(3, 1, 2))
+  weights = List.filled_by(6 * 3 * 2, _ => i16.wrap(rng.next()))
+  features = List.filled_by(cells.size * 3, _ => i16.wrap(rng.next()))
+  filter = Filter { input_channels: 3, output_channels: 2, weights }
+  expect filter.apply(map, features) == plain_apply(filter, map, features)
 }
 
 test "weights and features have to fit the map" {

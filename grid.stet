@@ -1,9 +1,11 @@
 // A set of occupied cells, each with a row number.
 
-part search, strides
+part merging, search
 
+import parallel
 import ./cells { Cell, Stride }
-import ./keys { Bit, Place, place_of }
+import ./keys { Bit, place_of }
+import ./segments { Segment, survey_cells }
 import ./table { Table }
 
 // Rows have 32 bits, which halves the size of gather and scatter lists.
@@ -24,37 +26,51 @@ Refused is Shown {
   }
 }
 
-// A brick that has at least one cell. The rows of its cells are together in Grid.rows, in the order
-// of their bits, starting at `first`.
-internal data Brick { key: u64, mask: u64, first: u32 }
+// A list is cut into segments of about this many cells, for threads to share.
+const segment_size = 40_000
 
-// A Place in less space, with the brick's number instead of its key.
-type Spot { brick: u32, bit: u8 where it < 64 }
+// One of a mask's 64 bits.
+type Flag = Int where 0 <= it < 64
 
+// A block that has at least one cell.
+type Block {
+  occupied: u64 = 0,  // Which of its slabs have any. Those are together in Grid.slabs, in order.
+  first_slab: u32 = 0,
+  owner: u32,     // The first segment that reached it.
+  base: u32 = 0,  // Where the cells of that segment's blocks start in Grid.rows.
+}
+
+// 1 x 4 x 16 cells. The rows of the occupied ones are together, in the order of their bits, from
+// `first` places after the block's base.
+type Slab { mask: u64 = 0, first: u32 = 0 }
+
+// The lists of rows and bits end with some spares, so that a whole vector can be read anywhere.
 pub type Grid {
-  table: Table,  // Finds a brick's number from its key.
-  bricks: List<Brick>,
+  table: Table,  // Finds a block's number from its key.
+  blocks: List<Block>,
+  slabs: List<Slab>,
   rows: List<u32>,
-  spots: List<Spot>,  // Where each row's cell is.
+  bits: List<List<u16>>,    // For each owner, the bits of the cells from its base on.
+  segments: List<Segment>,  // The cells in the order of their rows.
+  first_rows: List<Int>,    // For each segment, and then the end.
+  size: Size,
 }
-  tested claim is_consistent(@table, @bricks, @spots) and every row, spot in @spots {
-    @rows.get(@bricks[spot.brick].position(spot.bit)) == u32(row)
-  }
-
-// The table finds just the bricks, and their masks have just the spots, each of them once.
-spec fn is_consistent(table: Table, bricks: [Brick], spots: [Spot]) -> Bool {
-  table.size == bricks.size
-    and (every number, brick in bricks { table.find(brick.key) == u32(number) })
-    and (every spot in spots {
-      bricks.get(spot.brick) is some(brick) and brick.has(spot.bit)
-    })
-    and bricks.sum(brick => brick.mask.count_ones()) == spots.size
-    and Set.of(spots).size == spots.size
-}
+  // The table and the masks lead to each cell's row, and to nothing else.
+  tested claim @table.keys.size == @blocks.size
+    and @slabs.sum(slab => slab.mask.count_ones()) == @size
+    and @segments.sum(segment => segment.spots.size) == @size
+    and every number, segment in @segments {
+      every i, spot in segment.spots {
+        @table.find(segment.keys[spot >> 12]).map(found => @blocks[found]) is some(block)
+          and block.position(@slabs, Int(spot & 4095)) is some(position)
+          and @rows[block.base + position] == @first_rows[number] + i
+          and @bits[block.owner][position] == spot & 4095
+      }
+    }
 
 // Gives each cell a row, in the order of the list. A repeated cell keeps the row that it first got.
 pub fn Grid.new(cells: [Cell]) -> Grid fails Refused {
-  claim fails == (cells.size > max_cells or cells.any(cell => not cell.is_in_range()))
+  tested claim fails == (cells.size > max_cells or cells.any(cell => not cell.is_in_range()))
   tested claim if succeeds {
     every cell in cells {
       result.row_of(cell) is some(row) and result.cell(row) == cell
@@ -62,77 +78,72 @@ pub fn Grid.new(cells: [Cell]) -> Grid fails Refused {
   }
 
   if cells.size > max_cells { fail :too_many_cells }
-  var builder = Builder {}
-  for position, cell in cells {
-    builder.add(place_of(cell) else fail :out_of_range(OutOfRange { position, cell }))
-  }
 
-  builder.finish()
+  // Several equal segments for each thread, or just one if it's too little work to share.
+  count = if cells.size < 4096 { 1 } else { cells.size.ceil_div(segment_size).round_up(4) }
+  grid_of(cells, max(cells.size.ceil_div(count), 1))
+}
+
+fn grid_of(cells: [Cell], size: Size) -> Grid fails Refused {
+  merged(parallel.filled_by(cells.size.ceil_div(size), number => {
+    survey_cells(cells.chunk_up_to(number, size)) else fail first_refusal(cells)
+  }))
+}
+
+fn first_refusal(cells: [Cell]) -> Refused {
+  position = cells.find_where(cell => not cell.is_in_range()) else panic("a survey found one")
+  :out_of_range(OutOfRange { position, cell: cells[position] })
 }
 
 // The number of cells. Their rows run from 0 up to this.
-pub fn Grid.size(self) -> Size { @spots.size }
+pub fn Grid.size(self) -> Size { @size }
 
 pub inline fn Grid.cell(self, row: Int) -> Cell {
   require 0 <= row < @size()
-  claim result.is_in_range()
+  tested claim result.is_in_range()
 
-  spot = @spots[row]
-  Place { key: @bricks[spot.brick].key, bit: spot.bit }.cell()
+  number = @first_rows.partition_point(first => first <= row) - 1
+  segment = @segments[number]
+  segment.cell(segment.spots[row - @first_rows[number]])
 }
 
 // Returns all of the cells, in the order of their rows.
-pub fn Grid.cells(self) -> List<Cell> { List.filled_by(@size(), row => @cell(row)) }
+pub fn Grid.cells(self) -> List<Cell> {
+  var cells = List<Cell>()
+  cells.reserve_exact(@size)
+  for segment in @segments {
+    for spot in segment.spots { cells.push(segment.cell(spot)) }
+  }
+
+  cells
+}
 
 // Returns none if the cell isn't occupied, as one that's out of range never is.
-pub fn Grid.row_of(self, cell: Cell) -> Int? {
-  claim if not cell.is_in_range() { result is none }
+pub inline fn Grid.row_of(self, cell: Cell) -> Int? {
+  tested claim if not cell.is_in_range() { result is none }
 
   place = try place_of(cell)
-  brick = @bricks[try @table.find(place.key)]
-  if brick.has(place.bit) { Int(@rows[brick.position(place.bit)]) } else { none }
+  block = @blocks[try @table.find(place.key)]
+  Int(@rows[Int(block.base) + try block.position(@slabs, place.bit)])
 }
 
 // Returns the grid of the coarse cells that cover this one's, in the order that they first come up.
 pub fn Grid.coarsened(self, stride: Stride) -> Grid {
-  var builder = Builder {}
-  for row in 0..@size() { builder.add(coarse_place(@cell(row), stride)) }
-  builder.finish()
+  merged(parallel.map(@segments, segment => segment.survey_coarse(stride)))
 }
 
-inline fn coarse_place(cell: Cell, stride: Stride) -> Place {
-  place_of(cell.coarsened(stride)) else panic("coarsening keeps a cell in range")
+// Returns how far a cell's row is from the block's base, or none if it isn't occupied.
+inline fn Block.position(self, slabs: [Slab], bit: Bit) -> Int? {
+  if not has(@occupied, bit >> 6) { return none }
+  slab = slabs[@slab_number(bit >> 6)]
+  if has(slab.mask, bit & 63) { slab.position(bit & 63) } else { none }
 }
 
-inline fn Brick.has(self, bit: Bit) -> Bool { (@mask >> bit) & 1 == 1 }
+inline fn Block.slab_number(self, slab: Flag) -> Int { Int(@first_slab) + rank(@occupied, slab) }
 
-// Returns where an occupied cell's row is in Grid.rows.
-inline fn Brick.position(self, bit: Bit) -> Int {
-  Int(@first) + (@mask & ((u64(1) << bit) - 1)).count_ones()
-}
+inline fn Slab.position(self, bit: Flag) -> Int { Int(@first) + rank(@mask, bit) }
 
-// A grid that's still being given cells. Rows can't be laid out until every mask is complete.
-type Builder { table: Table = Table.new(), bricks: List<Brick> = [], spots: List<Spot> = [] }
-  tested claim is_consistent(@table, @bricks, @spots)
+inline fn has(mask: u64, flag: Flag) -> Bool { (mask >> flag) & 1 == 1 }
 
-inline fn Builder.add(edit self, place: Place) {
-  number = @table.add(place.key)
-  if number == @bricks.size { @bricks.push(Brick { key: place.key, mask: 0, first: 0 }) }
-  edit brick = @bricks[number]
-  if not brick.has(place.bit) {
-    brick.mask |= u64(1) << place.bit
-    @spots.push(Spot { brick: number, bit: u8(place.bit) })
-  }
-}
-
-simd fn Builder.finish(take self) -> Grid {
-  var total = 0
-  for edit brick in @bricks {
-    brick.first = u32(total)
-    total += brick.mask.count_ones()
-  }
-
-  var rows = List.filled(total, u32(0))
-  for row, spot in @spots { rows[@bricks[spot.brick].position(spot.bit)] = u32(row) }
-  Grid { table: @table, bricks: @bricks, rows, spots: @spots }
-}
+// Returns how many of a mask's bits come before this one.
+inline fn rank(mask: u64, flag: Flag) -> Int { (mask & ((u64(1) << flag) - 1)).count_ones() }

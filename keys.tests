@@ -1,8 +1,8 @@
 import ./cells { max_coordinate, max_scan }
 
 test "the layout, worked by hand" {
-  expect place_of(Cell { scan: 7, x: 0, y: -1, z: 6 })
-    == Place { key: 0x0007_8000_7fff_8001, bit: 0b00_11_10 }
+  expect place_of(Cell { scan: 7, x: 0, y: -1, z: 22 })
+    == Place { key: (7 << 42) | (0x2000 << 28) | (0x1fff << 14) | 0x2001, bit: 0x0f6 }
 }
 
 test "the corners of the range use the first key and the last" {
@@ -10,7 +10,7 @@ test "the corners of the range use the first key and the last" {
   high = max_coordinate
   expect place_of(Cell { x: low, y: low, z: low }) == Place { key: 0, bit: 0 }
   expect place_of(Cell { scan: max_scan, x: high, y: high, z: high })
-    == Place { key: u64.max_value(), bit: 63 }
+    == Place { key: (1 << 58) - 1, bit: 4095 }
 }
 
 test "a cell that's out of range has no place" {

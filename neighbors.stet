@@ -1,7 +1,7 @@
 // The gather and scatter lists of a window.
 
 import ./cells { Cell, Offset, Stride }
-import ./grid { Grid, Pairs, search, search_strided }
+import ./grid { Grid, Pairs, search }
 import ./windows { Window }
 
 // For the window's offset number k, the input in row gather(k)[i] feeds the output in row
@@ -34,7 +34,7 @@ pub fn NeighborMap.within(grid: Grid, window: Window) -> NeighborMap {
     sources.push(Source { index, is_mirrored })
   }
 
-  found = search(grid, grid, searched.keys())
+  found = search(grid, grid, searched.keys(), Stride(1))
   NeighborMap {
     input_size: grid.size(),
     output_size: grid.size(),
@@ -54,7 +54,7 @@ pub fn NeighborMap.between(
   tested claim result.stays_in_scans(inputs, outputs)
   tested claim result.has_only_neighbors(inputs, outputs, window, stride)
 
-  found = search_strided(inputs, outputs, window.offsets, stride)
+  found = search(inputs, outputs, window.offsets, stride)
   NeighborMap {
     input_size: inputs.size(),
     output_size: outputs.size(),

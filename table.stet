@@ -1,50 +1,61 @@
 // A flat hash table that numbers 64-bit keys in the order that they're added. It uses linear
-// probing, and is kept at most half full, since most probes are for bricks that aren't there.
+// probing. A slot holds just a number, so there can be enough of them that a probe seldom needs a
+// second one, which the processor would have no way to predict.
 
-// Every key is a possible brick, so it's the number that marks a slot as vacant.
+import hint
+
 const vacant = u32.max_value()
 
-type Slot { key: u64 = 0, number: u32 = vacant }
+// The least that there are for each key.
+const slots_per_key = 4
 
-pub type Table { slots: List<Slot>, pub readonly size: Size } where slots.size.is_power_of_two()
+pub type Table { slots: List<u32>, pub readonly keys: List<u64> } where slots.size.is_power_of_two()
   // A probe always reaches a vacant slot, and so ends. It finds each key that's there.
-  tested claim @slots.count(slot => slot.number != vacant) == @size
-    and @size * 2 <= @slots.size
-    and every at, slot in @slots { slot.number == vacant or probe(@slots, slot.key) == at }
+  tested claim @slots.count(number => number != vacant) == @keys.size
+    and @keys.size * 2 <= @slots.size
+    and every number, key in @keys { @slots[probe(@slots, @keys, key)] == u32(number) }
 
-pub fn Table.new() -> Table { Table { slots: List.filled(8, Slot {}), size: 0 } }
+// It grows if it's given more keys than `room`.
+pub fn Table.new(room: Size = 0) -> Table {
+  Table {
+    slots: List.filled(1 << (max(room, 2) * slots_per_key - 1).bit_width(), vacant),
+    keys: [],
+  }
+}
 
 pub inline fn Table.find(self, key: u64) -> u32? {
-  number = @slots[probe(@slots, key)].number
-  if number == vacant { none } else { number }
+  var at = home(key, @slots.size)
+  loop {
+    number = @slots[at]
+    if (try @keys.get(number)) == key { return number }
+    at = (at + 1) & (@slots.size - 1)
+  }
 }
 
 // Returns the key's number. A new key gets the next one, counting from 0.
-pub inline fn Table.add(edit self, key: u64) -> u32 {
-  at = probe(@slots, key)
-  if @slots[at].number != vacant { return @slots[at].number }
-  if @size >= vacant { panic("a grid has no more keys than rows") }
+pub inline fn Table.add(edit self, key: u64) -> u32 { @find(key) else @add_new(key) }
 
-  number = u32(@size)
-  @slots[at] = Slot { key, number }
-  @size += 1
-  if @size * 2 > @slots.size { @slots = doubled(@slots) }
+fn Table.add_new(edit self, key: u64) -> u32 {
+  hint.no_inline()
+  if @keys.size >= vacant { panic("a grid has no more keys than rows") }
+
+  number = u32(@keys.size)
+  @slots[probe(@slots, @keys, key)] = number
+  @keys.push(key)
+  if @keys.size * slots_per_key > @slots.size { @slots = slots_for(@keys, @slots.size * 2) }
   number
 }
 
-fn doubled(slots: [Slot]) -> List<Slot> {
-  var larger = List.filled(slots.size * 2, Slot {})
-  for slot in slots {
-    if slot.number != vacant { larger[probe(larger, slot.key)] = slot }
-  }
-
-  larger
+fn slots_for(keys: [u64], count: Size) -> List<u32> {
+  var slots = List.filled(count, vacant)
+  for number, key in keys { slots[probe(slots, keys, key)] = u32(number) }
+  slots
 }
 
 // Returns the slot that has the key, or else the vacant one where it belongs.
-inline fn probe(slots: [Slot], key: u64) -> Size {
+inline fn probe(slots: [u32], keys: [u64], key: u64) -> Size {
   var at = home(key, slots.size)
-  while slots[at].number != vacant and slots[at].key != key { at = (at + 1) & (slots.size - 1) }
+  while slots[at] != vacant and keys[slots[at]] != key { at = (at + 1) & (slots.size - 1) }
   at
 }
 

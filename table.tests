@@ -27,9 +27,11 @@ test "keys in a regular pattern survive growth, and stay near their home slots" 
   for n in 0..count {
     key = u64(n) * step
     expect table.find(key) == u32(n)
-    distance += (probe(table.slots, key) - home(key, table.slots.size)).floor_mod(table.slots.size)
+    distance += (probe(table.slots, table.keys, key) - home(key, table.slots.size)).floor_mod(
+      table.slots.size
+    )
   }
 
-  // Random keys would be half a slot away on average.
-  expect distance < count
+  // Random keys would be a sixth of a slot away on average.
+  expect distance < count / 3
 }

@@ -16,8 +16,8 @@ test "a grid agrees with a plain list" (cloud: Cloud, others: Cloud) {
   for cell in model + others.cells() { expect grid.row_of(cell) == model.find(cell) }
 }
 
-test "full bricks keep each of their cells" {
-  cells = solid_cube(-5, 10).reversed()
+test "a full block keeps each of its cells" {
+  cells = solid_cube(-1, 17).reversed()
   expect Grid(cells).cells() == cells
 }
 

@@ -107,9 +107,8 @@ test "the largest strides and offsets match the plain version" {
 
 test "symmetry saves probes" {
   grid = Grid(solid_cube(0, 8))
-  bricks = 8
-  expect NeighborMap.between(grid, grid, Window.cube(3)).probes == 27 * bricks
-  expect NeighborMap.within(grid, Window.cube(3)).probes == 18 * bricks
+  expect NeighborMap.between(grid, grid, Window.cube(3)).probes == 27 * grid.size()
+  expect NeighborMap.within(grid, Window.cube(3)).probes == 14 * grid.size()
 }
 
 test "an empty grid has empty lists, and an empty window has none" {

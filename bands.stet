@@ -5,7 +5,7 @@
 
 import parallel
 import ./neighbors { NeighborMap }
-import ./vectors { lanes, load, mask_of, store_chosen }
+import ./vectors { kept_count, lanes, load, mask_of, store_without }
 
 const stretch_size = 256
 
@@ -84,10 +84,10 @@ simd fn Batch.add(edit self, inputs: [u32], outputs: [u32], first_row: u32, heig
   while at + lanes <= outputs.size {
     var rows = load(outputs, at)
     for lane in 0..lanes { rows[lane] -%= first_row }
-    mask = mask_of(lane => rows[lane] < height)
-    store_chosen(load(inputs, at), mask, edit @inputs, size)
-    store_chosen(rows, mask, edit @outputs, size)
-    size += mask.count_ones()
+    dropped = mask_of(lane => rows[lane] >= height)
+    store_without(load(inputs, at), dropped, edit @inputs, size)
+    store_without(rows, dropped, edit @outputs, size)
+    size += kept_count(dropped)
     at += lanes
   }
 

@@ -1,7 +1,7 @@
 // The gather and scatter lists of a window.
 
 import ./cells { Cell, Offset, Stride }
-import ./grid { Grid, Pairs, search }
+import ./grid { Found, Grid, search }
 import ./windows { Window }
 
 // For the window's offset number k, the input in row gather(k)[i] feeds the output in row
@@ -10,12 +10,12 @@ pub type NeighborMap {
   pub readonly input_size: Size,
   pub readonly output_size: Size,
   pub readonly probes: Int,  // How many times the search looked for a key.
-  pairs: List<Pairs>,
+  lists: List<List<u32>>,
   sources: List<Source>,  // One for each offset.
 }
 
-// Which of the pairs an offset uses, and whether it swaps their inputs and outputs.
-type Source { index: Int, is_mirrored: Bool = false }
+// Which of the lists an offset uses.
+type Source { gather: Int, scatter: Int }
 
 // Gives the same pairs as `between(grid, grid, window)`, with fewer probes and less memory.
 //
@@ -26,22 +26,37 @@ pub fn NeighborMap.within(grid: Grid, window: Window) -> NeighborMap {
   tested claim result.stays_in_scans(grid, grid)
   tested claim result.has_only_neighbors(grid, grid, window, Stride(1))
 
-  var searched = Map<Offset, Int>(), sources = List<Source>()
+  var searched = Map<Offset, Int>()
   for offset in window.offsets {
-    is_mirrored = (offset.x, offset.y, offset.z) < (0, 0, 0)
-    forward = if is_mirrored { Offset { x: -offset.x, y: -offset.y, z: -offset.z } } else { offset }
-    index = searched.get_or_insert(forward, searched.size)
-    sources.push(Source { index, is_mirrored })
+    if offset != center { _ = searched.get_or_insert(forward(offset), searched.size) }
   }
 
-  found = search(grid, grid, searched.keys(), Stride(1))
-  NeighborMap {
+  Found { lists, probes } = take search(grid, grid, searched.keys(), Stride(1))
+  var map = NeighborMap {
     input_size: grid.size(),
     output_size: grid.size(),
-    probes: found.probes,
-    pairs: found.pairs,
-    sources,
+    probes,
+    lists,
+    sources: [],
   }
+
+  // Each cell is its own neighbor at the center, which needs no search and only one list.
+  if window.offsets.has(center) { map.lists.push(List.filled_by(grid.size(), row => u32(row))) }
+  map.sources = window.offsets.map(offset => match searched.get(forward(offset)) {
+    none => Source { gather: 2 * searched.size, scatter: 2 * searched.size }
+    some(n) if offset == forward(offset) => Source { gather: 2 * n, scatter: 2 * n + 1 }
+    some(n) => Source { gather: 2 * n + 1, scatter: 2 * n }
+  })
+
+  map
+}
+
+const center = Offset { x: 0, y: 0, z: 0 }
+
+// Returns the offset or its opposite, whichever points forward.
+fn forward(offset: Offset) -> Offset {
+  if (offset.x, offset.y, offset.z) >= (0, 0, 0) { return offset }
+  Offset { x: -offset.x, y: -offset.y, z: -offset.z }
 }
 
 // Pairs each output cell with the input cell at `output * stride + offset`, in the same scan.
@@ -59,32 +74,28 @@ pub fn NeighborMap.between(
     input_size: inputs.size(),
     output_size: outputs.size(),
     probes: found.probes,
-    pairs: found.pairs,
-    sources: List.filled_by(window.offsets.size, index => Source { index }),
+    lists: found.lists,
+    sources: List.filled_by(window.offsets.size, k => Source { gather: 2 * k, scatter: 2 * k + 1 }),
   }
 }
 
 pub fn NeighborMap.offset_count(self) -> Size { @sources.size }
 
 // The number of pairs for all of the offsets together.
-pub fn NeighborMap.pair_count(self) -> Int {
-  @sources.sum(source => @pairs[source.index].inputs.size)
-}
+pub fn NeighborMap.pair_count(self) -> Int { @sources.sum(source => @lists[source.gather].size) }
 
 // Returns the input rows to read for offset number k.
 pub fn NeighborMap.gather(self, k: Int) -> [u32] {
   require 0 <= k < @offset_count()
 
-  source = @sources[k]
-  if source.is_mirrored { @pairs[source.index].outputs } else { @pairs[source.index].inputs }
+  @lists[@sources[k].gather]
 }
 
 // Returns the output rows to add to for offset number k.
 pub fn NeighborMap.scatter(self, k: Int) -> [u32] {
   require 0 <= k < @offset_count()
 
-  source = @sources[k]
-  if source.is_mirrored { @pairs[source.index].inputs } else { @pairs[source.index].outputs }
+  @lists[@sources[k].scatter]
 }
 
 spec fn NeighborMap.stays_in_scans(self, inputs: Grid, outputs: Grid) -> Bool {

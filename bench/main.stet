@@ -52,7 +52,7 @@ fn measure(name: Str, points: [Cell]) {
 
   Console.print("{name}: {points.size} points")
   time("grid", () => Grid(points).size())
-  time("row_of", () => points.sum(point => grid.row_of(point) else 0))
+  time("row_of", () => points.map(point => grid.row_of(point) else 0).sum())
   time("cells", () => grid.cells().size)
   time("3x3x3 lists", () => NeighborMap.within(grid, window).pair_count())
   time("  without symmetry", () => NeighborMap.between(grid, grid, window).pair_count())

@@ -1,3 +1,4 @@
+import random
 import voxels {
   Cell, Grid, NeighborMap, Offset, Stride, Window, max_coordinate, max_distance, min_coordinate,
 }
@@ -86,6 +87,13 @@ test "the lists with a stride match the plain version" (
   expect pairs_in(map) == plain_pairs(fine.cells(), coarse.cells(), shape.window(), by.stride())
 }
 
+test "so do the lists at a stride of 2, which has its own code" (cloud: Cloud, shape: Shape) {
+  fine = Grid(cloud.cells())
+  coarse = Grid(cloud.cells() + fine.coarsened(Stride(2)).cells())
+  map = NeighborMap.between(fine, coarse, shape.window(), Stride(2))
+  expect pairs_in(map) == plain_pairs(fine.cells(), coarse.cells(), shape.window(), Stride(2))
+}
+
 test "a block pairs each fine cell with just its coarse cell" (cloud: Cloud, by: SmallStride) {
   stride = by.stride()
   fine = Grid(cloud.cells())
@@ -106,9 +114,35 @@ test "the largest strides and offsets match the plain version" {
 }
 
 test "symmetry saves probes" {
-  grid = Grid(solid_cube(0, 8))
-  expect NeighborMap.between(grid, grid, Window.cube(3)).probes == 27 * grid.size()
-  expect NeighborMap.within(grid, Window.cube(3)).probes == 14 * grid.size()
+  grid = Grid(solid_cube(-3, 6))
+  blocks = 8
+  expect NeighborMap.between(grid, grid, Window.cube(3)).probes == 27 * blocks
+  expect NeighborMap.within(grid, Window.cube(3)).probes == 18 * blocks
+}
+
+// Returns enough cells for a window to be shared among threads, in enough blocks to be sampled.
+// They lie near a sloping sheet, so that some blocks have many and some have few.
+fn sheet(seed: Int) -> List<Cell> {
+  var rng = random.new(seed)
+  List.filled_by(1500, _ => {
+    (a, b) = (rng.between(-70, 70), rng.between(-9, 9))
+    [at(a, b, a / 3), at(b / 3, a, b), at(b, b / 2 + rng.below(2), a)][rng.below(3)]
+  })
+}
+
+test "the lists of a larger cloud match the plain version" {
+  window = each(Window.cube(3), Window.box(2, 1, 7), Window.box(3, 3, 1).dilated(17))
+  fine = Grid(sheet(1))
+  expect pairs_in(NeighborMap.within(fine, window))
+    == plain_pairs(fine.cells(), fine.cells(), window)
+}
+
+test "so do its lists with a stride, onto its own coarse cells or others" {
+  stride = each(Stride(1), Stride(2), Stride { x: 3, y: 2, z: 1 })
+  fine = Grid(sheet(1))
+  coarse = Grid(sheet(each(1, 2))).coarsened(stride)
+  expect pairs_in(NeighborMap.between(fine, coarse, Window.cube(3), stride))
+    == plain_pairs(fine.cells(), coarse.cells(), Window.cube(3), stride)
 }
 
 test "an empty grid has empty lists, and an empty window has none" {

@@ -4,7 +4,7 @@ part merging, search
 
 import parallel
 import ./cells { Cell, Stride }
-import ./keys { Bit, place_of }
+import ./keys { Flag, flag_of, place_of, slab_of }
 import ./segments { Segment, survey_cells }
 import ./table { Table }
 
@@ -29,20 +29,20 @@ Refused is Shown {
 // A list is cut into segments of about this many cells, for threads to share.
 const segment_size = 40_000
 
-// One of a mask's 64 bits.
-type Flag = Int where 0 <= it < 64
+// How many cells ahead of their use rows are fetched into the cache.
+const lead = 24_000
 
 // A block that has at least one cell.
 type Block {
   occupied: u64 = 0,  // Which of its slabs have any. Those are together in Grid.slabs, in order.
-  first_slab: u32 = 0,
+  slab_end: u32 = 0,
   owner: u32,     // The first segment that reached it.
   base: u32 = 0,  // Where the cells of that segment's blocks start in Grid.rows.
 }
 
-// 1 x 4 x 16 cells. The rows of the occupied ones are together, in the order of their bits, from
-// `first` places after the block's base.
-type Slab { mask: u64 = 0, first: u32 = 0 }
+// 4 x 1 x 16 cells. The rows of the occupied ones are together, in the order of their bits, and
+// stop `end` places after the block's base.
+type Slab { mask: u64 = 0, end: u32 = 0 }
 
 // The lists of rows and bits end with some spares, so that a whole vector can be read anywhere.
 pub type Grid {
@@ -54,15 +54,14 @@ pub type Grid {
   segments: List<Segment>,  // The cells in the order of their rows.
   first_rows: List<Int>,    // For each segment, and then the end.
   size: Size,
-}
+} where blocks.size == table.keys.size
   // The table and the masks lead to each cell's row, and to nothing else.
-  tested claim @table.keys.size == @blocks.size
-    and @slabs.sum(slab => slab.mask.count_ones()) == @size
+  tested claim @slabs.sum(slab => slab.mask.count_ones()) == @size
     and @segments.sum(segment => segment.spots.size) == @size
     and every number, segment in @segments {
       every i, spot in segment.spots {
         @table.find(segment.keys[spot >> 12]).map(found => @blocks[found]) is some(block)
-          and block.position(@slabs, Int(spot & 4095)) is some(position)
+          and block.position(@slabs, Int((spot >> 6) & 63), Int(spot & 63)) is some(position)
           and @rows[block.base + position] == @first_rows[number] + i
           and @bits[block.owner][position] == spot & 4095
       }
@@ -124,7 +123,14 @@ pub inline fn Grid.row_of(self, cell: Cell) -> Int? {
 
   place = try place_of(cell)
   block = @blocks[try @table.find(place.key)]
-  Int(@rows[Int(block.base) + try block.position(@slabs, place.bit)])
+  slab = slab_of(cell)
+  at = Int(block.base) + try block.position(@slabs, slab, flag_of(cell))
+
+  // Points are usually looked up in the order that the grid was made from, which is also roughly
+  // the order of its blocks. So this fetches what will be wanted about a band of blocks later.
+  @slabs.prefetch(block.slab_number(slab) + lead / 6)
+  @rows.prefetch(at + lead)
+  Int(@rows[at])
 }
 
 // Returns the grid of the coarse cells that cover this one's, in the order that they first come up.
@@ -133,17 +139,19 @@ pub fn Grid.coarsened(self, stride: Stride) -> Grid {
 }
 
 // Returns how far a cell's row is from the block's base, or none if it isn't occupied.
-inline fn Block.position(self, slabs: [Slab], bit: Bit) -> Int? {
-  if not has(@occupied, bit >> 6) { return none }
-  slab = slabs[@slab_number(bit >> 6)]
-  if has(slab.mask, bit & 63) { slab.position(bit & 63) } else { none }
+inline fn Block.position(self, slabs: [Slab], slab: Flag, flag: Flag) -> Int? {
+  if not has(@occupied, slab) { return none }
+  found = slabs[@slab_number(slab)]
+  if has(found.mask, flag) { found.position(flag) } else { none }
 }
 
-inline fn Block.slab_number(self, slab: Flag) -> Int { Int(@first_slab) + rank(@occupied, slab) }
+inline fn Block.slab_number(self, slab: Flag) -> Int {
+  Int(@slab_end) - count_from(@occupied, slab)
+}
 
-inline fn Slab.position(self, bit: Flag) -> Int { Int(@first) + rank(@mask, bit) }
+inline fn Slab.position(self, flag: Flag) -> Int { Int(@end) - count_from(@mask, flag) }
 
 inline fn has(mask: u64, flag: Flag) -> Bool { (mask >> flag) & 1 == 1 }
 
-// Returns how many of a mask's bits come before this one.
-inline fn rank(mask: u64, flag: Flag) -> Int { (mask & ((u64(1) << flag) - 1)).count_ones() }
+// Counting back from the end shares its shift with `has`.
+inline fn count_from(mask: u64, flag: Flag) -> Int { (mask >> flag).count_ones() }

@@ -4,7 +4,9 @@
 // is named by its block's key and its bit among the block's 4,096:
 //
 //   key   scan in 16 bits, then x, y and z in 14 each. They count blocks from the lowest corner
-//   bit   x, y and z, in 4 bits each. They count cells from the block's lowest corner
+//   bit   y, x and z, in 4 bits each. They count cells from the block's lowest corner
+//
+// A camera's pixels come in lines along x, so putting y first keeps each line's cells together.
 
 must not panic
 
@@ -14,6 +16,9 @@ pub const side = 16
 
 pub type Key = u64 where it < 1 << 58
 pub type Bit = Int where 0 <= it < 4096
+
+// One of a mask's 64 bits.
+pub type Flag = Int where 0 <= it < 64
 
 // Where a cell is kept.
 pub data Place { key: Key, bit: Bit }
@@ -46,7 +51,16 @@ pub inline fn key_bits(cell: Cell) -> u64 {
     | (from_corner(cell.z) >> 4)
 }
 
-pub inline fn bit_of(cell: Cell) -> Bit { (cell.x & 15) * 256 + (cell.y & 15) * 16 + (cell.z & 15) }
+pub inline fn bit_of(cell: Cell) -> Bit { (cell.y & 15) * 256 + (cell.x & 15) * 16 + (cell.z & 15) }
+
+// These two are the top and bottom halves of a cell's bit.
+pub inline fn slab_of(cell: Cell) -> Flag {
+  Int(((u64.wrap(cell.y) <<% 2) | ((u64.wrap(cell.x) >> 2) & 3)) & 63)
+}
+
+pub inline fn flag_of(cell: Cell) -> Flag {
+  Int(((u64.wrap(cell.x) <<% 4) | (u64.wrap(cell.z) & 15)) & 63)
+}
 
 // A coordinate that's below the range comes out far above it, so that one test finds both.
 inline fn from_corner(n: Int) -> u64 { u64.wrap(n) +% u64(-min_coordinate) }
@@ -56,8 +70,8 @@ pub inline fn Place.cell(self) -> Cell {
 
   Cell {
     scan: Int(@key >> 42),
-    x: min_coordinate + Int((@key >> 28) & 0x3fff) * side + (@bit >> 8),
-    y: min_coordinate + Int((@key >> 14) & 0x3fff) * side + ((@bit >> 4) & 15),
+    x: min_coordinate + Int((@key >> 28) & 0x3fff) * side + ((@bit >> 4) & 15),
+    y: min_coordinate + Int((@key >> 14) & 0x3fff) * side + (@bit >> 8),
     z: min_coordinate + Int(@key & 0x3fff) * side + (@bit & 15),
   }
 }

@@ -2,7 +2,7 @@ import ./cells { max_coordinate, max_scan }
 
 test "the layout, worked by hand" {
   expect place_of(Cell { scan: 7, x: 0, y: -1, z: 22 })
-    == Place { key: (7 << 42) | (0x2000 << 28) | (0x1fff << 14) | 0x2001, bit: 0x0f6 }
+    == Place { key: (7 << 42) | (0x2000 << 28) | (0x1fff << 14) | 0x2001, bit: 0xf06 }
 }
 
 test "the corners of the range use the first key and the last" {

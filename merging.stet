@@ -15,8 +15,8 @@ type Visit {
   segment: u32,
   number: u32,  // The block's number in the grid.
   occupied: u64,
-  first_mask: u32,    // Where its masks are in the survey.
-  first_reply: Size,  // For a guest, where the owner says which of those cells are new.
+  first_mask: u32,  // Where its masks are in the survey.
+  reply_end: Size,  // For a guest, where its masks end in the owner's Replies.
 }
 
 // Which segments reach which blocks.
@@ -94,19 +94,19 @@ fn Plan.new(surveys: [Survey]) -> Plan {
       edit block = plan.blocks[number]
       block.occupied |= occupied
 
-      first_reply = reply_sizes[block.owner]
+      reply_end = reply_sizes[block.owner] + occupied.count_ones()
       visits.push(Visit {
         segment: u32(segment),
         number,
         occupied,
         first_mask: u32(first_mask),
-        first_reply,
+        reply_end,
       })
 
       first_mask += occupied.count_ones()
       if block.owner != segment {
         plan.guests[block.owner].push(visits[i])
-        reply_sizes[block.owner] += occupied.count_ones()
+        reply_sizes[block.owner] = reply_end
       }
     }
 
@@ -116,8 +116,8 @@ fn Plan.new(surveys: [Survey]) -> Plan {
 
   var slab_count = 0
   for edit block in plan.blocks {
-    block.first_slab = u32(slab_count)
     slab_count += block.occupied.count_ones()
+    block.slab_end = u32(slab_count)
   }
 
   plan
@@ -126,7 +126,7 @@ fn Plan.new(surveys: [Survey]) -> Plan {
 // Returns how many slabs the blocks before this one have.
 fn Plan.first_slab(self, number: Int) -> Int {
   before = @blocks.get(number - 1) else return 0
-  Int(before.first_slab) + before.occupied.count_ones()
+  before.slab_end
 }
 
 // Combines the masks of an owner and its guests. The slabs are just those of its own blocks.
@@ -154,8 +154,8 @@ simd fn Plan.fill_slabs(self, surveys: [Survey], owner: Int, edit slabs: [Slab])
 
   var size = 0
   for edit slab in slabs {
-    slab.first = u32(size)
     size += slab.mask.count_ones()
+    slab.end = u32(size)
   }
 
   Replies { masks, repeats, size }
@@ -201,7 +201,7 @@ simd fn Plan.fill_rows(
       bits[position] = bit
     } else {
       visit = visits[spot >> 12]
-      fresh = replies[block.owner].masks[visit.first_reply + rank(visit.occupied, slab)]
+      fresh = replies[block.owner].masks[visit.reply_end - count_from(visit.occupied, slab)]
       if not has(fresh, flag) { continue }
       strays.push(Stray { owner: block.owner, position: u32(position), row, bit })
     }

@@ -51,7 +51,7 @@ simd fn add_halved(
     var keys = [u32(0); lanes]
     for lane in 0..lanes {
       bit = u32(part[lane])
-      keys[lane] = ((bit >> 6) & 4) | ((bit >> 3) & 2) | (bit & 1)
+      keys[lane] = ((bit >> 2) & 4) | ((bit >> 7) & 2) | (bit & 1)
     }
 
     (positions, own_rows) = (positions_of(bits, at, origin, 1), load(rows, at))

@@ -205,14 +205,14 @@ inline fn Search.fill_tile(self, family: Int, first: Cell, last: Cell, edit prog
           continue
         }
 
-        (low_y, high_y) = (max(low.y - y, 0), min(high.y - y, side - 1))
-        slabs = slabs_within(max(low.x - x, 0), min(high.x - x, side - 1), low_y, high_y)
+        (low_x, high_x) = (max(low.x - x, 0), min(high.x - x, side - 1))
+        slabs = slabs_within(low_x, high_x, max(low.y - y, 0), min(high.y - y, side - 1))
         if block.occupied & slabs == 0 { continue }
         (bits, rows, size) = @outputs.cells_in(block, slabs)
         progress.tile.take_some(bits, rows, size, Clip {
           origin: i16(origin),
-          low_y: u8(low_y),
-          high_y: u8(high_y),
+          low_x: u8(low_x),
+          high_x: u8(high_x),
           low_z: u8(max(low.z - z, 0)),
           high_z: u8(min(high.z - z, side - 1)),
         })
@@ -229,16 +229,16 @@ inline fn plus(cell: Cell, offset: Offset) -> Cell {
 
 // Returns the mask of the slabs that reach into part of a block.
 inline fn slabs_within(low_x: Int, high_x: Int, low_y: Int, high_y: Int) -> u64 {
-  by_x = (u64.max_value() <<% (4 * low_x)) & (u64.max_value() >> (60 - 4 * high_x))
-  by_y = u64((2 << (high_y >> 2)) - (1 << (low_y >> 2))) * 0x1111_1111_1111_1111
+  by_y = (u64.max_value() <<% (4 * low_y)) & (u64.max_value() >> (60 - 4 * high_y))
+  by_x = u64((2 << (high_x >> 2)) - (1 << (low_x >> 2))) * 0x1111_1111_1111_1111
   by_x & by_y
 }
 
 // Returns the bits and rows of a block's cells, from the first of some slabs to the last, and how
 // many those are. The lists go on past that. At least one of the slabs has to be occupied.
 inline fn Grid.cells_in(self, block: Block, slabs: u64) -> ([u16], [u32], Size) {
-  first = @slabs[block.slab_number((block.occupied & slabs).trailing_zeros())]
-  last = @slabs[block.slab_number((block.occupied & slabs).bit_width() - 1)]
-  size = Int(last.first - first.first) + last.mask.count_ones()
-  (@bits[block.owner][first.first..], @rows[Int(block.base) + first.first..], size)
+  wanted = block.occupied & slabs
+  start = @slabs[block.slab_number(wanted.trailing_zeros())].position(0)
+  end = Int(@slabs[block.slab_number(wanted.bit_width() - 1)].end)
+  (@bits[block.owner][start..], @rows[Int(block.base) + start..], end - start)
 }

@@ -7,7 +7,7 @@ import hint
 const vacant = u32.max_value()
 
 // The least that there are for each key.
-const slots_per_key = 4
+const slots_per_key = 8
 
 pub type Table { slots: List<u32>, pub readonly keys: List<u64> } where slots.size.is_power_of_two()
   // A probe always reaches a vacant slot, and so ends. It finds each key that's there.
@@ -24,6 +24,8 @@ pub fn Table.new(room: Size = 0) -> Table {
 }
 
 pub inline fn Table.find(self, key: u64) -> u32? {
+  claim if result is some(number) { number < @keys.size }
+
   var at = home(key, @slots.size)
   loop {
     number = @slots[at]
@@ -59,10 +61,9 @@ inline fn probe(slots: [u32], keys: [u64], key: u64) -> Size {
   at
 }
 
-// Keys come in lines, planes and lattices, and a single multiplication crowds some of those into
-// a few slots. So the product's halves are folded together and multiplied again.
+// Keys come in lines, planes and lattices, and the top or bottom half of a product would crowd some
+// of those into a few slots. So the two are folded together.
 inline fn home(key: u64, slot_count: Size) -> Size {
   odd: u64 = 0x9e37_79b9_7f4a_7c15
-  mixed = ((key *% odd) ^ key.mul_high(odd)) *% odd
-  Int(mixed.mul_high(u64(slot_count)))
+  Int(((key *% odd) ^ key.mul_high(odd)) & u64(slot_count - 1))
 }

@@ -15,10 +15,10 @@ const vacant = u32.max_value()
 // No shift takes this position to a cell, so it can fill out a vector.
 pub const nowhere: u32 = volume
 
-pub inline fn position_of(x: Int, y: Int, z: Int) -> Int { (x * side + y) * side + z }
+pub inline fn position_of(x: Int, y: Int, z: Int) -> Int { (y * side + x) * side + z }
 
 pub fn coordinates_at(position: u32) -> (Int, Int, Int) {
-  (position / (side * side), position / side % side, position % side)
+  (position / side % side, position / (side * side), position % side)
 }
 
 // Returns the positions of some of a block's cells, if its lowest corner is at `origin`. With
@@ -28,8 +28,8 @@ pub inline fn positions_of(bits: [u16], at: Int, origin: u16, halving: Int = 0) 
   var positions = [u32(0); lanes]
   for lane in 0..lanes {
     bit = u32(part[lane])
-    (x, y, z) = (((bit >> 8) & 15) >> halving, ((bit >> 4) & 15) >> halving, (bit & 15) >> halving)
-    positions[lane] = u32(origin) + x * (side * side) + y * side + z
+    (y, x, z) = (((bit >> 8) & 15) >> halving, ((bit >> 4) & 15) >> halving, (bit & 15) >> halving)
+    positions[lane] = u32(origin) + y * (side * side) + x * side + z
   }
 
   positions
@@ -38,8 +38,8 @@ pub inline fn positions_of(bits: [u16], at: Int, origin: u16, halving: Int = 0) 
 // The part of a block that's wanted in a tile.
 pub data Clip {
   origin: i16,  // Where the block's lowest corner would be in the tile.
-  low_y: u8,
-  high_y: u8,
+  low_x: u8,
+  high_x: u8,
   low_z: u8,
   high_z: u8,
 }
@@ -86,10 +86,10 @@ pub simd fn Tile.take_some(edit self, bits: [u16], rows: [u32], size: Size, clip
     var found = [u32(0); lanes], slack = [i32(0); lanes]
     for lane in 0..lanes {
       bit = i32(part[lane])
-      (x, y, z) = (bit >> 8, (bit >> 4) & 15, bit & 15)
-      found[lane] = u32.wrap(x * (side * side) + y * side + z + i32(clip.origin))
-      slack[lane] = (y - i32(clip.low_y))
-        | (i32(clip.high_y) - y)
+      (y, x, z) = (bit >> 8, (bit >> 4) & 15, bit & 15)
+      found[lane] = u32.wrap(y * (side * side) + x * side + z + i32(clip.origin))
+      slack[lane] = (x - i32(clip.low_x))
+        | (i32(clip.high_x) - x)
         | (z - i32(clip.low_z))
         | (i32(clip.high_z) - z)
     }

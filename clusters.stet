@@ -5,28 +5,36 @@
 // Such an input feeds the output that's a fixed *shift* away from its own coarse cell.
 
 import ./cells { Cell, Offset, Stride }
+import ./keys { side }
 import ./table { Table }
-import ./tiles { margin, max_run, position_of }
+import ./tiles { Clip, margin, max_run, position_of }
 
 // Offsets whose shifts all fit in one tile.
 pub data Cluster {
-  low: Offset,  // The bounds of the shifts.
-  high: Offset,
-  corner: Offset,  // Where the tile starts, from the corner of the inputs' coarse block.
-  phases: Table,   // Numbers the phases that the offsets read, by their phase_key.
+  neighbors: List<Neighbor>,
+  phases: Table,  // Numbers the phases that the offsets read, by their phase_key.
   runs: List<Run>,
-  numbers: List<Int>,  // The offsets' numbers in the window, in the order of the runs.
+  members: List<Member>,  // In the order of the runs.
+}
+
+// A block of outputs that the inputs under a coarse block might feed.
+pub data Neighbor {
+  step: Offset,  // Where it is from the coarse block, counted in blocks.
+  slabs: u64,    // The slabs that have cells that are wanted.
+  fits: Bool,    // Whether the tile has room for all of it.
+  clip: Clip,
 }
 
 // Offsets in one phase whose shifts are next to each other along z.
 pub data Run {
   phase: u32,
   shift: Size,  // The first one's, as a distance in the tile.
-  first: Size,  // Where they start in Cluster.numbers.
+  first: Size,  // Where they start in Cluster.members.
   size: Size,
 }
 
-data Member { phase: u64, shift: Offset, number: Int }
+// An offset, with its phase_key and its number in the window.
+pub data Member { phase: u64, shift: Offset, number: Int }
 
 // Makes at least `wanted` clusters, if there are enough offsets to share out.
 pub fn clusters_of(offsets: [Offset], stride: Stride, wanted: Size) -> List<Cluster> {
@@ -94,16 +102,21 @@ fn cluster_of(members: [Member]) -> Cluster {
     z: Int(0).clamp(high.z - margin, low.z),
   }
 
-  var cluster = Cluster { low, high, corner, phases: Table(), runs: [], numbers: [] }
-  for Member { phase, shift, number } in members {
+  var cluster = Cluster {
+    neighbors: neighbors_of(low, high, corner),
+    phases: Table(),
+    runs: [],
+    members,
+  }
+
+  for first, Member { phase, shift, .. } in members {
     next = Run {
       phase: cluster.phases.add(phase),
       shift: position_of(shift.x - corner.x, shift.y - corner.y, shift.z - corner.z),
-      first: cluster.numbers.size,
+      first,
       size: 1,
     }
 
-    cluster.numbers.push(number)
     if edit cluster.runs.last() is some(run) and run.can_take(next) {
       run.size += 1
     } else {
@@ -112,6 +125,53 @@ fn cluster_of(members: [Member]) -> Cluster {
   }
 
   cluster
+}
+
+// Lists the blocks that a block's cells reach by the shifts from `low` to `high`.
+fn neighbors_of(low: Offset, high: Offset, corner: Offset) -> List<Neighbor> {
+  var neighbors = List<Neighbor>()
+  for y in reaches(low.y, high.y, corner.y) {
+    for x in reaches(low.x, high.x, corner.x) {
+      for z in reaches(low.z, high.z, corner.z) {
+        by_y = (u64.max_value() <<% (4 * y.low)) & (u64.max_value() >> (60 - 4 * y.high))
+        by_x = u64((2 << (x.high >> 2)) - (1 << (x.low >> 2))) * 0x1111_1111_1111_1111
+        fits = [x.origin, y.origin, z.origin].all(origin => 0 <= origin <= margin)
+        neighbors.push(Neighbor {
+          step: Offset { x: x.step, y: y.step, z: z.step },
+          slabs: by_x & by_y,
+          fits,
+          clip: Clip {
+            origin: i16(position_of(x.origin, y.origin, z.origin)),
+            low_x: u8(x.low),
+            high_x: u8(x.high),
+            low_z: u8(z.low),
+            high_z: u8(z.high),
+          },
+        })
+      }
+    }
+  }
+
+  neighbors
+}
+
+// A Neighbor along just one axis. Its cells from `low` to `high` are wanted, and its first would be
+// at `origin` in the tile.
+data Reach { step: Int, low: Int, high: Int, origin: Int }
+
+fn reaches(low: Int, high: Int, corner: Int) -> List<Reach> {
+  var found = List<Reach>()
+  for step in low.floor_div(side)..=high.ceil_div(side) {
+    start = step * side
+    found.push(Reach {
+      step,
+      low: max(low - start, 0),
+      high: min(high - start, 0) + side - 1,
+      origin: start - corner,
+    })
+  }
+
+  found
 }
 
 fn Run.can_take(self, next: Run) -> Bool {

@@ -10,7 +10,7 @@
 
 must not panic
 
-import ./cells { Cell, min_coordinate }
+import ./cells { Cell, Offset, min_coordinate }
 
 pub const side = 16
 
@@ -78,3 +78,24 @@ pub inline fn Place.cell(self) -> Cell {
 
 // Returns a block's lowest cell.
 pub inline fn corner_of(key: Key) -> Cell { Place { key, bit: 0 }.cell() }
+
+// Returns the key of the block that's `step` blocks away, or none if that's out of range. Adding to
+// the whole key would be quicker, but a carry could then reach the next axis or the next scan.
+pub inline fn moved(key: Key, step: Offset) -> Key? {
+  spec from = corner_of(key)
+  spec to = Cell {
+    scan: from.scan,
+    x: from.x + side * step.x,
+    y: from.y + side * step.y,
+    z: from.z + side * step.z,
+  }
+
+  tested claim (result is not none) == to.is_in_range()
+  tested claim if result is some(found) { corner_of(found) == to }
+
+  x = Int((key >> 28) & 0x3fff) + step.x
+  y = Int((key >> 14) & 0x3fff) + step.y
+  z = Int(key & 0x3fff) + step.z
+  if (x | y | z) >> 14 != 0 { return none }
+  ((key >> 42) << 42) | u64((x << 28) | (y << 14) | z)
+}

@@ -11,11 +11,11 @@
 part of grid
 
 import ./cells { Offset }
-import ./clusters { Cluster, clusters_of }
-import ./keys { corner_of, side }
+import ./clusters { Cluster, Member, clusters_of }
+import ./keys { corner_of, moved }
 import ./phases { add_inputs }
 import ./segments { coarse_place }
-import ./tiles { Clip, Tile, coordinates_at, margin, nowhere, position_of }
+import ./tiles { Tile, coordinates_at, nowhere }
 import ./vectors { Columns }
 
 // How many clusters a window is shared out among, unless the grid is tiny.
@@ -23,6 +23,13 @@ const shares = 4
 
 // One family in this many is searched beforehand, to find out how long the lists will be.
 const sample_step = 37
+
+// A family that needs no more lookups than this isn't worth a tile.
+const few_lookups = 24
+
+// Blocks are fetched this many families at a time, and this many blocks before their turn.
+const fetch_step = 16
+const fetch_lead = 192
 
 // Each offset has a list of input rows, and then a list of the output rows that they feed.
 internal data Found { lists: List<List<u32>>, probes: Int }
@@ -38,7 +45,7 @@ internal fn search(inputs: Grid, outputs: Grid, offsets: [Offset], stride: Strid
   var found = Found { lists: List.filled(2 * offsets.size, []), probes: 0 }
   for i, edit part in parts {
     found.probes += part.probes
-    for j, number in clusters[i].numbers {
+    for j, Member { number, .. } in clusters[i].members {
       found.lists[2 * number] = part.lists[2 * j].take()
       found.lists[2 * number + 1] = part.lists[2 * j + 1].take()
     }
@@ -100,7 +107,7 @@ fn Search.run(self) -> Found {
   var progress = Progress {
     tile: Tile(),
     phases: List.filled(@cluster.phases.keys.size, Columns {}),
-    pairs: List.filled(@cluster.numbers.size, Columns {}),
+    pairs: List.filled(@cluster.members.size, Columns {}),
   }
 
   // A list that grew as it went would be copied several times, and end up to twice too large.
@@ -114,7 +121,12 @@ fn Search.run(self) -> Found {
     }
   }
 
-  for family in 0..@families.keys.size { @add_family(family, edit progress) }
+  for first in 0..@families.keys.size by fetch_step {
+    end = min(first + fetch_step, @families.keys.size)
+    @inputs.fetch(@families.starts[first], @families.starts[end])
+    if @stride != Stride(1) { @outputs.fetch(first, end) }
+    for family in first..end { @add_family(family, edit progress) }
+  }
 
   var found = Found { lists: [], probes: progress.probes }
   for edit pairs in progress.pairs {
@@ -143,8 +155,33 @@ simd fn Search.add_family(self, family: Int, edit progress: Progress) {
     progress.cells += size
   }
 
-  (low, high) = bounds_of(progress.phases) else return
-  @fill_tile(family, low, high, edit progress)
+  count = progress.phases.sum(phase => phase.size)
+  if count * @cluster.members.size <= few_lookups * progress.phases.size {
+    @look_up_each(family, edit progress)
+  } else {
+    @pair_by_tile(family, edit progress)
+  }
+}
+
+inline fn Search.pair_by_tile(self, family: Int, edit progress: Progress) {
+  own = @families.keys[family]
+  later = @families.keys.get(family + 2) else own
+  for neighbor in @cluster.neighbors {
+    key = moved(own, neighbor.step) else continue
+
+    // This is the same neighbor of a later family, unless that's at an edge of the range.
+    @outputs.table.prefetch(key -% own +% later)
+    block = @output_block(key, family, edit progress.probes) else continue
+    if block.occupied & neighbor.slabs == 0 { continue }
+    (bits, rows, size) = @outputs.cells_in(block, neighbor.slabs)
+    if neighbor.fits {
+      progress.tile.take_all(bits, rows, size, u16(neighbor.clip.origin))
+    } else {
+      progress.tile.take_some(bits, rows, size, neighbor.clip)
+    }
+  }
+
+  progress.tile.fill()
   for edit phase in progress.phases {
     if phase.size > 0 { phase.left[phase.size..phase.size + lanes].fill(nowhere) }
   }
@@ -159,79 +196,59 @@ simd fn Search.add_family(self, family: Int, edit progress: Progress) {
   progress.tile.clear()
 }
 
-// Returns a box around the inputs, or none if there aren't any. A few inputs get a tight one, which
-// saves most of a sparse cloud's probes. Many would reach most sides of their block anyway.
-inline fn bounds_of(phases: [Columns]) -> (Cell, Cell)? {
-  count = phases.sum(phase => phase.size)
-  if count == 0 { return none }
-
-  var low = Cell { x: side - 1, y: side - 1, z: side - 1 }, high = Cell { x: 0, y: 0, z: 0 }
-  if count > 8 { return (high, low) }
-  for phase in phases {
-    for position in phase.left[..phase.size] {
-      (x, y, z) = coordinates_at(position)
-      low = Cell { x: min(low.x, x), y: min(low.y, y), z: min(low.z, z) }
-      high = Cell { x: max(high.x, x), y: max(high.y, y), z: max(high.z, z) }
-    }
-  }
-
-  (low, high)
-}
-
-// Lays out the outputs that inputs from `first` to `last` in the family's coarse block could feed.
-inline fn Search.fill_tile(self, family: Int, first: Cell, last: Cell, edit progress: Progress) {
+inline fn Search.look_up_each(self, family: Int, edit progress: Progress) {
   corner = corner_of(@families.keys[family])
-  (low, high) = (plus(first, @cluster.low), plus(last, @cluster.high))
-  for x in low.x & -side..=high.x by side {
-    for y in low.y & -side..=high.y by side {
-      for z in low.z & -side..=high.z by side {
-        place = place_of(Cell { ..corner, x: corner.x + x, y: corner.y + y, z: corner.z + z })
-          else continue
-        progress.probes += 1
-
-        // The outputs are usually the coarse blocks themselves, in the same order.
-        number = if @outputs.table.keys.get(family) == place.key {
-          family
-        } else {
-          Int(@outputs.table.find(place.key) else continue)
+  for run in @cluster.runs {
+    inputs = progress.phases[run.phase]
+    for i, position in inputs.left[..inputs.size] {
+      (x, y, z) = coordinates_at(position)
+      for k in run.first..run.first + run.size {
+        shift = @cluster.members[k].shift
+        cell = Cell {
+          ..corner,
+          x: corner.x + x + shift.x,
+          y: corner.y + y + shift.y,
+          z: corner.z + z + shift.z,
         }
 
-        block = @outputs.blocks[number]
-        (at_x, at_y, at_z) = (x - @cluster.corner.x, y - @cluster.corner.y, z - @cluster.corner.z)
-        origin = position_of(at_x, at_y, at_z)
-        if min(at_x, min(at_y, at_z)) >= 0 and max(at_x, max(at_y, at_z)) <= margin {
-          (bits, rows, size) = @outputs.cells_in(block, u64.max_value())
-          progress.tile.take_all(bits, rows, size, u16(origin))
-          continue
-        }
-
-        (low_x, high_x) = (max(low.x - x, 0), min(high.x - x, side - 1))
-        slabs = slabs_within(low_x, high_x, max(low.y - y, 0), min(high.y - y, side - 1))
-        if block.occupied & slabs == 0 { continue }
-        (bits, rows, size) = @outputs.cells_in(block, slabs)
-        progress.tile.take_some(bits, rows, size, Clip {
-          origin: i16(origin),
-          low_x: u8(low_x),
-          high_x: u8(high_x),
-          low_z: u8(max(low.z - z, 0)),
-          high_z: u8(min(high.z - z, side - 1)),
-        })
+        place = place_of(cell) else continue
+        block = @output_block(place.key, family, edit progress.probes) else continue
+        at = block.position(@outputs.slabs, slab_of(cell), flag_of(cell)) else continue
+        progress.pairs[k].add(inputs.right[i], @outputs.rows[Int(block.base) + at])
       }
     }
   }
-
-  progress.tile.fill()
 }
 
-inline fn plus(cell: Cell, offset: Offset) -> Cell {
-  Cell { x: cell.x + offset.x, y: cell.y + offset.y, z: cell.z + offset.z }
+inline fn Search.output_block(self, key: u64, family: Int, edit probes: Int) -> Block? {
+  probes += 1
+
+  // The outputs are usually the coarse blocks themselves, in the same order.
+  if @outputs.table.keys.get(family) == key { return @outputs.blocks[family] }
+  @outputs.blocks[try @outputs.table.find(key)]
 }
 
-// Returns the mask of the slabs that reach into part of a block.
-inline fn slabs_within(low_x: Int, high_x: Int, low_y: Int, high_y: Int) -> u64 {
-  by_y = (u64.max_value() <<% (4 * low_y)) & (u64.max_value() >> (60 - 4 * high_y))
-  by_x = u64((2 << (high_x >> 2)) - (1 << (low_x >> 2))) * 0x1111_1111_1111_1111
-  by_x & by_y
+// Starts to bring the cells of the blocks `fetch_lead` after these into the cache. Another core
+// made them, and a search would otherwise wait for each block as it first came up as a neighbor.
+fn Grid.fetch(self, from: Int, to: Int) {
+  start = if from == 0 { 0 } else { from + fetch_lead }
+  end = min(to + fetch_lead, @blocks.size)
+  if start >= end { return }
+
+  // These lead to the cells, so they're fetched a little earlier. Each step is about a cache line.
+  (first, last) = (@blocks[start], @blocks[end - 1])
+  for at in start..end + 2 * fetch_step by 2 { @blocks.prefetch(at) }
+  for at in start..end + 2 * fetch_step by 8 { @table.keys.prefetch(at) }
+  for at in first.slab_number(0)..2 * Int(last.slab_end) - first.slab_number(0) by 5 {
+    @slabs.prefetch(at)
+  }
+
+  (low, high) = (@slabs[first.slab_number(0)].position(0), Int(@slabs[last.slab_end - 1].end))
+  for at in Int(first.base) + low..Int(last.base) + high by 16 { @rows.prefetch(at) }
+  for owner in Int(first.owner)..=Int(last.owner) {
+    bits = @bits[owner][..if owner == last.owner { high } else { @bits[owner].size }]
+    for at in (if owner == first.owner { low } else { 0 })..bits.size by 32 { bits.prefetch(at) }
+  }
 }
 
 // Returns the bits and rows of a block's cells, from the first of some slabs to the last, and how

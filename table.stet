@@ -34,6 +34,9 @@ pub inline fn Table.find(self, key: u64) -> u32? {
   }
 }
 
+// Starts to bring a key's slot into the cache.
+pub inline fn Table.prefetch(self, key: u64) { @slots.prefetch(home(key, @slots.size)) }
+
 // Returns the key's number. A new key gets the next one, counting from 0.
 pub inline fn Table.add(edit self, key: u64) -> u32 { @find(key) else @add_new(key) }
 

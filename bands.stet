@@ -55,6 +55,13 @@ pub inline fn Bands.each_batch(
   stretches = @stretches[first_row / @height]
   var batch = Batch {}
   for i, stretch in stretches {
+    if stretches.get(i + 3) is some(later) {
+      for at in later.start..later.start + stretch_size by 16 {
+        map.gather(later.k).prefetch(at)
+        map.scatter(later.k).prefetch(at)
+      }
+    }
+
     batch.add(
       map.gather(stretch.k)[stretch.start..].first_items(stretch_size),
       map.scatter(stretch.k)[stretch.start..].first_items(stretch_size),

@@ -6,7 +6,7 @@ import ./matrices { Matrices, Tally, max_couples, settle }
 import ./neighbors { NeighborMap }
 
 // How many tallies a thread works on at a time. They should stay in its own cache.
-const band_tallies = 2048
+const band_tallies = 4096
 
 pub type Channels = Int where 1 <= it <= 1 << 32
 
@@ -71,6 +71,7 @@ fn Filter.add_sums(self, map: NeighborMap, features: [i16], edit sums: [Int]) {
   sums.parallel_chunks(bands.height * @output_channels, (start, edit band) => {
     var tallies = List.filled(band.size / @output_channels * matrices.groups, Tally {})
     var taken = 0  // The most couples that any tally has taken.
+    var is_first = true
     for first in 0..matrices.couples by max_couples {
       couples = min(matrices.couples - first, max_couples)
       var current = -1
@@ -78,8 +79,8 @@ fn Filter.add_sums(self, map: NeighborMap, features: [i16], edit sums: [Int]) {
         // No row is in an offset's list twice, so each offset adds to a tally at most once.
         if k != current {
           if taken + couples > max_couples {
-            settle(edit tallies, edit band, @output_channels)
-            taken = 0
+            settle(edit tallies, edit band, @output_channels, is_first)
+            (taken, is_first) = (0, false)
           }
 
           (current, taken) = (k, taken + couples)
@@ -89,6 +90,6 @@ fn Filter.add_sums(self, map: NeighborMap, features: [i16], edit sums: [Int]) {
       })
     }
 
-    settle(edit tallies, edit band, @output_channels)
+    settle(edit tallies, edit band, @output_channels, is_first)
   })
 }

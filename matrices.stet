@@ -134,6 +134,10 @@ inline fn Source.add_products(
   for at in 0..inputs.size by 4 {
     (a, b) = (@row(inputs[at]), @row(inputs[min(at + 1, last)]))
     (c, d) = (@row(inputs[min(at + 2, last)]), @row(inputs[min(at + 3, last)]))
+    if at + 20 <= inputs.size {
+      for r in 16..20 { @features.prefetch(Int(inputs[at + r]) * @couples * 2) }
+    }
+
     var sum_a = Tally {}, sum_b = Tally {}, sum_c = Tally {}, sum_d = Tally {}
     for i, strip in @strips {
       // These rule out overflow, which would take longer to test for than the products do.
@@ -185,8 +189,9 @@ inline fn Tally.add(edit self, other: Tally, has_estimates: Bool) {
 }
 
 // Adds the tallies to the sums that they stand for, and clears them. Each tally may have taken at
-// most max_couples couples.
-pub simd fn settle(edit tallies: [Tally], edit sums: [Int], output_channels: Size) {
+// most max_couples couples. The first time, the sums are zero and aren't read, since reading new
+// memory before it's written would have the system map it twice.
+pub simd fn settle(edit tallies: [Tally], edit sums: [Int], output_channels: Size, is_first: Bool) {
   rows = sums.size / output_channels
   for row in 0..rows {
     edit out = sums.chunk(row, output_channels)
@@ -198,7 +203,14 @@ pub simd fn settle(edit tallies: [Tally], edit sums: [Int], output_channels: Siz
         exact[lane] = Int(tally.estimates[lane]) * 256 + Int(error)
       }
 
-      for lane, edit sum in out[group * width..].first_items(width) { sum += exact[lane] }
+      edit part = out[group * width..].first_items(width)
+      if not is_first {
+        for lane, edit sum in part { sum += exact[lane] }
+      } else if part.size == width {
+        for lane in 0..width { part[lane] = exact[lane] }
+      } else {
+        for lane, edit sum in part { sum = exact[lane] }
+      }
     }
   }
 }

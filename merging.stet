@@ -189,27 +189,44 @@ simd fn Plan.fill_rows(
 
   visits = @visits[owner]
   blocks = visits.map(visit => @blocks[visit.number])
-  var spots = List.filled(segment.spots.size, u32(0)), count = 0
+  var spots = List<u32>(), count = 0
+  spots.reserve_exact(segment.spots.size)
   var bits = List.filled(rows.size + lanes, u16(0)), strays = List<Stray>()
-  for spot in segment.spots {
-    block = blocks[spot >> 12]
-    (slab, flag) = (Int((spot >> 6) & 63), Int(spot & 63))
-    position = slabs[block.slab_number(slab)].position(flag)
-    (row, bit) = (u32(first_row + count), u16(spot & 4095))
-    if block.owner == owner {
-      rows[position] = row
-      bits[position] = bit
-    } else {
-      visit = visits[spot >> 12]
+  var at = 0
+  while at < segment.spots.size {
+    // Whole runs of the segment's own cells go through a loop that does nothing else.
+    placed = place_own(segment.spots[at..], blocks, u32(owner), slabs, first_row + count, edit rows, edit bits)
+    spots.extend(segment.spots[at..at + placed])
+    (at, count) = (at + placed, count + placed)
+    while segment.spots.get(at) is some(spot) and blocks[spot >> 12].owner != owner {
+      (block, visit) = (blocks[spot >> 12], visits[spot >> 12])
+      (slab, flag) = (Int((spot >> 6) & 63), Int(spot & 63))
       fresh = replies[block.owner].masks[visit.reply_end - count_from(visit.occupied, slab)]
-      if not has(fresh, flag) { continue }
-      strays.push(Stray { owner: block.owner, position: u32(position), row, bit })
-    }
+      if has(fresh, flag) {
+        position = u32(slabs[block.slab_number(slab)].position(flag))
+        strays.push(Stray { owner: block.owner, position, row: u32(first_row + count), bit: u16(spot & 4095) })
+        spots.push(spot)
+        count += 1
+      }
 
-    spots[count] = spot
-    count += 1
+      at += 1
+    }
   }
 
-  spots.truncate(count)
   (Segment { keys: segment.keys, spots }, bits, strays)
+}
+
+// Places cells up to the first that's in another segment's block, and returns how many it placed.
+inline fn place_own(spots: [u32], blocks: [Block], owner: u32, slabs: [Slab], first_row: Size, edit rows: [u32], edit bits: [u16]) -> Size {
+  require bits.size >= rows.size, first_row + spots.size <= max_cells
+
+  for i, spot in spots {
+    block = blocks[spot >> 12]
+    if block.owner != owner { return i }
+    position = slabs[block.slab_number(Int((spot >> 6) & 63))].position(Int(spot & 63))
+    rows[position] = u32(first_row + i)
+    bits[position] = u16(spot & 4095)
+  }
+
+  spots.size
 }

@@ -55,6 +55,7 @@ pub simd fn survey_cells(cells: [Cell]) -> Survey? {
 
   var surveyor = Surveyor(cells.size)
   var keys = [u64(0); batch_size], spots = [u32(0); batch_size]
+  var done = 0
   for batch in cells.chunks(batch_size) {
     var excesses: u64 = 0
     for i in 0..batch.size {
@@ -64,7 +65,12 @@ pub simd fn survey_cells(cells: [Cell]) -> Survey? {
     }
 
     if excesses != 0 { return none }
-    for i in 0..batch.size { spots[i] |= surveyor.table.add(keys[i]) << 12 }
+    done += batch.size
+    for i in 0..batch.size {
+      cells.prefetch(done + i)
+      spots[i] |= surveyor.table.add(keys[i]) << 12
+    }
+
     surveyor.make_room()
     surveyor.add(spots[..batch.size])
   }

@@ -89,6 +89,7 @@ fn Plan.new(surveys: [Survey]) -> Plan {
     visits.reserve_exact(survey.occupied.size)
     plan.guests.push([])
     for i, occupied in survey.occupied {
+      if survey.segment.keys.get(i + 16) is some(later) { plan.table.prefetch(later) }
       number = plan.table.add(survey.segment.keys[i])
       if number == plan.blocks.size { plan.blocks.push(Block { owner: u32(segment) }) }
       edit block = plan.blocks[number]
@@ -195,7 +196,15 @@ simd fn Plan.fill_rows(
   var at = 0
   while at < segment.spots.size {
     // Whole runs of the segment's own cells go through a loop that does nothing else.
-    placed = place_own(segment.spots[at..], blocks, u32(owner), slabs, first_row + count, edit rows, edit bits)
+    placed = place_own(
+      segment.spots[at..],
+      blocks,
+      u32(owner),
+      slabs,
+      first_row + count,
+      edit rows,
+      edit bits,
+    )
     spots.extend(segment.spots[at..at + placed])
     (at, count) = (at + placed, count + placed)
     while segment.spots.get(at) is some(spot) and blocks[spot >> 12].owner != owner {
@@ -204,7 +213,13 @@ simd fn Plan.fill_rows(
       fresh = replies[block.owner].masks[visit.reply_end - count_from(visit.occupied, slab)]
       if has(fresh, flag) {
         position = u32(slabs[block.slab_number(slab)].position(flag))
-        strays.push(Stray { owner: block.owner, position, row: u32(first_row + count), bit: u16(spot & 4095) })
+        strays.push(Stray {
+          owner: block.owner,
+          position,
+          row: u32(first_row + count),
+          bit: u16(spot & 4095),
+        })
+
         spots.push(spot)
         count += 1
       }
@@ -217,7 +232,15 @@ simd fn Plan.fill_rows(
 }
 
 // Places cells up to the first that's in another segment's block, and returns how many it placed.
-inline fn place_own(spots: [u32], blocks: [Block], owner: u32, slabs: [Slab], first_row: Size, edit rows: [u32], edit bits: [u16]) -> Size {
+inline fn place_own(
+  spots: [u32],
+  blocks: [Block],
+  owner: u32,
+  slabs: [Slab],
+  first_row: Size,
+  edit rows: [u32],
+  edit bits: [u16],
+) -> Size {
   require bits.size >= rows.size, first_row + spots.size <= max_cells
 
   for i, spot in spots {

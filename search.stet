@@ -12,7 +12,7 @@ part of grid
 
 import ./cells { Offset }
 import ./clusters { Cluster, Member, clusters_of }
-import ./keys { corner_of, moved }
+import ./keys { Place, corner_of, moved }
 import ./phases { add_inputs }
 import ./segments { coarse_place }
 import ./tiles { Tile, coordinates_at, nowhere }
@@ -25,7 +25,7 @@ const shares = 4
 const sample_step = 37
 
 // A family that needs no more lookups than this isn't worth a tile.
-const few_lookups = 24
+const few_lookups = 48
 
 // Blocks are fetched this many families at a time, and this many blocks before their turn.
 const fetch_step = 16
@@ -71,7 +71,11 @@ fn Grid.families(self, stride: Stride) -> Families {
   }
 
   var table = Table(@blocks.size)
-  parents = @table.keys.map(key => table.add(coarse_place(corner_of(key), stride).key))
+  keys = @table.keys.map(key => coarse_place(corner_of(key), stride).key)
+  parents = List.filled_by(keys.size, i => {
+    if keys.get(i + 16) is some(later) { table.prefetch(later) }
+    table.add(keys[i])
+  })
 
   var sizes = List.filled(table.keys.size, 0)
   for parent in parents { sizes[parent] += 1 }
@@ -97,11 +101,15 @@ type Search {
 // What a search changes as it goes.
 type Progress {
   tile: Tile,
-  phases: List<Columns>,  // The positions and rows of the current family's inputs.
-  pairs: List<Columns>,   // The input and output rows of each offset.
+  phases: List<Columns>,       // The positions and rows of the current family's inputs.
+  pairs: List<Columns>,        // The input and output rows of each offset.
+  lookups: List<Lookup> = [],  // Those that are waiting for their slots to be fetched.
   cells: Int = 0,
   probes: Int = 0,
 }
+
+// An output that an input would feed at the cluster's offset number k, if it's there.
+type Lookup { place: Place, k: Size, input: u32 }
 
 fn Search.run(self) -> Found {
   var progress = Progress {
@@ -113,6 +121,7 @@ fn Search.run(self) -> Found {
   // A list that grew as it went would be copied several times, and end up to twice too large.
   if @families.keys.size > sample_step {
     for family in 0..@families.keys.size by sample_step { @add_family(family, edit progress) }
+    @finish_lookups(edit progress)
     for edit pairs in progress.pairs {
       room = pairs.size * (@inputs.size / progress.cells + 1) * 9 / 8 + 4096
       pairs = Columns {}
@@ -128,6 +137,7 @@ fn Search.run(self) -> Found {
     for family in first..end { @add_family(family, edit progress) }
   }
 
+  @finish_lookups(edit progress)
   var found = Found { lists: [], probes: progress.probes }
   for edit pairs in progress.pairs {
     pairs.left.truncate(pairs.size)
@@ -212,12 +222,41 @@ inline fn Search.look_up_each(self, family: Int, edit progress: Progress) {
         }
 
         place = place_of(cell) else continue
-        block = @output_block(place.key, family, edit progress.probes) else continue
-        at = block.position(@outputs.slabs, slab_of(cell), flag_of(cell)) else continue
-        progress.pairs[k].add(inputs.right[i], @outputs.rows[Int(block.base) + at])
+        progress.probes += 1
+        lookup = Lookup { place, k, input: inputs.right[i] }
+        if @outputs.table.keys.get(family) == place.key {
+          @finish(lookup, family, edit progress)
+        } else {
+          @outputs.table.prefetch(place.key)
+          progress.lookups.push(lookup)
+        }
       }
     }
   }
+
+  if progress.lookups.size >= 64 { @finish_lookups(edit progress) }
+}
+
+// Doing these together lets their waits for memory overlap.
+simd fn Search.finish_lookups(self, edit progress: Progress) {
+  var numbers = List<u32?>()
+  for lookup in progress.lookups {
+    found = @outputs.table.find(lookup.place.key)
+    if found is some(number) { @outputs.blocks.prefetch(number) }
+    numbers.push(found)
+  }
+
+  for i, found in numbers {
+    if found is some(number) { @finish(copy progress.lookups[i], number, edit progress) }
+  }
+
+  progress.lookups.clear()
+}
+
+inline fn Search.finish(self, lookup: Lookup, number: Int, edit progress: Progress) {
+  block = @outputs.blocks[number]
+  at = block.position(@outputs.slabs, lookup.place.bit >> 6, lookup.place.bit & 63) else return
+  progress.pairs[lookup.k].add(lookup.input, @outputs.rows[Int(block.base) + at])
 }
 
 inline fn Search.output_block(self, key: u64, family: Int, edit probes: Int) -> Block? {

@@ -6,8 +6,9 @@ import hint
 
 const vacant = u32.max_value()
 
-// The least that there are for each key.
-const slots_per_key = 8
+// Returns how many slots some keys need at least. A large table is slowed more by its size than by
+// its collisions, so it's kept fuller.
+fn slots_needed(keys: Size) -> Int { min(8 * keys, 2 * keys + (1 << 17)) }
 
 pub type Table { slots: List<u32>, pub readonly keys: List<u64> } where slots.size.is_power_of_two()
   // A probe always reaches a vacant slot, and so ends. It finds each key that's there.
@@ -17,10 +18,7 @@ pub type Table { slots: List<u32>, pub readonly keys: List<u64> } where slots.si
 
 // It grows if it's given more keys than `room`.
 pub fn Table.new(room: Size = 0) -> Table {
-  Table {
-    slots: List.filled(1 << (max(room, 2) * slots_per_key - 1).bit_width(), vacant),
-    keys: [],
-  }
+  Table { slots: List.filled(1 << (slots_needed(max(room, 2)) - 1).bit_width(), vacant), keys: [] }
 }
 
 pub inline fn Table.find(self, key: u64) -> u32? {
@@ -47,7 +45,7 @@ fn Table.add_new(edit self, key: u64) -> u32 {
   number = u32(@keys.size)
   @slots[probe(@slots, @keys, key)] = number
   @keys.push(key)
-  if @keys.size * slots_per_key > @slots.size { @slots = slots_for(@keys, @slots.size * 2) }
+  if slots_needed(@keys.size) > @slots.size { @slots = slots_for(@keys, @slots.size * 2) }
   number
 }
 

@@ -27,7 +27,7 @@ Refused is Shown {
 }
 
 // A list is cut into segments of about this many cells, for threads to share.
-const segment_size = 40_000
+const segment_size = 80_000
 
 // How many cells ahead of their use rows are fetched into the cache.
 const lead = 24_000

@@ -14,6 +14,8 @@ pub type Length = Int where 1 <= it <= max_distance + 1
 
 pub data Offset { x: Distance, y: Distance, z: Distance }
 
+internal fn Offset.opposite(self) -> Offset { Offset { x: -@x, y: -@y, z: -@z } }
+
 // A cell of one scan. Its numbers can be anything, since a grid checks them as they come in.
 pub data Cell { scan: Int = 0, x: Int, y: Int, z: Int }
 

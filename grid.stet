@@ -85,13 +85,14 @@ pub fn Grid.new(cells: [Cell]) -> Grid fails Refused {
 
 fn grid_of(cells: [Cell], size: Size) -> Grid fails Refused {
   merged(parallel.filled_by(cells.size.ceil_div(size), number => {
-    survey_cells(cells.chunk_up_to(number, size)) else fail first_refusal(cells)
+    segment = cells.chunk_up_to(number, size)
+    survey_cells(segment) else fail refusal(segment, number * size)
   }))
 }
 
-fn first_refusal(cells: [Cell]) -> Refused {
-  position = cells.find_where(cell => not cell.is_in_range()) else panic("a survey found one")
-  :out_of_range(OutOfRange { position, cell: cells[position] })
+fn refusal(segment: [Cell], start: Int) -> Refused {
+  at = segment.find_where(cell => not cell.is_in_range()) else panic("its survey found one")
+  :out_of_range(OutOfRange { position: start + at, cell: segment[at] })
 }
 
 // The number of cells. Their rows run from 0 up to this.

@@ -1,5 +1,6 @@
 // A caller needs thousands of cells to get a second segment, so these cut small lists into several.
 import ./tests/clouds { Cloud, SmallStride, at }
+import ./windows { Window }
 
 type SegmentSize = Int where 1 <= it <= 40
 
@@ -34,4 +35,12 @@ test "the first cell that's out of range is refused, whichever segment it's in" 
   cells = List.filled_by(6, i => at(0, if i >= position { 1 << 17 } else { i }, 0))
   expect grid_of(cells, 2) fails :out_of_range(OutOfRange { position: found, .. })
     and found == position
+}
+
+test "the order of the pairs doesn't depend on the segments" (cloud: Cloud, size: SegmentSize) {
+  (whole, cut) = (Grid(cloud.cells()), grid_of(cloud.cells(), size))
+  offsets = Window.cube(3).offsets
+  stride = Stride(each(1, 2))
+  expect search(cut, cut.coarsened(stride), offsets, stride).lists
+    == search(whole, Grid(whole.coarsened(stride).cells()), offsets, stride).lists
 }

@@ -55,8 +55,7 @@ const center = Offset { x: 0, y: 0, z: 0 }
 
 // Returns the offset or its opposite, whichever points forward.
 fn forward(offset: Offset) -> Offset {
-  if (offset.x, offset.y, offset.z) >= (0, 0, 0) { return offset }
-  Offset { x: -offset.x, y: -offset.y, z: -offset.z }
+  if (offset.x, offset.y, offset.z) >= (0, 0, 0) { offset } else { offset.opposite() }
 }
 
 // Pairs each output cell with the input cell at `output * stride + offset`, in the same scan.

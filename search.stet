@@ -36,6 +36,17 @@ internal data Found { lists: List<List<u32>>, probes: Int }
 
 // For each offset, finds the outputs that have an input at `output * stride + offset`.
 internal fn search(inputs: Grid, outputs: Grid, offsets: [Offset], stride: Stride) -> Found {
+  // A search goes through all of its inputs. With no stride, it can go through the outputs instead.
+  if stride != Stride(1) or inputs.size <= outputs.size {
+    return walk(inputs, outputs, offsets, stride)
+  }
+
+  var found = walk(outputs, inputs, offsets.map(offset => offset.opposite()), stride)
+  for k in 0..offsets.size { found.lists.swap(2 * k, 2 * k + 1) }
+  found
+}
+
+fn walk(inputs: Grid, outputs: Grid, offsets: [Offset], stride: Stride) -> Found {
   families = inputs.families(stride)
   clusters = clusters_of(offsets, stride, if inputs.size < 1024 { 1 } else { shares })
   var parts = parallel.map(clusters, cluster => {
@@ -118,18 +129,7 @@ fn Search.run(self) -> Found {
     pairs: List.filled(@cluster.members.size, Columns {}),
   }
 
-  // A list that grew as it went would be copied several times, and end up to twice too large.
-  if @families.keys.size > sample_step {
-    for family in 0..@families.keys.size by sample_step { @add_family(family, edit progress) }
-    @finish_lookups(edit progress)
-    for edit pairs in progress.pairs {
-      room = pairs.size * (@inputs.size / progress.cells + 1) * 9 / 8 + 4096
-      pairs = Columns {}
-      pairs.left.reserve_exact(room)
-      pairs.right.reserve_exact(room)
-    }
-  }
-
+  if @families.keys.size > sample_step { @reserve(edit progress) }
   for first in 0..@families.keys.size by fetch_step {
     end = min(first + fetch_step, @families.keys.size)
     @inputs.fetch(@families.starts[first], @families.starts[end])
@@ -140,13 +140,31 @@ fn Search.run(self) -> Found {
   @finish_lookups(edit progress)
   var found = Found { lists: [], probes: progress.probes }
   for edit pairs in progress.pairs {
-    pairs.left.truncate(pairs.size)
-    pairs.right.truncate(pairs.size)
-    found.lists.push(pairs.left.take())
-    found.lists.push(pairs.right.take())
+    found.lists.push(trimmed(pairs.left.take(), pairs.size))
+    found.lists.push(trimmed(pairs.right.take(), pairs.size))
   }
 
   found
+}
+
+// A list that grew as it went would be copied several times, and end up to twice too large.
+fn Search.reserve(self, edit progress: Progress) {
+  for family in 0..@families.keys.size by sample_step { @add_family(family, edit progress) }
+  @finish_lookups(edit progress)
+  for edit pairs in progress.pairs {
+    estimate = pairs.size * (@inputs.size / progress.cells + 1)
+    room = estimate + estimate / 8 + min(estimate, 4096)
+    pairs = Columns {}
+    pairs.left.reserve_exact(room)
+    pairs.right.reserve_exact(room)
+  }
+}
+
+// In a large window, most offsets may have had room for a whole block and found next to nothing.
+fn trimmed(take list: List<u32>, size: Size) -> List<u32> {
+  if list.size > 4 * size { return copy list[..size] }
+  list.truncate(size)
+  list
 }
 
 simd fn Search.add_family(self, family: Int, edit progress: Progress) {
@@ -191,6 +209,7 @@ inline fn Search.pair_by_tile(self, family: Int, edit progress: Progress) {
     }
   }
 
+  if progress.tile.is_empty() { return }
   progress.tile.fill()
   for edit phase in progress.phases {
     if phase.size > 0 { phase.left[phase.size..phase.size + lanes].fill(nowhere) }

@@ -16,9 +16,20 @@ test "the lowest and highest keys aren't mistaken for vacant slots" {
 }
 
 test "keys in a regular pattern survive growth, and stay near their home slots" {
-  // These step along each field of a key, along a diagonal, and by a Fibonacci number, which is
-  // the worst step for a single multiplication.
-  step: u64 = each(1, 1 << 16, 1 << 32, 1 << 48, 0x1_0001_0001, 832_040)
+  // These step along each field of a key, along a diagonal, by other round numbers, and by a
+  // Fibonacci number, which is the worst step for the top half of the product.
+  step: u64 = each(
+    1,
+    1 << 14,
+    1 << 28,
+    1 << 42,
+    0x1000_4001,
+    1 << 16,
+    1 << 32,
+    1 << 48,
+    0x1_0001_0001,
+    832_040,
+  )
   count = 4096
   var table = Table.new()
   for n in 0..count { _ = table.add(u64(n) * step) }
@@ -32,6 +43,6 @@ test "keys in a regular pattern survive growth, and stay near their home slots" 
     )
   }
 
-  // Random keys would be a sixth of a slot away on average.
+  // Random keys would be a fourteenth of a slot away on average.
   expect distance < count / 3
 }

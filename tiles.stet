@@ -102,6 +102,8 @@ pub simd fn Tile.take_some(edit self, bits: [u16], rows: [u32], size: Size, clip
   }
 }
 
+pub fn Tile.is_empty(self) -> Bool { @cells.size == 0 }
+
 // Puts the cells that were taken in their places.
 pub fn Tile.fill(edit self) {
   rows = @cells.right[..@cells.size]

@@ -65,8 +65,8 @@ pub inline fn Columns.make_room(edit self, more: Size) {
 
 // The room is cleared a little at a time, so that it's still in the cache when it's filled.
 fn Columns.grow(edit self, size: Size) {
-  @left.grow_to(size.round_up(512), 0)
-  @right.grow_to(size.round_up(512), 0)
+  @left.grow_to(size + min(size, 256), 0)
+  @right.grow_to(size + min(size, 256), 0)
 }
 
 pub inline fn Columns.add(edit self, left: u32, right: u32) {

@@ -29,10 +29,10 @@ Mismatch is Shown {
 // The features have all of the channels of input row 0, then those of row 1, and so on. The result
 // is laid out in the same way, by output row.
 pub fn Filter.apply(self, map: NeighborMap, features: [i16]) -> List<Int> fails Mismatch {
-  tested claim fails
+  claim fails
     == (@weights.size != map.offset_count() * @input_channels * @output_channels
       or features.size != map.input_size * @input_channels)
-  tested claim if succeeds { result.size == map.output_size * @output_channels }
+  claim if succeeds { result.size == map.output_size * @output_channels }
 
   per_output = map.offset_count().checked_mul(@input_channels)
   if per_output.map(n => n.checked_mul(@output_channels)) != @weights.size {

@@ -1,11 +1,11 @@
 // A set of occupied cells, each with a row number.
 
-part merging, search
+part families, lookups, merging, search
 
 import parallel
 import ./cells { Cell, Stride }
 import ./keys { Flag, flag_of, place_of, slab_of }
-import ./segments { Segment, survey_cells }
+import ./segments { Segment, Survey, survey_cells }
 import ./table { Table }
 
 // Rows have 32 bits, which halves the size of gather and scatter lists.
@@ -29,8 +29,8 @@ Refused is Shown {
 // A list is cut into segments of about this many cells, for threads to share.
 const segment_size = 80_000
 
-// How many cells ahead of their use rows are fetched into the cache.
-const lead = 24_000
+// How far ahead row_of fetches rows into the cache. A slab has about six.
+const row_lead = 24_000
 
 // A block that has at least one cell.
 type Block {
@@ -69,7 +69,7 @@ pub type Grid {
 
 // Gives each cell a row, in the order of the list. A repeated cell keeps the row that it first got.
 pub fn Grid.new(cells: [Cell]) -> Grid fails Refused {
-  tested claim fails == (cells.size > max_cells or cells.any(cell => not cell.is_in_range()))
+  claim fails == (cells.size > max_cells or cells.any(cell => not cell.is_in_range()))
   tested claim if succeeds {
     every cell in cells {
       result.row_of(cell) is some(row) and result.cell(row) == cell
@@ -78,16 +78,19 @@ pub fn Grid.new(cells: [Cell]) -> Grid fails Refused {
 
   if cells.size > max_cells { fail :too_many_cells }
 
-  // Several equal segments for each thread, or just one if it's too little work to share.
+  // Equal segments that four threads can share evenly, or just one if there's too little to share.
   count = if cells.size < 4096 { 1 } else { cells.size.ceil_div(segment_size).round_up(4) }
-  grid_of(cells, max(cells.size.ceil_div(count), 1))
+  Surveys { all: surveys_of(cells, max(cells.size.ceil_div(count), 1)) }.merged()
 }
 
-fn grid_of(cells: [Cell], size: Size) -> Grid fails Refused {
-  merged(parallel.filled_by(cells.size.ceil_div(size), number => {
+fn surveys_of(cells: [Cell], size: Size) -> List<Survey> fails Refused {
+  require size > 0
+  claim fails == cells.any(cell => not cell.is_in_range())
+
+  parallel.filled_by(cells.size.ceil_div(size), number => {
     segment = cells.chunk_up_to(number, size)
     survey_cells(segment) else fail refusal(segment, number * size)
-  }))
+  })
 }
 
 fn refusal(segment: [Cell], start: Int) -> Refused {
@@ -100,7 +103,7 @@ pub fn Grid.size(self) -> Size { @size }
 
 pub inline fn Grid.cell(self, row: Int) -> Cell {
   require 0 <= row < @size()
-  tested claim result.is_in_range()
+  claim result.is_in_range()
 
   number = @first_rows.partition_point(first => first <= row) - 1
   segment = @segments[number]
@@ -120,7 +123,7 @@ pub fn Grid.cells(self) -> List<Cell> {
 
 // Returns none if the cell isn't occupied, as one that's out of range never is.
 pub inline fn Grid.row_of(self, cell: Cell) -> Int? {
-  tested claim if not cell.is_in_range() { result is none }
+  claim if not cell.is_in_range() { result is none }
 
   place = try place_of(cell)
   block = @blocks[try @table.find(place.key)]
@@ -129,14 +132,14 @@ pub inline fn Grid.row_of(self, cell: Cell) -> Int? {
 
   // Points are usually looked up in the order that the grid was made from, which is also roughly
   // the order of its blocks. So this fetches what will be wanted about a band of blocks later.
-  @slabs.prefetch(block.slab_number(slab) + lead / 6)
-  @rows.prefetch(at + lead)
+  @slabs.prefetch(block.slab_number(slab) + row_lead / 6)
+  @rows.prefetch(at + row_lead)
   Int(@rows[at])
 }
 
 // Returns the grid of the coarse cells that cover this one's, in the order that they first come up.
 pub fn Grid.coarsened(self, stride: Stride) -> Grid {
-  merged(parallel.map(@segments, segment => segment.survey_coarse(stride)))
+  Surveys { all: parallel.map(@segments, segment => segment.survey_coarse(stride)) }.merged()
 }
 
 // Returns how far a cell's row is from the block's base, or none if it isn't occupied.

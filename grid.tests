@@ -4,6 +4,8 @@ import ./windows { Window }
 
 type SegmentSize = Int where 1 <= it <= 40
 
+fn grid_of(cells: [Cell], size: Size) -> Grid { Surveys { all: surveys_of(cells, size) }.merged() }
+
 fn expect_cells(grid: Grid, cells: [Cell]) {
   var model = List<Cell>()
   for cell in cells { model.push_unique(cell) }

@@ -25,19 +25,19 @@ pub data Place { key: Key, bit: Bit }
 
 // Returns none for a cell that's out of range.
 pub inline fn place_of(cell: Cell) -> Place? {
-  tested claim (result is not none) == cell.is_in_range()
+  claim (result is not none) == cell.is_in_range()
 
   // Since the cell can be read back, no two cells share a place.
-  tested claim if result is some(place) { place.cell() == cell }
+  claim if result is some(place) { place.cell() == cell }
 
   if excess(cell) != 0 { return none }
-  Place { key: u64(key_bits(cell)), bit: Int(bit_of(cell)) }
+  Place { key: key_bits(cell), bit: bit_of(cell) }
 }
 
 // These three have no branches, so that they can be worked out for several cells at once. This one
 // returns the bits that don't fit in a place, which are none if the cell is in range.
 pub inline fn excess(cell: Cell) -> u64 {
-  tested claim (result == 0) == cell.is_in_range()
+  claim (result == 0) == cell.is_in_range()
 
   ((from_corner(cell.x) | from_corner(cell.y) | from_corner(cell.z)) >> 18)
     | (u64.wrap(cell.scan) >> 16)
@@ -55,10 +55,14 @@ pub inline fn bit_of(cell: Cell) -> Bit { (cell.y & 15) * 256 + (cell.x & 15) * 
 
 // These two are the top and bottom halves of a cell's bit.
 pub inline fn slab_of(cell: Cell) -> Flag {
+  claim result == bit_of(cell) / 64
+
   Int(((u64.wrap(cell.y) <<% 2) | ((u64.wrap(cell.x) >> 2) & 3)) & 63)
 }
 
 pub inline fn flag_of(cell: Cell) -> Flag {
+  claim result == bit_of(cell) % 64
+
   Int(((u64.wrap(cell.x) <<% 4) | (u64.wrap(cell.z) & 15)) & 63)
 }
 
@@ -66,7 +70,7 @@ pub inline fn flag_of(cell: Cell) -> Flag {
 inline fn from_corner(n: Int) -> u64 { u64.wrap(n) +% u64(-min_coordinate) }
 
 pub inline fn Place.cell(self) -> Cell {
-  tested claim result.is_in_range()
+  claim result.is_in_range()
 
   Cell {
     scan: Int(@key >> 42),
@@ -90,8 +94,8 @@ pub inline fn moved(key: Key, step: Offset) -> Key? {
     z: from.z + side * step.z,
   }
 
-  tested claim (result is not none) == to.is_in_range()
-  tested claim if result is some(found) { corner_of(found) == to }
+  claim (result is not none) == to.is_in_range()
+  claim if result is some(found) { corner_of(found) == to }
 
   x = Int((key >> 28) & 0x3fff) + step.x
   y = Int((key >> 14) & 0x3fff) + step.y

@@ -7,8 +7,11 @@
 part of grid
 
 import parallel
-import ./segments { Survey }
 import ./vectors { lanes }
+
+// One for each segment, in order.
+type Surveys { all: List<Survey> }
+  tested claim @all.all(survey => survey.is_consistent())
 
 // One of a segment's blocks.
 type Visit {
@@ -38,7 +41,8 @@ type Replies {
 // A guest's cell.
 type Stray { owner: u32, position: u32, row: u32, bit: u16 }
 
-fn merged(surveys: [Survey]) -> Grid {
+fn Surveys.merged(self) -> Grid {
+  surveys = @all
   var plan = Plan(surveys)
   var slabs = List.filled(plan.first_slab(plan.blocks.size), Slab {})
   slab_bounds = plan.first_blocks.map(number => plan.first_slab(number))

@@ -12,10 +12,9 @@ part of grid
 
 import ./cells { Offset }
 import ./clusters { Cluster, Member, clusters_of }
-import ./keys { Place, corner_of, moved }
+import ./keys { moved }
 import ./phases { add_inputs }
-import ./segments { coarse_place }
-import ./tiles { Tile, coordinates_at, nowhere }
+import ./tiles { Tile, nowhere }
 import ./vectors { Columns }
 
 // How many clusters a window is shared out among, unless the grid is tiny.
@@ -26,10 +25,6 @@ const sample_step = 37
 
 // A family that needs no more lookups than this isn't worth a tile.
 const few_lookups = 48
-
-// Blocks are fetched this many families at a time, and this many blocks before their turn.
-const fetch_step = 16
-const fetch_lead = 192
 
 // Each offset has a list of input rows, and then a list of the output rows that they feed.
 internal data Found { lists: List<List<u32>>, probes: Int }
@@ -65,42 +60,7 @@ fn walk(inputs: Grid, outputs: Grid, offsets: [Offset], stride: Stride) -> Found
   found
 }
 
-// The input blocks, grouped by the coarse block that covers them.
-type Families {
-  keys: List<u64>,  // The coarse blocks'.
-  children: List<u32>,
-  starts: List<Int>,  // Where each family's children are, and then the end.
-}
-
-fn Grid.families(self, stride: Stride) -> Families {
-  if stride == Stride(1) {
-    return Families {
-      keys: @table.keys,
-      children: List.filled_by(@blocks.size, number => u32(number)),
-      starts: List.filled_by(@blocks.size + 1, number => number),
-    }
-  }
-
-  var table = Table(@blocks.size)
-  keys = @table.keys.map(key => coarse_place(corner_of(key), stride).key)
-  parents = List.filled_by(keys.size, i => {
-    if keys.get(i + 16) is some(later) { table.prefetch(later) }
-    table.add(keys[i])
-  })
-
-  var sizes = List.filled(table.keys.size, 0)
-  for parent in parents { sizes[parent] += 1 }
-  starts = running_totals(sizes)
-
-  var children = List.filled(parents.size, u32(0))
-  for child, parent in parents {
-    children[starts[Int(parent) + 1] - sizes[parent]] = u32(child)
-    sizes[parent] -= 1
-  }
-
-  Families { keys: table.keys, children, starts }
-}
-
+// One thread's job.
 type Search {
   inputs: read Grid,
   outputs: read Grid,
@@ -118,9 +78,6 @@ type Progress {
   cells: Int = 0,
   probes: Int = 0,
 }
-
-// An output that an input would feed at the cluster's offset number k, if it's there.
-type Lookup { place: Place, k: Size, input: u32 }
 
 fn Search.run(self) -> Found {
   var progress = Progress {
@@ -147,7 +104,8 @@ fn Search.run(self) -> Found {
   found
 }
 
-// A list that grew as it went would be copied several times, and end up to twice too large.
+// Makes room for the lists, going by a sample. One that grew as it went would be copied several
+// times, and end up as much as twice too large.
 fn Search.reserve(self, edit progress: Progress) {
   for family in 0..@families.keys.size by sample_step { @add_family(family, edit progress) }
   @finish_lookups(edit progress)
@@ -167,6 +125,7 @@ fn trimmed(take list: List<u32>, size: Size) -> List<u32> {
   list
 }
 
+// Adds the pairs of one family's inputs.
 simd fn Search.add_family(self, family: Int, edit progress: Progress) {
   for edit phase in progress.phases { phase.size = 0 }
   for child in @families.children[@families.starts[family]..@families.starts[family + 1]] {
@@ -183,6 +142,7 @@ simd fn Search.add_family(self, family: Int, edit progress: Progress) {
     progress.cells += size
   }
 
+  // The offsets are about evenly spread over the phases.
   count = progress.phases.sum(phase => phase.size)
   if count * @cluster.members.size <= few_lookups * progress.phases.size {
     @look_up_each(family, edit progress)
@@ -225,95 +185,10 @@ inline fn Search.pair_by_tile(self, family: Int, edit progress: Progress) {
   progress.tile.clear()
 }
 
-inline fn Search.look_up_each(self, family: Int, edit progress: Progress) {
-  corner = corner_of(@families.keys[family])
-  for run in @cluster.runs {
-    inputs = progress.phases[run.phase]
-    for i, position in inputs.left[..inputs.size] {
-      (x, y, z) = coordinates_at(position)
-      for k in run.first..run.first + run.size {
-        shift = @cluster.members[k].shift
-        cell = Cell {
-          ..corner,
-          x: corner.x + x + shift.x,
-          y: corner.y + y + shift.y,
-          z: corner.z + z + shift.z,
-        }
-
-        place = place_of(cell) else continue
-        progress.probes += 1
-        lookup = Lookup { place, k, input: inputs.right[i] }
-        if @outputs.table.keys.get(family) == place.key {
-          @finish(lookup, family, edit progress)
-        } else {
-          @outputs.table.prefetch(place.key)
-          progress.lookups.push(lookup)
-        }
-      }
-    }
-  }
-
-  if progress.lookups.size >= 64 { @finish_lookups(edit progress) }
-}
-
-// Doing these together lets their waits for memory overlap.
-simd fn Search.finish_lookups(self, edit progress: Progress) {
-  var numbers = List<u32?>()
-  for lookup in progress.lookups {
-    found = @outputs.table.find(lookup.place.key)
-    if found is some(number) { @outputs.blocks.prefetch(number) }
-    numbers.push(found)
-  }
-
-  for i, found in numbers {
-    if found is some(number) { @finish(copy progress.lookups[i], number, edit progress) }
-  }
-
-  progress.lookups.clear()
-}
-
-inline fn Search.finish(self, lookup: Lookup, number: Int, edit progress: Progress) {
-  block = @outputs.blocks[number]
-  at = block.position(@outputs.slabs, lookup.place.bit >> 6, lookup.place.bit & 63) else return
-  progress.pairs[lookup.k].add(lookup.input, @outputs.rows[Int(block.base) + at])
-}
-
 inline fn Search.output_block(self, key: u64, family: Int, edit probes: Int) -> Block? {
   probes += 1
 
   // The outputs are usually the coarse blocks themselves, in the same order.
   if @outputs.table.keys.get(family) == key { return @outputs.blocks[family] }
   @outputs.blocks[try @outputs.table.find(key)]
-}
-
-// Starts to bring the cells of the blocks `fetch_lead` after these into the cache. Another core
-// made them, and a search would otherwise wait for each block as it first came up as a neighbor.
-fn Grid.fetch(self, from: Int, to: Int) {
-  start = if from == 0 { 0 } else { from + fetch_lead }
-  end = min(to + fetch_lead, @blocks.size)
-  if start >= end { return }
-
-  // These lead to the cells, so they're fetched a little earlier. Each step is about a cache line.
-  (first, last) = (@blocks[start], @blocks[end - 1])
-  for at in start..end + 2 * fetch_step by 2 { @blocks.prefetch(at) }
-  for at in start..end + 2 * fetch_step by 8 { @table.keys.prefetch(at) }
-  for at in first.slab_number(0)..2 * Int(last.slab_end) - first.slab_number(0) by 5 {
-    @slabs.prefetch(at)
-  }
-
-  (low, high) = (@slabs[first.slab_number(0)].position(0), Int(@slabs[last.slab_end - 1].end))
-  for at in Int(first.base) + low..Int(last.base) + high by 16 { @rows.prefetch(at) }
-  for owner in Int(first.owner)..=Int(last.owner) {
-    bits = @bits[owner][..if owner == last.owner { high } else { @bits[owner].size }]
-    for at in (if owner == first.owner { low } else { 0 })..bits.size by 32 { bits.prefetch(at) }
-  }
-}
-
-// Returns the bits and rows of a block's cells, from the first of some slabs to the last, and how
-// many those are. The lists go on past that. At least one of the slabs has to be occupied.
-inline fn Grid.cells_in(self, block: Block, slabs: u64) -> ([u16], [u32], Size) {
-  wanted = block.occupied & slabs
-  start = @slabs[block.slab_number(wanted.trailing_zeros())].position(0)
-  end = Int(@slabs[block.slab_number(wanted.bit_width() - 1)].end)
-  (@bits[block.owner][start..], @rows[Int(block.base) + start..], end - start)
 }

@@ -2,14 +2,14 @@
 // it numbers its blocks for itself.
 
 import ./cells { Cell, Stride }
-import ./keys { Bit, Place, bit_of, corner_of, excess, key_bits, place_of, side }
+import ./keys { Place, bit_of, corner_of, excess, key_bits, place_of }
 import ./table { Table }
 
 // Each step is done for this many cells before the next, which keeps its loop short and simple.
 const batch_size = 256
 
 // A Spot has room for this many blocks.
-pub const max_segment_size = 1 << 20
+const max_segment_size = 1 << 20
 
 // A Place in less space: a block's number in its segment, and then the 12 bits of a Bit.
 pub type Spot = u32
@@ -27,12 +27,16 @@ pub type Survey {
   pub readonly occupied: List<u64>,  // For each block, the slabs that have any cells.
   pub readonly masks: List<u64>,     // The cells in each of those slabs.
 }
-  tested claim @occupied.size == @segment.keys.size
+
+// Whether the masks have just the segment's cells, and it has each of them once.
+pub fn Survey.is_consistent(self) -> Bool {
+  @occupied.size == @segment.keys.size
     and Set.of(@segment.keys).size == @segment.keys.size
     and @segment.keys.all(key => key < 1 << 58)
     and @occupied.sum(slabs => slabs.count_ones()) == @masks.size
     and not @masks.has(0)
     and spots_in(@occupied, @masks) == @segment.spots.sorted()
+}
 
 // Lists the cells that a survey's masks have.
 fn spots_in(occupied: [u64], masks: [u64]) -> List<Spot> {
@@ -52,13 +56,19 @@ fn set_bits(mask: u64) -> List<Int> { List.filled_by(64, n => n).filter(n => (ma
 // Returns none if any cell is out of range.
 pub simd fn survey_cells(cells: [Cell]) -> Survey? {
   require cells.size <= max_segment_size
+  claim (result is none) == cells.any(cell => not cell.is_in_range())
 
   var surveyor = Surveyor(cells.size)
   var keys = [u64(0); batch_size], spots = [u32(0); batch_size]
   var done = 0
-  for batch in cells.chunks(batch_size) {
+  while done < cells.size {
+    invariant 0 <= done <= cells.size and every i in 0..done { cells[i].is_in_range() }
+
+    batch = cells[done..min(done + batch_size, cells.size)]
     var excesses: u64 = 0
     for i in 0..batch.size {
+      invariant (excesses == 0) == every j in done..done + i { cells[j].is_in_range() }
+
       excesses |= excess(batch[i])
       keys[i] = key_bits(batch[i])
       spots[i] = u32(bit_of(batch[i]))
@@ -67,7 +77,7 @@ pub simd fn survey_cells(cells: [Cell]) -> Survey? {
     if excesses != 0 { return none }
     done += batch.size
     for i in 0..batch.size {
-      cells.prefetch(done + i)
+      cells.prefetch(done + i)  // The next batch arrives while this one is looked up.
       spots[i] |= surveyor.table.add(keys[i]) << 12
     }
 
@@ -92,6 +102,7 @@ pub simd fn Segment.survey_coarse(self, stride: Stride) -> Survey {
   var spots = [u32(0); batch_size]
   for batch in @spots.chunks(batch_size) {
     if stride == Stride(2) {
+      // This halves each of a bit's three fields, and the corner says which half of the block.
       for i, spot in batch { spots[i] = corners[spot >> 12] | ((spot >> 1) & 0x777) }
     } else {
       for i, spot in batch {

@@ -87,6 +87,8 @@ pub simd fn Tile.take_some(edit self, bits: [u16], rows: [u32], size: Size, clip
     for lane in 0..lanes {
       bit = i32(part[lane])
       (y, x, z) = (bit >> 8, (bit >> 4) & 15, bit & 15)
+
+      // Only a lane that's dropped can be negative.
       found[lane] = u32.wrap(y * (side * side) + x * side + z + i32(clip.origin))
       slack[lane] = (x - i32(clip.low_x))
         | (i32(clip.high_x) - x)

@@ -149,9 +149,7 @@ inline fn keep_new(spots: [Spot], edit masks: [u64], edit kept: [Spot]) -> Size 
   require kept.size == spots.size
 
   var count = 0
-  for i, spot in spots {
-    invariant 0 <= count <= i
-
+  for spot in spots {
     before = masks[spot >> 6]
     after = before | (u64(1) << (spot & 63))
     masks[spot >> 6] = after

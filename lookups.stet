@@ -64,3 +64,9 @@ inline fn Search.finish(self, lookup: Lookup, number: Int, edit progress: Progre
   at = block.position(@outputs.slabs, lookup.place.bit >> 6, lookup.place.bit & 63) else return
   progress.pairs[lookup.k].add(lookup.input, @outputs.rows[Int(block.base) + at])
 }
+
+// A family that needs no more lookups than this isn't worth a tile. A tile costs more in a sparse
+// cloud, whose neighboring blocks are far apart in memory.
+inline fn Grid.lookup_limit(self) -> Int {
+  if @size < 8 * @blocks.size { 192 } else { 48 }
+}

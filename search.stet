@@ -23,9 +23,6 @@ const shares = 4
 // One family in this many is searched beforehand, to find out how long the lists will be.
 const sample_step = 37
 
-// A family that needs no more lookups than this isn't worth a tile.
-const few_lookups = 48
-
 // Each offset has a list of input rows, and then a list of the output rows that they feed.
 internal data Found { lists: List<List<u32>>, probes: Int }
 
@@ -144,7 +141,7 @@ simd fn Search.add_family(self, family: Int, edit progress: Progress) {
 
   // The offsets are about evenly spread over the phases.
   count = progress.phases.sum(phase => phase.size)
-  if count * @cluster.members.size <= few_lookups * progress.phases.size {
+  if count * @cluster.members.size <= @outputs.lookup_limit() * progress.phases.size {
     @look_up_each(family, edit progress)
   } else {
     @pair_by_tile(family, edit progress)

@@ -48,27 +48,47 @@ demo/main.stet takes a depth sensor's frame through four grids. Build and run it
 Coordinates run from -131,072 to 131,071, and scans from 0 to 65,535. A grid is made from at most 2^32 - 1 cells.
 
 ## How it works
-The flat table has one 64-bit key for each occupied brick of 4 x 4 x 4 cells, and each brick has a mask of its occupied cells. So one probe finds up to 64 cells, and an offset's pairs come from rotating one mask against another. Offsets are searched on several threads. The hash has no secret seed, so a cloud that was crafted to collide would be slow.
+- **Grids.** The flat table has one 64-bit key for each occupied block of 16 x 16 x 16 cells, and masks say which of a block's cells are occupied. A list of points is cut into segments, which threads go through separately and which are then merged. The hash has no secret seed, so a cloud that was crafted to collide would be slow.
+- **Lists.** The cells in and around a block are laid out in a small full grid, from which eight cells at a time read their neighbors. Each thread takes some of the offsets.
+- **Filters.** Sums are worked out with 16-bit dot products, once modulo 2^32 and once roughly, and the two together give the exact sum. If no feature times a weight can pass 2^22, as with 8-bit weights, the rough one isn't needed. Each thread takes a band of output rows.
 
-These are times from bench/main.stet, on four cores of a 2 GHz Xeon. The plain Map uses one core.
+`row_of` is quickest when points are looked up in the order that the grid was made from. It only reads, so you can call it from a parallel loop.
+
+## Speed
+These times are for four cores of an AMD EPYC, with AVX-512.
+
+bench/recording.stet takes 128 noisy 640 x 480 depth frames, of about 200,000 cells each, through four levels of grids. Half go one to a grid and half eight to a grid, and one grid in eight is also put through filters of up to 64 channels. That takes 1.2 s, and at most 540 MB, most of which is the lists and a filter's sums.
+
+| Step | Time for all 128 frames |
+|-|-:|
+| Building the grids | 100 ms |
+| `row_of` for every point, on one thread | 230 ms |
+| Coarsening three times | 65 ms |
+| 3 x 3 x 3 lists within each level | 305 ms |
+| 3 x 3 x 3 lists at stride 2 | 160 ms |
+| Reading all of the lists, on one thread | 140 ms |
+| Filters | 235 ms |
+
+bench/main.stet times other kinds of cloud. The plain Map uses one core.
 
 | Cloud | Cells | Grid | 3 x 3 x 3 lists | The same by a plain Map | Lists at stride 2 |
 |-|-:|-:|-:|-:|-:|
-| One 640 x 480 depth frame | 113,810 | 6 ms | 2.5 ms | 111 ms | 6 ms |
-| 16 frames | 1,820,960 | 122 ms | 49 ms | 3,560 ms | 93 ms |
-| Random dust, the worst case for bricks | 999,527 | 138 ms | 114 ms | 1,896 ms | 419 ms |
+| One 640 x 480 depth frame, with no noise | 113,810 | 0.6 ms | 0.7 ms | 40 ms | 0.3 ms |
+| 16 of those | 1,820,960 | 7 ms | 11 ms | 2,076 ms | 6 ms |
+| 4 of those, shuffled | 455,240 | 9 ms | 2.5 ms | 370 ms | 1.5 ms |
+| Random dust, the worst case for blocks | 999,527 | 84 ms | 46 ms | 662 ms | 72 ms |
 
 ## What's proved
 - Making a grid fails exactly when a cell is out of range or there are too many. Looking up a cell that's out of range finds nothing.
 - A cell can be read back from its key and bit, so no two cells share them, even in different scans.
-- Stepping from one brick's key to another's moves by just that step. It never changes the scan or wraps around an edge.
+- Stepping from one block's key to another's moves by just that step. It never changes the scan or wraps around an edge.
 - Coarsening a cell gives the coarse cell whose block covers it, on either side of zero, in the same scan and still in range.
 - A filter fails exactly when its weights or features don't fit the map, and otherwise returns one sum for each output cell and channel.
 
 ## What's only tested
 The hash table, a grid's rows, coarse grids as a whole, the lists and the filter's sums aren't proved. So it's tests that show that a result equals the full grid's, and that the lists keep scans apart.
 - Grids and lists are compared with plain versions, on generated clouds around zero and at the edges of the range, in several scans.
-- Filters are compared with a textbook filter on a full grid, with strides, dilation and many channels.
-- test/real_size.stet compares filters with a plain version on two depth frames and on all 65,536 scans, using several threads.
+- Filters are compared with a textbook filter on a full grid, with strides, dilation and many channels. Long sums of the largest features and weights are checked too.
+- test/real_size.stet compares grids and filters with plain versions, using several threads. It takes depth frames with and without noise, a shuffled one, dust, and all 65,536 scans.
 
-Indexes and overflow are checked at run time wherever they aren't proved safe.
+Indexes and overflow are checked at run time wherever they aren't proved safe. The sums modulo 2^32 are meant to wrap, and it's only tested that the exact sums come back from them.

@@ -57,7 +57,7 @@ Coordinates run from -131,072 to 131,071, and scans from 0 to 65,535. A grid is 
 ## Speed
 These times are for four cores of an AMD EPYC, with AVX-512.
 
-bench/recording.stet takes 128 noisy 640 x 480 depth frames, of about 200,000 cells each, through four levels of grids. Half go one to a grid and half eight to a grid, and one grid in eight is also put through filters of up to 64 channels. That takes 1.2 s, and at most 540 MB, most of which is the lists and a filter's sums.
+bench/recording.stet takes 128 noisy 640 x 480 depth frames, of about 200,000 cells each, through four levels of grids. Half go one to a grid and half eight to a grid, and one grid in eight is also put through filters of up to 64 channels. That takes 1.2 s, and about 540 MB at its peak, most of which is the lists and a filter's sums.
 
 | Step | Time for all 128 frames |
 |-|-:|

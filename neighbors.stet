@@ -21,7 +21,7 @@ type Source { gather: Int, scatter: Int }
 //
 // If A is at some offset from B, then B is at the opposite offset from A. So only the offsets that
 // point forward are searched, and the others borrow their lists. Taking them all from one side
-// means that the bricks on the other side are never probed.
+// means that the blocks on the other side are never probed.
 pub fn NeighborMap.within(grid: Grid, window: Window) -> NeighborMap {
   tested claim result.stays_in_scans(grid, grid)
   tested claim result.has_only_neighbors(grid, grid, window, Stride(1))

@@ -2,8 +2,6 @@
 // probing. A slot holds just a number, so there can be enough of them that a probe seldom needs a
 // second one, which the processor would have no way to predict.
 
-import hint
-
 const vacant = u32.max_value()
 
 // Returns how many slots some keys need at least. A large table is slowed more by its size than by
@@ -39,7 +37,6 @@ pub inline fn Table.prefetch(self, key: u64) { @slots.prefetch(home(key, @slots.
 pub inline fn Table.add(edit self, key: u64) -> u32 { @find(key) else @add_new(key) }
 
 fn Table.add_new(edit self, key: u64) -> u32 {
-  hint.no_inline()
   if @keys.size >= vacant { panic("a grid has no more keys than rows") }
 
   number = u32(@keys.size)

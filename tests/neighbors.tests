@@ -14,7 +14,7 @@ fn pairs_in(map: NeighborMap) -> List<List<(Int, Int)>> {
   })
 }
 
-// The plain version looks up each cell for each offset, with no keys, bricks or symmetry.
+// The plain version looks up each cell for each offset, with no keys, blocks or symmetry.
 fn plain_pairs(
   inputs: [Cell],
   outputs: [Cell],

@@ -29,6 +29,19 @@ fn main() {
     y: rng.between(-200, 200),
     z: rng.between(-100, 100),
   }))
+
+  check_long_list()
+}
+
+// This is more cells than four segments could hold, and each is in a block of its own, so a segment
+// that was too long would run out of block numbers too.
+fn check_long_list() {
+  points = List.filled_by(5_000_000, i => Cell { x: i % 2000 * 16, y: i / 2000 * -16, z: i % 7 })
+  grid = Grid(points)
+  if grid.cells() != points { fail Wrong { what: "a long list has the wrong cells" } }
+  for row, point in points {
+    if grid.row_of(point) != row { fail Wrong { what: "a long list has the wrong rows" } }
+  }
 }
 
 fn check(points: [Cell]) {

@@ -45,3 +45,17 @@ pub type Side = Int where 1 <= it <= 5
 pub data SmallStride { x: Side, y: Side, z: Side }
 
 pub fn SmallStride.stride(self) -> Stride { Stride { x: @x, y: @y, z: @z } }
+
+// Enough cells to fill whole blocks, in boxes that overlap. A Cloud never has more than 255.
+pub data Boxes { seed: u16, count: Int where 1 <= it <= 3, hole_eighths: Int where 0 <= it <= 7 }
+
+pub fn Boxes.cells(self) -> List<Cell> {
+  var rng = random.new(@seed), cells = List<Cell>()
+  for _ in 0..@count {
+    for cell in solid_cube(rng.between(-18, 2), rng.between(6, 18)) {
+      if rng.below(8) >= @hole_eighths { cells.push(cell) }
+    }
+  }
+
+  cells
+}

@@ -1,5 +1,5 @@
-import voxels { Cell, Grid, OutOfRange, Refused, max_coordinate, max_scan, min_coordinate }
-import ./clouds { Cloud, at, solid_cube }
+import voxels { Cell, Grid, OutOfRange, Refused, Stride, max_coordinate, max_scan, min_coordinate }
+import ./clouds { Boxes, Cloud, at, solid_cube }
 
 test "rows follow the list, and a repeated cell keeps its first one" {
   grid = Grid([at(3, 0, 0), at(-9, 1, 1), at(3, 0, 0), at(0, 0, 0)])
@@ -19,6 +19,28 @@ test "a grid agrees with a plain list" (cloud: Cloud, others: Cloud) {
 test "a full block keeps each of its cells" {
   cells = solid_cube(-1, 17).reversed()
   expect Grid(cells).cells() == cells
+}
+
+test "a later segment may repeat a whole block" {
+  cube = solid_cube(0, 16)
+  moved = cube.map(cell => at(cell.x + 16, cell.y, cell.z))
+  grid = Grid(cube + cube + cube + moved)
+  expect grid.row_of(at(16, 0, 0)) == 4096 and grid.cell(4096) == at(16, 0, 0)
+  expect grid.size() == 8192 and grid.cells() == cube + moved
+}
+
+test "crowded blocks agree with a plain set, and so do their coarse grids" (boxes: Boxes) {
+  set_time_limit(120s)
+  var cells = boxes.cells(), grid = Grid(cells)
+  for length in [2, 3] {
+    model = Set.of(cells).keys()
+    expect grid.size() == model.size and grid.cells() == model
+    for row, cell in model { expect grid.row_of(cell) == row and grid.cell(row) == cell }
+
+    grid = grid.coarsened(Stride(length))
+    cells = cells.map(cell => cell.coarsened(Stride(length)))
+    expect grid.cells() == Set.of(cells).keys()
+  }
 }
 
 test "the same coordinates in two scans are two cells" {

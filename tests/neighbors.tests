@@ -2,7 +2,7 @@ import random
 import voxels {
   Cell, Grid, NeighborMap, Offset, Stride, Window, max_coordinate, max_distance, min_coordinate,
 }
-import ./clouds { Cloud, SmallStride, at, solid_cube }
+import ./clouds { Boxes, Cloud, SmallStride, at, solid_cube }
 
 // Each offset's pairs as (output, input), in order.
 fn pairs_in(map: NeighborMap) -> List<List<(Int, Int)>> {
@@ -153,6 +153,38 @@ test "an empty grid has empty lists, and an empty window has none" {
 test "a solid cube has every pair that fits in it" {
   grid = Grid(solid_cube(-5, 10))
   expect NeighborMap.between(grid, grid, Window.cube(3)).pair_count() == (9 + 10 + 9).pow(3)
+}
+
+test "a long list is kept whole, though its block could have filled it many times" {
+  grid = Grid(solid_cube(0, 16))
+  distance = each(1, 12, 13, 14, 15, 16)
+  window = Window { offsets: [Offset { x: distance, y: 0, z: 0 }] }
+  pairs = pairs_in(NeighborMap.within(grid, window))
+  expect pairs[0].size == (16 - distance) * 256
+  expect pairs == plain_pairs(grid.cells(), grid.cells(), window)
+}
+
+type Far = Int where -20 <= it <= 20
+
+test "the lists of crowded blocks match the plain version" (
+  boxes: Boxes,
+  far: Far,
+  a: Near,
+  b: Near,
+  length: Side,
+) {
+  set_time_limit(120s)
+  var window = Window.box(1, 1, 4)
+  window.offsets.extend([
+    Offset { x: far, y: a, z: b },
+    Offset { x: a, y: far, z: b },
+    Offset { x: a, y: b, z: far },
+  ])
+
+  (fine, stride) = (Grid(boxes.cells()), Stride(length))
+  coarse = fine.coarsened(stride)
+  expect pairs_in(NeighborMap.between(fine, coarse, window, stride))
+    == plain_pairs(fine.cells(), coarse.cells(), window, stride)
 }
 
 test "cells in different scans aren't neighbors" {

@@ -1,0 +1,48 @@
+// Prints checksums that depend on the order of each offset's pairs. test/threads.sh compares them
+// on different numbers of threads.
+import random
+import voxels { Cell, Filter, Grid, NeighborMap, Stride, Window }
+import ./room
+
+fn main() {
+  var rng = random.new(1), frame = room.frame(3)
+  print_checksums("frame", frame)
+  rng.shuffle(edit frame)
+  print_checksums("shuffled", frame)
+
+  // Some blocks of this dust get a tile and some don't, which changes the order of their pairs.
+  print_checksums("dust", List.filled_by(100_000, _ => Cell {
+    x: rng.between(-200, 200),
+    y: rng.between(-200, 200),
+    z: rng.between(-100, 100),
+  }))
+}
+
+fn print_checksums(name: Str, points: [Cell]) {
+  fine = Grid(points)
+  for window in [Window.cube(3), Window.cube(5), Window.box(7, 1, 2).dilated(3)] {
+    Console.print("{name} within: {checksum(NeighborMap.within(fine, window))}")
+    for stride in [Stride(1), Stride(2), Stride(3)] {
+      map = NeighborMap.between(fine, fine.coarsened(stride), window, stride)
+      Console.print("{name} at stride {stride.x}: {checksum(map)}")
+    }
+  }
+}
+
+// It covers the lists, the count of probes and a filter's sums.
+fn checksum(map: NeighborMap) -> u64 {
+  var total = u64(map.probes)
+  for k in 0..map.offset_count() {
+    for row in map.gather(k) { total = mixed(total, row) }
+    for row in map.scatter(k) { total = mixed(total, row) }
+  }
+
+  filter = Filter { weights: List.filled_by(map.offset_count(), i => i16.wrap(i * 7919 + 1)) }
+  features = List.filled_by(map.input_size, i => i16.wrap(i * 104_729 + 1))
+  for sum in filter.apply(map, features) { total = mixed(total, sum) }
+  total
+}
+
+fn mixed(total: u64, n: Int) -> u64 {
+  (total.rotate_left(23) ^ u64.wrap(n)) *% 0x9e37_79b9_7f4a_7c15
+}

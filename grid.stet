@@ -4,6 +4,7 @@ part families, lookups, merging, search
 
 import parallel
 import ./cells { Cell, Stride }
+import ./flags { count_from, has }
 import ./keys { Flag, flag_of, place_of, slab_of }
 import ./segments { Segment, Survey, survey_cells }
 import ./table { Table }
@@ -80,7 +81,7 @@ pub fn Grid.new(cells: [Cell]) -> Grid fails Refused {
 
   // Equal segments that four threads can share evenly, or just one if there's too little to share.
   count = if cells.size < 4096 { 1 } else { cells.size.ceil_div(segment_size).round_up(4) }
-  Surveys { all: surveys_of(cells, max(cells.size.ceil_div(count), 1)) }.merged()
+  merged(surveys_of(cells, max(cells.size.ceil_div(count), 1)))
 }
 
 fn surveys_of(cells: [Cell], size: Size) -> List<Survey> fails Refused {
@@ -139,7 +140,7 @@ pub inline fn Grid.row_of(self, cell: Cell) -> Int? {
 
 // Returns the grid of the coarse cells that cover this one's, in the order that they first come up.
 pub fn Grid.coarsened(self, stride: Stride) -> Grid {
-  Surveys { all: parallel.map(@segments, segment => segment.survey_coarse(stride)) }.merged()
+  merged(parallel.map(@segments, segment => segment.survey_coarse(stride)))
 }
 
 // Returns how far a cell's row is from the block's base, or none if it isn't occupied.
@@ -154,8 +155,3 @@ inline fn Block.slab_number(self, slab: Flag) -> Int {
 }
 
 inline fn Slab.position(self, flag: Flag) -> Int { Int(@end) - count_from(@mask, flag) }
-
-inline fn has(mask: u64, flag: Flag) -> Bool { (mask >> flag) & 1 == 1 }
-
-// Counting back from the end shares its shift with `has`.
-inline fn count_from(mask: u64, flag: Flag) -> Int { (mask >> flag).count_ones() }

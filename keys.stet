@@ -10,7 +10,7 @@
 
 must not panic
 
-import ./cells { Cell, Offset, min_coordinate }
+import ./cells { Cell, Offset, Stride, min_coordinate }
 
 pub const side = 16
 
@@ -29,6 +29,7 @@ pub inline fn place_of(cell: Cell) -> Place? {
 
   // Since the cell can be read back, no two cells share a place.
   claim if result is some(place) { place.cell() == cell }
+  claim if result is some(place) { place.key == key_of(cell) and place.bit == bit_in(cell) }
 
   if excess(cell) != 0 { return none }
   Place { key: key_bits(cell), bit: bit_of(cell) }
@@ -45,13 +46,19 @@ pub inline fn excess(cell: Cell) -> u64 {
 
 // This means nothing for a cell that's out of range.
 pub inline fn key_bits(cell: Cell) -> u64 {
+  claim if cell.is_in_range() { result == key_of(cell) }
+
   (u64.wrap(cell.scan) <<% 42)
     | ((from_corner(cell.x) >> 4) <<% 28)
     | ((from_corner(cell.y) >> 4) <<% 14)
     | (from_corner(cell.z) >> 4)
 }
 
-pub inline fn bit_of(cell: Cell) -> Bit { (cell.y & 15) * 256 + (cell.x & 15) * 16 + (cell.z & 15) }
+pub inline fn bit_of(cell: Cell) -> Bit {
+  claim result == bit_in(cell)
+
+  (cell.y & 15) * 256 + (cell.x & 15) * 16 + (cell.z & 15)
+}
 
 // These two are the top and bottom halves of a cell's bit.
 pub inline fn slab_of(cell: Cell) -> Flag {
@@ -70,7 +77,7 @@ pub inline fn flag_of(cell: Cell) -> Flag {
 inline fn from_corner(n: Int) -> u64 { u64.wrap(n) +% u64(-min_coordinate) }
 
 pub inline fn Place.cell(self) -> Cell {
-  claim result.is_in_range()
+  claim result.is_in_range() and result == cell_at(@key, @bit)
 
   Cell {
     scan: Int(@key >> 42),
@@ -102,4 +109,89 @@ pub inline fn moved(key: Key, step: Offset) -> Key? {
   z = Int(key & 0x3fff) + step.z
   if (x | y | z) >> 14 != 0 { return none }
   ((key >> 42) << 42) | u64((x << 28) | (y << 14) | z)
+}
+
+// The same, for claims. These take any numbers, and most proofs only need to know that they undo
+// each other.
+pub spec fn key_of(cell: Cell) -> u64 {
+  opaque
+
+  claim result < 1 << 58
+
+  if not cell.is_in_range() { return 0 }
+  (x, y, z) = (cell.x - min_coordinate, cell.y - min_coordinate, cell.z - min_coordinate)
+  u64((cell.scan << 42) + ((x / side) << 28) + ((y / side) << 14) + z / side)
+}
+
+pub spec fn bit_in(cell: Cell) -> Int {
+  opaque
+
+  claim 0 <= result < 4096
+
+  (cell.y & 15) * 256 + (cell.x & 15) * 16 + (cell.z & 15)
+}
+
+pub spec fn cell_at(key: u64, bit: Int) -> Cell {
+  opaque
+
+  claim result.is_in_range()
+
+  Cell {
+    scan: Int((key >> 42) & 0xffff),
+    x: min_coordinate + Int((key >> 28) & 0x3fff) * side + ((bit >> 4) & 15),
+    y: min_coordinate + Int((key >> 14) & 0x3fff) * side + ((bit >> 8) & 15),
+    z: min_coordinate + Int(key & 0x3fff) * side + (bit & 15),
+  }
+}
+
+pub proof fn cells_read_back(cell: Cell) {
+  about key_of(cell)
+  claim if cell.is_in_range() { cell_at(key_of(cell), bit_in(cell)) == cell }
+}
+
+pub proof fn places_read_back(key: u64, bit: Int) {
+  about cell_at(key, bit)
+  claim if key < 1 << 58 { key_of(cell_at(key, bit)) == key }
+  claim if 0 <= bit < 4096 { bit_in(cell_at(key, bit)) == bit }
+}
+
+// A coarse block covers whole fine ones.
+pub proof fn blocks_stay_together(key: u64, bit: Int, stride: Stride) {
+  claim key_of(cell_at(key, bit).coarsened(stride)) == key_of(cell_at(key, 0).coarsened(stride))
+
+  (cell, corner) = (cell_at(key, bit), cell_at(key, 0))
+  (coarse, coarse_corner) = (cell.coarsened(stride), corner.coarsened(stride))
+  cell_in_block(key, bit)
+  same_coarse_block(corner.x, cell.x, stride.x, coarse_corner.x, coarse.x)
+  same_coarse_block(corner.y, cell.y, stride.y, coarse_corner.y, coarse.y)
+  same_coarse_block(corner.z, cell.z, stride.z, coarse_corner.z, coarse.z)
+  keys_match(coarse, coarse_corner)
+}
+
+proof fn same_coarse_block(corner: Int, n: Int, length: Int, coarse_corner: Int, coarse: Int) {
+  require length > 0, corner & 15 == 0, corner <= n < corner + side
+  require coarse_corner * length <= corner < (coarse_corner + 1) * length
+  require coarse * length <= n < (coarse + 1) * length
+  claim coarse >> 4 == coarse_corner >> 4
+
+  next = (coarse_corner >> 4) + 1
+  prove corner < side * (next * length)
+  prove n < side * (next * length)
+  prove coarse_corner <= coarse < side * next
+}
+
+pub proof fn cell_in_block(key: u64, bit: Int) {
+  spec corner = cell_at(key, 0)
+  spec cell = cell_at(key, bit)
+  claim corner.x & 15 == 0 and corner.y & 15 == 0 and corner.z & 15 == 0
+  claim cell.scan == corner.scan
+  claim cell.x == corner.x + ((bit >> 4) & 15)
+  claim cell.y == corner.y + ((bit >> 8) & 15)
+  claim cell.z == corner.z + (bit & 15)
+}
+
+pub proof fn keys_match(a: Cell, b: Cell) {
+  require a.is_in_range(), b.is_in_range()
+  claim (key_of(a) == key_of(b))
+    == (a.scan == b.scan and a.x >> 4 == b.x >> 4 and a.y >> 4 == b.y >> 4 and a.z >> 4 == b.z >> 4)
 }

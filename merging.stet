@@ -9,10 +9,6 @@ part of grid
 import parallel
 import ./vectors { lanes }
 
-// One for each segment, in order.
-type Surveys { all: List<Survey> }
-  tested claim @all.all(survey => survey.is_consistent())
-
 // One of a segment's blocks.
 type Visit {
   segment: u32,
@@ -41,8 +37,8 @@ type Replies {
 // A guest's cell.
 type Stray { owner: u32, position: u32, row: u32, bit: u16 }
 
-fn Surveys.merged(self) -> Grid {
-  surveys = @all
+// There's a survey for each segment, in order.
+fn merged(surveys: [Survey]) -> Grid {
   var plan = Plan(surveys)
   var slabs = List.filled(plan.first_slab(plan.blocks.size), Slab {})
   slab_bounds = plan.first_blocks.map(number => plan.first_slab(number))

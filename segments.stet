@@ -1,15 +1,24 @@
 // Finds the distinct cells in one segment of a list. Each segment can go to its own thread, since
 // it numbers its blocks for itself.
 
+part proofs/segments
+
 import ./cells { Cell, Stride }
-import ./keys { Place, bit_of, corner_of, excess, key_bits, place_of }
+import ./flags {
+  flag_at, is_set, next_flag, ones, ones_add_up, ones_before, rank, setting, without_lowest,
+}
+import ./keys {
+  Place, bit_in, bit_of, blocks_stay_together, cell_at, cell_in_block, corner_of, excess, key_bits,
+  key_of, place_of,
+}
+import ./repeats { is_distinct, renaming_keeps_repeats, without_repeats }
 import ./table { Table }
 
 // Each step is done for this many cells before the next, which keeps its loop short and simple.
 const batch_size = 256
 
 // A Spot has room for this many blocks.
-const max_segment_size = 1 << 20
+pub const max_segment_size = 1 << 20
 
 // A Place in less space: a block's number in its segment, and then the 12 bits of a Bit.
 pub type Spot = u32
@@ -18,7 +27,15 @@ pub type Spot = u32
 pub data Segment { keys: List<u64>, spots: List<Spot> }
 
 pub inline fn Segment.cell(self, spot: Spot) -> Cell {
+  claim result == spot_cell(@keys, spot)
+
   Place { key: @keys[spot >> 12], bit: Int(spot & 4095) }.cell()
+}
+
+pub spec fn Segment.cells(self) -> [Cell] { @spots.map(spot => spot_cell(@keys, spot)) }
+
+pub spec fn spot_cell(keys: [u64], spot: Spot) -> Cell {
+  cell_at(keys.get(spot >> 12) else 0, spot & 4095)
 }
 
 // A segment with no repeats, and masks of its cells. A block's bits are cut into 64 *slabs* of 64.
@@ -27,47 +44,45 @@ pub type Survey {
   pub readonly occupied: List<u64>,  // For each block, the slabs that have any cells.
   pub readonly masks: List<u64>,     // The cells in each of those slabs.
 }
+  claim is_distinct(@segment.keys) and every key in @segment.keys { key < 1 << 58 }
+  claim is_distinct(@segment.spots)
+    and every spot in @segment.spots { spot >> 12 < @segment.keys.size }
+  claim @occupied.size == @segment.keys.size
+  claim @masks.size == ones_before(@occupied, @occupied.size) and not @masks.has(0)
 
-// Whether the masks have just the segment's cells, and it has each of them once.
-pub fn Survey.is_consistent(self) -> Bool {
-  @occupied.size == @segment.keys.size
-    and Set.of(@segment.keys).size == @segment.keys.size
-    and @segment.keys.all(key => key < 1 << 58)
-    and @occupied.sum(slabs => slabs.count_ones()) == @masks.size
-    and not @masks.has(0)
-    and spots_in(@occupied, @masks) == @segment.spots.sorted()
-}
-
-// Lists the cells that a survey's masks have.
-fn spots_in(occupied: [u64], masks: [u64]) -> List<Spot> {
-  var spots = List<Spot>(), at = 0
-  for number, slabs in occupied {
-    for slab in set_bits(slabs) {
-      for bit in set_bits(masks[at]) { spots.push(u32(number * 4096 + slab * 64 + bit)) }
-      at += 1
-    }
+  // The masks have just the segment's cells.
+  claim every spot: Spot {
+    is_set(packed_mask(@occupied, @masks, spot >> 12, (spot >> 6) & 63), spot & 63)
+      == @segment.spots.has(spot)
   }
 
-  spots
+// The mask of one slab of a survey's block.
+pub spec fn packed_mask(occupied: [u64], masks: [u64], number: Int, slab: Int) -> u64 {
+  slabs = occupied.get(number) else return 0
+  if not is_set(slabs, slab) { return 0 }
+  masks.get(ones_before(occupied, number) + rank(slabs, slab)) else 0
 }
-
-fn set_bits(mask: u64) -> List<Int> { List.filled_by(64, n => n).filter(n => (mask >> n) & 1 == 1) }
 
 // Returns none if any cell is out of range.
 pub simd fn survey_cells(cells: [Cell]) -> Survey? {
   require cells.size <= max_segment_size
   claim (result is none) == cells.any(cell => not cell.is_in_range())
+  claim if result is some(survey) { survey.segment.cells() == without_repeats(cells) }
 
   var surveyor = Surveyor(cells.size)
   var keys = [u64(0); batch_size], spots = [u32(0); batch_size]
   var done = 0
   while done < cells.size {
     invariant 0 <= done <= cells.size and every i in 0..done { cells[i].is_in_range() }
+    invariant are_spots_of(surveyor.given, surveyor.table.keys, cells[..done])
 
     batch = cells[done..min(done + batch_size, cells.size)]
     var excesses: u64 = 0
     for i in 0..batch.size {
       invariant (excesses == 0) == every j in done..done + i { cells[j].is_in_range() }
+      invariant every j in 0..i {
+        spots[j] == bit_in(batch[j]) and (excesses != 0 or keys[j] == key_of(batch[j]))
+      }
 
       excesses |= excess(batch[i])
       keys[i] = key_bits(batch[i])
@@ -75,48 +90,84 @@ pub simd fn survey_cells(cells: [Cell]) -> Survey? {
     }
 
     if excesses != 0 { return none }
+    spec earlier = surveyor
     done += batch.size
     for i in 0..batch.size {
+      invariant surveyor.given == earlier.given
+        and earlier.table.keys.is_prefix_of(surveyor.table.keys)
+      invariant every j in 0..i { is_spot_of(spots[j], surveyor.table.keys, batch[j]) }
+      invariant every j in i..batch.size { spots[j] == bit_in(batch[j]) }
+
       cells.prefetch(done + i)  // The next batch arrives while this one is looked up.
-      spots[i] |= surveyor.table.add(keys[i]) << 12
+      spots[i] |= surveyor.number(keys[i]) << 12
     }
 
     surveyor.make_room()
     surveyor.add(spots[..batch.size])
   }
 
+  proof kept_spots(surveyor.given, surveyor.table.keys, cells)
   surveyor.finish()
 }
 
 // Surveys the coarse cells that cover a segment's.
 pub simd fn Segment.survey_coarse(self, stride: Stride) -> Survey {
+  spec coarse = @cells().map(cell => cell.coarsened(stride))
+  claim result.segment.cells() == without_repeats(coarse)
+
   var surveyor = Surveyor(@spots.size)
 
   // A coarse block covers whole fine ones, so it's enough to probe once for each of those.
-  corners = @keys.map(key => {
+  var corners = List<Spot>()
+  corners.reserve_exact(@keys.size)
+  for i, key in @keys {
+    invariant surveyor.given.is_empty() and corners.size == i
+    invariant every j in 0..i {
+      is_spot_of(corners[j], surveyor.table.keys, cell_at(@keys[j], 0).coarsened(stride))
+    }
+
     place = coarse_place(corner_of(key), stride)
-    (surveyor.table.add(place.key) << 12) | u32(place.bit)
-  })
+    corners.push((surveyor.number(place.key) << 12) | u32(place.bit))
+  }
 
   surveyor.make_room()
+  spec keys = surveyor.table.keys
   var spots = [u32(0); batch_size]
-  for batch in @spots.chunks(batch_size) {
+  var done = 0
+  while done < @spots.size {
+    invariant 0 <= done <= @spots.size and surveyor.table.keys == keys
+    invariant are_spots_of(surveyor.given, keys, coarse[..done])
+
+    batch = @spots[done..min(done + batch_size, @spots.size)]
     if stride == Stride(2) {
       // This halves each of a bit's three fields, and the corner says which half of the block.
-      for i, spot in batch { spots[i] = corners[spot >> 12] | ((spot >> 1) & 0x777) }
+      for i, spot in batch {
+        invariant every j in 0..i { is_spot_of(spots[j], keys, coarse[done + j]) }
+
+        spots[i] = corners[spot >> 12] | ((spot >> 1) & 0x777)
+        proof halving(corners[spot >> 12], keys, @keys[spot >> 12], spot)
+      }
     } else {
       for i, spot in batch {
+        invariant every j in 0..i { is_spot_of(spots[j], keys, coarse[done + j]) }
+
         spots[i] = (corners[spot >> 12] & ~u32(4095)) | u32(bit_of(@cell(spot).coarsened(stride)))
+        proof coarsening(corners[spot >> 12], keys, @keys[spot >> 12], spot & 4095, stride)
       }
     }
 
     surveyor.add(spots[..batch.size])
+    done += batch.size
   }
 
+  proof kept_spots(surveyor.given, keys, coarse)
   surveyor.finish()
 }
 
 pub inline fn coarse_place(cell: Cell, stride: Stride) -> Place {
+  spec coarse = cell.coarsened(stride)
+  claim coarse.is_in_range() and result.key == key_of(coarse) and result.bit == bit_in(coarse)
+
   place_of(cell.coarsened(stride)) else panic("coarsening keeps a cell in range")
 }
 
@@ -126,32 +177,63 @@ type Surveyor {
   masks: List<u64> = [],  // All 64 slabs of each block.
   spots: List<Spot>,      // This has room for every cell, and the first `count` are distinct.
   count: Size = 0,
+  given: ProofOnly<List<Spot>> = proof_only([]),
 }
-  tested claim @table.keys.all(key => key < 1 << 58)
-    and @masks.size <= 64 * @table.keys.size
-    and @count <= @spots.size
-    and Set.of(@spots[..@count]).size == @count
-    and @masks.sum(mask => mask.count_ones()) == @count
-    and @spots[..@count].all(spot => ((@masks.get(spot >> 6) else 0) >> (spot & 63)) & 1 == 1)
+  claim every key in @table.keys { key < 1 << 58 }
+  claim @masks.size <= 64 * @table.keys.size and marks(@masks, @given)
+  claim @count <= @spots.size and @spots[..@count] == without_repeats(@given)
 
 fn Surveyor.new(size: Size) -> Surveyor {
+  claim result.given.is_empty()
+
   Surveyor { table: Table(size / 32), spots: List.filled(size, 0) }
 }
 
-inline fn Surveyor.add(edit self, spots: [Spot]) {
-  @count += keep_new(spots, edit @masks, edit @spots[@count..@count + spots.size])
+// Returns a block's number in the segment.
+inline fn Surveyor.number(edit self, key: u64) -> u32 {
+  proved require key < 1 << 58
+  claim @given == old @given and (old @table.keys).is_prefix_of(@table.keys)
+  claim result < @table.keys.size and @table.keys[result] == key
+
+  @table.add(key)
 }
 
-inline fn Surveyor.make_room(edit self) { @masks.grow_to(@table.keys.size * 64, 0) }
+inline fn Surveyor.add(edit self, spots: [Spot]) {
+  claim @given == old @given + spots and @table.keys == old @table.keys
+
+  @count += keep_new(spots, edit @masks, edit @spots[@count..@count + spots.size], @given)
+  @given = proof_only(@given + spots)
+}
+
+inline fn Surveyor.make_room(edit self) {
+  claim @given == old @given and @table.keys == old @table.keys
+
+  @masks.grow_to(@table.keys.size * 64, 0)
+}
 
 // Whether a cell is a repeat can't be predicted, so each is stored, and a repeat is then covered.
-inline fn keep_new(spots: [Spot], edit masks: [u64], edit kept: [Spot]) -> Size {
+inline fn keep_new(
+  spots: [Spot],
+  edit masks: [u64],
+  edit kept: [Spot],
+  given: ProofOnly<List<Spot>>,
+) -> Size {
   require kept.size == spots.size
+  proved require marks(masks, given)
+  claim marks(masks, given + spots)
+  claim result <= spots.size
+    and without_repeats(given + spots) == without_repeats(given) + kept[..result]
 
   var count = 0
-  for spot in spots {
+  for i, spot in spots {
+    invariant marks(masks, given + spots[..i])
+    invariant 0 <= count <= i
+      and without_repeats(given + spots[..i]) == without_repeats(given) + kept[..count]
+
     before = masks[spot >> 6]
     after = before | (u64(1) << (spot & 63))
+    proof marking(masks, given + spots[..i], spot)
+    prove given + spots[..i + 1] == given + spots[..i] + [spot]
     masks[spot >> 6] = after
     kept[count] = spot
     count += Int(after != before)
@@ -161,21 +243,58 @@ inline fn keep_new(spots: [Spot], edit masks: [u64], edit kept: [Spot]) -> Size 
 }
 
 inline fn Surveyor.finish(take self) -> Survey {
+  claim result.segment.keys == @table.keys and result.segment.spots == without_repeats(@given)
+
   var occupied = List<u64>(), masks = List<u64>()
   for number in 0..@table.keys.size {
-    slabs = @masks.chunk(number, 64)
-    var left: u64 = 0
-    for slab in 0..64 {
-      left |= if slabs[slab] != 0 { u64(1) << slab } else { 0 }
-    }
+    invariant occupied.size == number and packs(occupied, masks, @masks)
 
-    occupied.push(left)
-    while left != 0 {
-      masks.push(slabs[left.trailing_zeros()])
-      left &= left - 1
-    }
+    slabs = @masks.chunk(number, 64)
+    spec (earlier_occupied, earlier_masks) = (occupied, masks)
+    occupied.push(pack(slabs, edit masks))
+    proof packing(earlier_occupied, earlier_masks, occupied[number], masks, @masks)
   }
 
+  proof packed_marks(occupied, masks, @masks, @given)
   @spots.truncate(@count)
   Survey { segment: Segment { keys: @table.keys, spots: @spots }, occupied, masks }
+}
+
+// Adds the masks of those of a block's slabs that have any cells, and returns which those are.
+inline fn pack(slabs: [u64], edit masks: List<u64>) -> u64 {
+  require slabs.size == 64
+  claim every slab in 0..64 { is_set(result, slab) == (slabs[slab] != 0) }
+  claim masks.size == old masks.size + ones(result) and masks[..old masks.size] == old masks
+  claim every at in old masks.size..masks.size {
+    masks[at] == slabs[flag_at(result, at - old masks.size)]
+  }
+
+  var occupied: u64 = 0
+  for slab in 0..64 {
+    invariant every other in 0..64 {
+      is_set(occupied, other) == (other < slab and slabs[other] != 0)
+    }
+
+    proof setting(occupied, slab)
+    occupied |= if slabs[slab] != 0 { u64(1) << slab } else { 0 }
+  }
+
+  var left = occupied
+  proof next_flag(occupied, 0)
+  while left != 0 {
+    spec count = masks.size - old masks.size
+
+    invariant 0 <= count <= ones(occupied) and left == without_lowest(occupied, count)
+    invariant masks[..old masks.size] == old masks
+    invariant every at in old masks.size..masks.size {
+      masks[at] == slabs[flag_at(occupied, at - old masks.size)]
+    }
+
+    proof next_flag(occupied, count)
+    masks.push(slabs[left.trailing_zeros()])
+    left &= left - 1
+  }
+
+  proof next_flag(occupied, masks.size - old masks.size)
+  occupied
 }

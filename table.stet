@@ -2,6 +2,8 @@
 // probing. A slot holds just a number, so there can be enough of them that a probe seldom needs a
 // second one, which the processor would have no way to predict.
 
+import ./repeats { is_distinct }
+
 const vacant = u32.max_value()
 
 // Returns how many slots some keys need at least. A large table is slowed more by its size than by
@@ -15,12 +17,6 @@ pub type Table { slots: List<u32>, pub readonly keys: List<u64> } where slots.si
 
   // At least half of the slots are vacant, so a probe always ends.
   claim @slots.count(number => number != vacant) == @keys.size and @keys.size * 2 <= @slots.size
-
-pub spec fn is_distinct<T: Exact>(items: [T]) -> Bool {
-  every j in 0..items.size {
-    every i in 0..j { items[i] != items[j] }
-  }
-}
 
 // It grows if it's given more keys than `room`.
 pub fn Table.new(room: Size = 0) -> Table {

@@ -1,12 +1,17 @@
 // A set of occupied cells, each with a row number.
 
 part families, lookups, merging, search
+part proofs/plans
 
 import parallel
 import ./cells { Cell, Stride }
-import ./flags { count_from, has }
-import ./keys { Flag, flag_of, place_of, slab_of }
-import ./segments { Segment, Survey, survey_cells }
+import ./flags {
+  count_from, flag_at, has, is_set, masks_combine, next_flag, ones, ones_before, rank,
+  without_lowest,
+}
+import ./keys { Flag, cell_at, flag_of, place_of, slab_of }
+import ./repeats { is_distinct }
+import ./segments { Segment, Survey, masks_have_cells, packed_mask, survey_cells }
 import ./table { Table }
 
 // Rows have 32 bits, which halves the size of gather and scatter lists.
@@ -151,7 +156,17 @@ inline fn Block.position(self, slabs: [Slab], slab: Flag, flag: Flag) -> Int? {
 }
 
 inline fn Block.slab_number(self, slab: Flag) -> Int {
+  claim result == @first_slab() + rank(@occupied, slab)
+
   Int(@slab_end) - count_from(@occupied, slab)
 }
 
 inline fn Slab.position(self, flag: Flag) -> Int { Int(@end) - count_from(@mask, flag) }
+
+spec fn Block.first_slab(self) -> Int { @slab_end - ones(@occupied) }
+
+// Whether each slab's rows come straight after those of the one before.
+spec fn are_in_turn(slabs: [Slab], from: Int, to: Int) -> Bool {
+  0 <= from <= to <= slabs.size
+    and every at in from + 1..to { slabs[at].end == slabs[at - 1].end + ones(slabs[at].mask) }
+}

@@ -82,92 +82,220 @@ fn running_totals(sizes: [Int]) -> List<Int> {
 }
 
 fn Plan.new(surveys: [Survey]) -> Plan {
+  claim result.is_for(surveys)
+
   var plan = Plan { table: Table(surveys.sum(survey => survey.occupied.size)) }
   var reply_sizes = List.filled(surveys.size, 0)
   for segment, survey in surveys {
-    var visits = List<Visit>(), first_mask = 0
-    visits.reserve_exact(survey.occupied.size)
+    invariant plan.visits.size == segment and plan.is_sound(surveys, reply_sizes)
+    invariant plan.first_blocks.size == segment + 1
+      and plan.first_blocks[segment] == plan.blocks.size
+    invariant every j in 0..segment { plan.visits[j].size == surveys[j].occupied.size }
+    invariant every owner in segment..reply_sizes.size { reply_sizes[owner] == 0 }
+
+    var first_mask = 0
+    plan.visits.push([])
     plan.guests.push([])
+    plan.visits[segment].reserve_exact(survey.occupied.size)
     for i, occupied in survey.occupied {
+      invariant plan.visits.size == segment + 1 and plan.is_sound(surveys, reply_sizes)
+      invariant plan.first_blocks.size == segment + 1 and plan.visits[segment].size == i
+      invariant every j in 0..segment { plan.visits[j].size == surveys[j].occupied.size }
+      invariant every owner in segment + 1..reply_sizes.size { reply_sizes[owner] == 0 }
+      invariant first_mask == ones_before(survey.occupied, i)
+
       if survey.segment.keys.get(i + 16) is some(later) { plan.table.prefetch(later) }
-      number = plan.table.add(survey.segment.keys[i])
-      if number == plan.blocks.size { plan.blocks.push(Block { owner: u32(segment) }) }
-      edit block = plan.blocks[number]
-      block.occupied |= occupied
-
-      reply_end = reply_sizes[block.owner] + occupied.count_ones()
-      visits.push(Visit {
-        segment: u32(segment),
-        number,
-        occupied,
-        first_mask: u32(first_mask),
-        reply_end,
-      })
-
+      plan.add_visit(surveys, u32(segment), i, u32(first_mask), edit reply_sizes)
       first_mask += occupied.count_ones()
-      if block.owner != segment {
-        plan.guests[block.owner].push(visits[i])
-        reply_sizes[block.owner] = reply_end
-      }
     }
 
-    plan.visits.push(visits)
     plan.first_blocks.push(plan.blocks.size)
   }
 
+  number_slabs(edit plan.blocks)
+  plan
+}
+
+// Notes that a segment reaches its block number i.
+inline fn Plan.add_visit(
+  edit self,
+  surveys: [Survey],
+  segment: u32,
+  i: Size,
+  first_mask: u32,
+  edit reply_sizes: [Int],
+) {
+  proved require @is_sound(surveys, reply_sizes)
+    and @visits.size == segment + 1
+    and @first_blocks.size == segment + 1
+  proved require i == @visits[segment].size
+    and first_mask == ones_before(surveys[segment].occupied, i)
+  claim @is_sound(surveys, reply_sizes) and @first_blocks == old @first_blocks
+  claim @visits.size == segment + 1 and @visits[segment].size == i + 1
+  claim every j in 0..segment { @visits[j] == (old @visits)[j] }
+  claim every owner in segment + 1..reply_sizes.size {
+    reply_sizes[owner] == (old reply_sizes)[owner]
+  }
+
+  occupied = surveys[segment].occupied[i]
+  number = @table.add(surveys[segment].segment.keys[i])
+  if number == @blocks.size { @blocks.push(Block { owner: segment }) }
+  proof masks_combine(@blocks[number].occupied, occupied)
+  @blocks[number].occupied |= occupied
+  prove @has_owners()
+    and are_kept(old @blocks, @blocks)
+    and (old @table.keys).is_prefix_of(@table.keys)
+
+  owner = @blocks[number].owner
+  reply_end = reply_sizes[owner] + occupied.count_ones()
+  visit = Visit { segment, number, occupied, first_mask, reply_end }
+  prove every earlier in @visits[segment] { earlier.number != number }
+  @visits[segment].push(visit)
+  if owner != segment {
+    prove every earlier in @guests[owner] { earlier.number != number or earlier.segment < segment }
+    @guests[owner].push(visit)
+    reply_sizes[owner] = reply_end
+  }
+
+  prove @has_visits(surveys)
+  prove @has_guests()
+}
+
+// Puts each block's slabs after those of the one before.
+fn number_slabs(edit blocks: [Block]) {
+  claim every i, block in blocks {
+    block == Block { ..(old blocks)[i], slab_end: block.slab_end }
+  }
+
+  claim are_numbered(blocks, blocks.size)
+
   var slab_count = 0
-  for edit block in plan.blocks {
+  for i, edit block in blocks {
+    invariant every j in 0..blocks.size {
+      blocks[j] == Block { ..(old blocks)[j], slab_end: blocks[j].slab_end }
+    }
+
+    invariant slab_count >= 0
+      and are_numbered(blocks, i)
+      and every j in 0..i { blocks[j].slab_end <= slab_count }
+
     slab_count += block.occupied.count_ones()
     block.slab_end = u32(slab_count)
   }
-
-  plan
 }
 
 // Returns how many slabs the blocks before this one have.
 fn Plan.first_slab(self, number: Int) -> Int {
+  claim result == slabs_before(@blocks, number)
+
   before = @blocks.get(number - 1) else return 0
   before.slab_end
 }
 
 // Combines the masks of an owner and its guests. The slabs are just those of its own blocks.
 simd fn Plan.fill_slabs(self, surveys: [Survey], owner: Int, edit slabs: [Slab]) -> Replies {
+  proved require @is_for(surveys) and 0 <= owner < surveys.size
+  proved require slabs.size == @slab_bound(owner + 1) - @slab_bound(owner)
+  spec arrivals = @visits[owner] + @guests[owner]
+  claim @has_masks(surveys, owner, slabs, arrivals.size) and is_counted(slabs, result.size)
+  claim @has_replies(surveys, owner, result.masks, @guests[owner].size)
+
   start = @first_slab(@first_blocks[owner])
   slabs.fill(Slab {})
-  for visit in @visits[owner] {
+  proof no_masks_yet(self, surveys, owner, slabs)
+  for i, visit in @visits[owner] {
+    invariant @has_masks(surveys, owner, slabs, i)
+
+    spec before = slabs
     block = @blocks[visit.number]
-    if block.owner != owner { continue }
-    visit.each_mask(surveys, (slab, mask) => { slabs[block.slab_number(slab) - start].mask = mask })
+    if block.owner == owner { visit.add_own(surveys, block, start, edit slabs) }
+    proof arriving(self, surveys, owner, before, slabs, i)
   }
 
   var masks = List<u64>(), repeats = List<u16>()
-  for guest in @guests[owner] {
-    var count = 0
-    guest.each_mask(surveys, (slab, mask) => {
-      edit known = slabs[@blocks[guest.number].slab_number(slab) - start].mask
-      masks.push(mask & ~known)
-      count += (mask & known).count_ones()
-      known |= mask
-    })
+  for i, guest in @guests[owner] {
+    invariant @has_masks(surveys, owner, slabs, @visits[owner].size + i)
+    invariant @has_replies(surveys, owner, masks, i)
 
+    spec (before, earlier) = (slabs, masks)
+    count = guest.add_guest(surveys, @blocks[guest.number], start, edit slabs, edit masks)
     repeats.push(u16(count))
+    proof arriving(self, surveys, owner, before, slabs, @visits[owner].size + i)
+    proof replying(self, surveys, owner, before, earlier, masks, i)
   }
 
+  size = count_cells(edit slabs)
+  Replies { masks, repeats, size }
+}
+
+// Adds the visit's masks to its block's. The slabs are those from number `start` on.
+inline fn Visit.add_own(self, surveys: [Survey], block: Block, start: Int, edit slabs: [Slab]) {
+  proved require covers(block.occupied, @occupied)
+  claim @is_added(surveys, block, start, old slabs, slabs, ones(@occupied))
+
+  var left = @occupied
+  for i, mask in @masks(surveys) {
+    invariant left == without_lowest(@occupied, i)
+      and @is_added(surveys, block, start, old slabs, slabs, i)
+
+    proof next_flag(@occupied, i)
+    slabs[block.slab_number(left.trailing_zeros()) - start].mask |= mask
+    left &= left - 1
+  }
+}
+
+// Does the same for a guest, and lists the cells that are new. Returns how many aren't.
+inline fn Visit.add_guest(
+  self,
+  surveys: [Survey],
+  block: Block,
+  start: Int,
+  edit slabs: [Slab],
+  edit fresh: List<u64>,
+) -> Int {
+  proved require covers(block.occupied, @occupied)
+  claim @is_added(surveys, block, start, old slabs, slabs, ones(@occupied))
+  claim @is_answered(surveys, block, start, old slabs, old fresh, fresh, ones(@occupied))
+
+  var left = @occupied, count = 0
+  for i, mask in @masks(surveys) {
+    invariant left == without_lowest(@occupied, i)
+      and @is_added(surveys, block, start, old slabs, slabs, i)
+    invariant @is_answered(surveys, block, start, old slabs, old fresh, fresh, i)
+
+    proof next_flag(@occupied, i)
+    edit known = slabs[block.slab_number(left.trailing_zeros()) - start].mask
+    fresh.push(mask & ~known)
+    count += (mask & known).count_ones()
+    known |= mask
+    left &= left - 1
+  }
+
+  count
+}
+
+inline fn Visit.masks(self, surveys: [Survey]) -> [u64] {
+  claim result.size == ones(@occupied)
+  claim every i, mask in result { mask == @mask(surveys, flag_at(@occupied, i)) }
+
+  surveys[@segment].masks[@first_mask..][..@occupied.count_ones()]
+}
+
+// Sets where each slab's rows end, and returns how many rows there are.
+inline fn count_cells(edit slabs: [Slab]) -> Size {
+  claim is_counted(slabs, result) and every i, slab in slabs { slab.mask == (old slabs)[i].mask }
+
   var size = 0
-  for edit slab in slabs {
+  for i, edit slab in slabs {
+    invariant every j in 0..slabs.size { slabs[j].mask == (old slabs)[j].mask }
+    invariant are_in_turn(slabs, 0, i) and size == if i == 0 { 0 } else { slabs[i - 1].end }
+    invariant every j in 0..i { ones(slabs[j].mask) <= slabs[j].end <= size }
+
     size += slab.mask.count_ones()
     slab.end = u32(size)
   }
 
-  Replies { masks, repeats, size }
-}
-
-inline fn Visit.each_mask(self, surveys: [Survey], f: fn(Flag, u64)) {
-  var left = @occupied
-  for mask in surveys[@segment].masks[@first_mask..][..@occupied.count_ones()] {
-    f(left.trailing_zeros(), mask)
-    left &= left - 1
-  }
+  size
 }
 
 // Gives each of a segment's new cells its row. The rows are just those of its own blocks. Returns

@@ -51,9 +51,11 @@ pub type Survey {
   claim @masks.size == ones_before(@occupied, @occupied.size) and not @masks.has(0)
 
   // The masks have just the segment's cells.
-  claim every spot: Spot {
-    is_set(packed_mask(@occupied, @masks, spot >> 12, (spot >> 6) & 63), spot & 63)
-      == @segment.spots.has(spot)
+  claim every number in 0..@occupied.size {
+    every bit in 0..4096 {
+      is_set(packed_mask(@occupied, @masks, number, bit >> 6), bit & 63)
+        == @segment.spots.has(number * 4096 + bit)
+    }
   }
 
 // The mask of one slab of a survey's block.
@@ -61,6 +63,22 @@ pub spec fn packed_mask(occupied: [u64], masks: [u64], number: Int, slab: Int) -
   slabs = occupied.get(number) else return 0
   if not is_set(slabs, slab) { return 0 }
   masks.get(ones_before(occupied, number) + rank(slabs, slab)) else 0
+}
+
+pub proof fn masks_have_cells(survey: Survey, number: Int, slab: Int, flag: Int) {
+  require 0 <= number < survey.segment.keys.size, 0 <= slab < 64, 0 <= flag < 64
+
+  spec cell = cell_at(survey.segment.keys[number], slab * 64 + flag)
+  claim is_set(packed_mask(survey.occupied, survey.masks, number, slab), flag)
+    == survey.segment.cells().has(cell)
+
+  keys = survey.segment.keys
+  prove every spot in survey.segment.spots {
+    (spot_cell(keys, spot) == cell) == (spot == number * 4096 + slab * 64 + flag)
+  }
+
+  bit = slab * 64 + flag
+  prove bit >> 6 == slab and bit & 63 == flag
 }
 
 // Returns none if any cell is out of range.

@@ -53,9 +53,8 @@ proof fn halving(corner: Spot, keys: [u64], key: u64, spot: Spot) {
 
 // Whether the masks, with all 64 slabs of each block, have just these cells.
 spec fn marks(masks: [u64], spots: [Spot]) -> Bool {
-  every spot: Spot {
-    is_set(masks.get(spot >> 6) else 0, spot & 63) == spots.has(spot)
-  }
+  (every spot in spots { spot >> 6 < masks.size })
+    and every n in 0..masks.size * 64 { is_set(masks[n >> 6], n & 63) == spots.has(n) }
 }
 
 proof fn marking(masks: [u64], spots: [Spot], spot: Spot) {
@@ -114,8 +113,14 @@ proof fn packing(occupied: [u64], masks: [u64], next: u64, more: [u64], all: [u6
 
 proof fn packed_marks(occupied: [u64], masks: [u64], all: [u64], spots: [Spot]) {
   require packs(occupied, masks, all), marks(all, spots), all.size <= 64 * occupied.size
-  claim every spot: Spot {
-    is_set(packed_mask(occupied, masks, spot >> 12, (spot >> 6) & 63), spot & 63) == spots.has(spot)
+  claim every number in 0..occupied.size {
+    every bit in 0..4096 {
+      is_set(packed_mask(occupied, masks, number, bit >> 6), bit & 63)
+        == spots.has(number * 4096 + bit)
+    }
+  } by {
+    n = number * 4096 + bit
+    prove n >> 6 == number * 64 + (bit >> 6) and n & 63 == bit & 63
   }
 
   claim every spot in spots { spot >> 12 < occupied.size }

@@ -1,7 +1,7 @@
 // A set of occupied cells, each with a row number.
 
 part families, lookups, merging, search
-part proofs/plans
+part proofs/plans, proofs/rows
 
 import parallel
 import ./cells { Cell, Stride }
@@ -9,9 +9,15 @@ import ./flags {
   count_from, flag_at, has, is_set, masks_combine, next_flag, ones, ones_before, rank,
   without_lowest,
 }
-import ./keys { Flag, cell_at, flag_of, place_of, slab_of }
-import ./repeats { is_distinct }
-import ./segments { Segment, Survey, masks_have_cells, packed_mask, survey_cells }
+import ./keys { Flag, bit_in, cell_at, flag_of, key_of, place_of, slab_of }
+import ./repeats {
+  is_distinct, joined, joined_grows, joined_has, no_repeats, repeats_of_join, repeats_of_parts,
+  without_repeats,
+}
+import ./segments {
+  Segment, Survey, cells_are_distinct, masks_have_cells, max_segment_size, packed_mask, spot_cell,
+  survey_cells,
+}
 import ./table { Table }
 
 // Rows have 32 bits, which halves the size of gather and scatter lists.
@@ -60,27 +66,33 @@ pub type Grid {
   segments: List<Segment>,  // The cells in the order of their rows.
   first_rows: List<Int>,    // For each segment, and then the end.
   size: Size,
+  pub readonly by_row: ProofOnly<List<Cell>>,  // What the other fields stand for.
 } where blocks.size == table.keys.size
+  // Each cell has one row, and is in range.
+  claim @by_row.size == @size and @size <= max_cells and is_distinct(@by_row)
+  claim every cell in @by_row { cell.is_in_range() }
+
+  // The segments lead from each row to its cell.
+  claim lists_rows(@segments, @first_rows, @by_row)
+
   // The table and the masks lead to each cell's row, and to nothing else.
-  tested claim @slabs.sum(slab => slab.mask.count_ones()) == @size
-    and @segments.sum(segment => segment.spots.size) == @size
-    and every number, segment in @segments {
-      every i, spot in segment.spots {
-        @table.find(segment.keys[spot >> 12]).map(found => @blocks[found]) is some(block)
-          and block.position(@slabs, Int((spot >> 6) & 63), Int(spot & 63)) is some(position)
-          and @rows[block.base + position] == @first_rows[number] + i
-          and @bits[block.owner][position] == spot & 4095
+  claim has_cells(@table.keys, @blocks, @slabs, @by_row)
+  claim every number, block in @blocks {
+    every bit in 0..4096 {
+      if block.has_bit(@slabs, bit) {
+        position = block.place(@slabs, bit)
+        @rows.get(block.base + position) is some(row)
+          and @by_row.get(row) == cell_at(@table.keys[number], bit)
+          and @bits.get(block.owner) is some(bits)
+          and bits.get(position) == bit
       }
     }
+  }
 
 // Gives each cell a row, in the order of the list. A repeated cell keeps the row that it first got.
 pub fn Grid.new(cells: [Cell]) -> Grid fails Refused {
   claim fails == (cells.size > max_cells or cells.any(cell => not cell.is_in_range()))
-  tested claim if succeeds {
-    every cell in cells {
-      result.row_of(cell) is some(row) and result.cell(row) == cell
-    }
-  }
+  claim if succeeds { result.by_row == without_repeats(cells) }
 
   if cells.size > max_cells { fail :too_many_cells }
 
@@ -90,13 +102,21 @@ pub fn Grid.new(cells: [Cell]) -> Grid fails Refused {
 }
 
 fn surveys_of(cells: [Cell], size: Size) -> List<Survey> fails Refused {
-  require size > 0
+  proved require 0 < size <= max_segment_size
   claim fails == cells.any(cell => not cell.is_in_range())
+  claim if succeeds { merged_cells(result) == without_repeats(cells) }
 
-  parallel.filled_by(cells.size.ceil_div(size), number => {
+  surveys = parallel.filled_by(cells.size.ceil_div(size), number => {
     segment = cells.chunk_up_to(number, size)
     survey_cells(segment) else fail refusal(segment, number * size)
   })
+
+  prove every i, cell in cells { cell.is_in_range() } by {
+    prove cells.chunk_up_to(i / size, size)[i % size] == cell
+  }
+
+  proof cut_up(cells, size, surveys)
+  surveys
 }
 
 fn refusal(segment: [Cell], start: Int) -> Refused {
@@ -105,23 +125,36 @@ fn refusal(segment: [Cell], start: Int) -> Refused {
 }
 
 // The number of cells. Their rows run from 0 up to this.
-pub fn Grid.size(self) -> Size { @size }
+pub fn Grid.size(self) -> Size {
+  claim result == @by_row.size
+
+  @size
+}
 
 pub inline fn Grid.cell(self, row: Int) -> Cell {
   require 0 <= row < @size()
-  claim result.is_in_range()
+  claim result == @by_row[row] and result.is_in_range()
 
   number = @first_rows.partition_point(first => first <= row) - 1
   segment = @segments[number]
+  proof joined_grows(cell_lists(@segments), number + 1, @segments.size)
   segment.cell(segment.spots[row - @first_rows[number]])
 }
 
 // Returns all of the cells, in the order of their rows.
 pub fn Grid.cells(self) -> List<Cell> {
+  claim result == @by_row
+
   var cells = List<Cell>()
   cells.reserve_exact(@size)
-  for segment in @segments {
-    for spot in segment.spots { cells.push(segment.cell(spot)) }
+  for number, segment in @segments {
+    invariant cells == joined(cell_lists(@segments), number)
+
+    for i, spot in segment.spots {
+      invariant cells == joined(cell_lists(@segments), number) + segment.cells()[..i]
+
+      cells.push(segment.cell(spot))
+    }
   }
 
   cells
@@ -130,6 +163,7 @@ pub fn Grid.cells(self) -> List<Cell> {
 // Returns none if the cell isn't occupied, as one that's out of range never is.
 pub inline fn Grid.row_of(self, cell: Cell) -> Int? {
   claim if not cell.is_in_range() { result is none }
+  claim result == @by_row.find(cell)
 
   place = try place_of(cell)
   block = @blocks[try @table.find(place.key)]
@@ -145,11 +179,18 @@ pub inline fn Grid.row_of(self, cell: Cell) -> Int? {
 
 // Returns the grid of the coarse cells that cover this one's, in the order that they first come up.
 pub fn Grid.coarsened(self, stride: Stride) -> Grid {
-  merged(parallel.map(@segments, segment => segment.survey_coarse(stride)))
+  claim result.by_row == without_repeats(@by_row.map(cell => cell.coarsened(stride)))
+
+  surveys = parallel.map(@segments, segment => segment.survey_coarse(stride))
+  proof coarsened_apart(@segments, stride, surveys)
+  merged(surveys)
 }
 
 // Returns how far a cell's row is from the block's base, or none if it isn't occupied.
 inline fn Block.position(self, slabs: [Slab], slab: Flag, flag: Flag) -> Int? {
+  spec bit = slab * 64 + flag
+  claim result == if @has_bit(slabs, bit) { @place(slabs, bit) } else { none }
+
   if not has(@occupied, slab) { return none }
   found = slabs[@slab_number(slab)]
   if has(found.mask, flag) { found.position(flag) } else { none }
@@ -164,6 +205,42 @@ inline fn Block.slab_number(self, slab: Flag) -> Int {
 inline fn Slab.position(self, flag: Flag) -> Int { Int(@end) - count_from(@mask, flag) }
 
 spec fn Block.first_slab(self) -> Int { @slab_end - ones(@occupied) }
+
+// The slab means nothing unless it's occupied.
+spec fn Block.slab(self, slabs: [Slab], slab: Int) -> Slab {
+  slabs.get(@first_slab() + rank(@occupied, slab)) else Slab {}
+}
+
+spec fn Block.has_bit(self, slabs: [Slab], bit: Int) -> Bool {
+  is_set(@occupied, bit >> 6) and is_set(@slab(slabs, bit >> 6).mask, bit & 63)
+}
+
+// How far an occupied cell's row is from the block's base.
+spec fn Block.place(self, slabs: [Slab], bit: Int) -> Int {
+  slab = @slab(slabs, bit >> 6)
+  slab.end - ones(slab.mask) + rank(slab.mask, bit & 63)
+}
+
+// Whether the blocks have these cells and no others.
+spec fn has_cells(keys: [u64], blocks: [Block], slabs: [Slab], cells: [Cell]) -> Bool {
+  blocks.size == keys.size
+    and (every key in keys { key < 1 << 58 })
+    and (every cell in cells { cell.is_in_range() and keys.has(key_of(cell)) })
+    and (every block in blocks { are_in_turn(slabs, block.first_slab(), block.slab_end) })
+    and every number, block in blocks {
+      every bit in 0..4096 {
+        block.has_bit(slabs, bit) == cells.has(cell_at(keys[number], bit))
+      }
+    }
+}
+
+spec fn lists_rows(segments: [Segment], first_rows: [Int], cells: [Cell]) -> Bool {
+  cells == joined(cell_lists(segments), segments.size)
+    and first_rows.size == segments.size + 1
+    and every number, first in first_rows { first == joined(cell_lists(segments), number).size }
+}
+
+spec fn cell_lists(segments: [Segment]) -> [[Cell]] { segments.map(segment => segment.cells()) }
 
 // Whether each slab's rows come straight after those of the one before.
 spec fn are_in_turn(slabs: [Slab], from: Int, to: Int) -> Bool {

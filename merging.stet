@@ -31,51 +31,178 @@ type Plan {
 type Replies {
   masks: List<u64>,    // The cells that each guest is the first to have, a slab at a time.
   repeats: List<u16>,  // How many of its cells each guest isn't the first to have.
-  size: Size,          // How many cells the owner's blocks have in all.
 }
 
 // A guest's cell.
 type Stray { owner: u32, position: u32, row: u32, bit: u16 }
 
+// What a segment's thread makes, besides the rows of its own blocks.
+type Filled {
+  segment: Segment,     // Without its repeats.
+  bits: List<u16>,      // These go with those rows.
+  strays: List<Stray>,  // The cells that are in other segments' blocks.
+}
+
 // There's a survey for each segment, in order.
 fn merged(surveys: [Survey]) -> Grid {
-  var plan = Plan(surveys)
-  var slabs = List.filled(plan.first_slab(plan.blocks.size), Slab {})
-  slab_bounds = plan.first_blocks.map(number => plan.first_slab(number))
-  replies = parallel.map_parts(edit slabs, slab_bounds, (owner, edit part) => {
-    plan.fill_slabs(surveys, owner, edit part)
-  })
+  proved require merged_cells(surveys).size <= max_cells
+  claim result.by_row == merged_cells(surveys)
 
-  var sizes = surveys.map(survey => Int(survey.segment.spots.size))
-  for owner, reply in replies {
-    for i, guest in plan.guests[owner] { sizes[guest.segment] -= reply.repeats[i] }
+  var plan = Plan(surveys)
+  (slabs, replies) = plan.slabs(surveys)
+  first_rows = plan.first_rows(surveys, replies)
+  bounds = running_totals(List.filled_by(surveys.size, owner => plan.cell_count(owner, slabs)))
+
+  spec layout = Layout {
+    keys: plan.table.keys,
+    blocks: plan.blocks,
+    slabs,
+    bounds,
+    cells: merged_cells(surveys),
   }
 
-  first_rows = running_totals(sizes)
-  bounds = running_totals(replies.map(reply => Int(reply.size)))
-  for edit block in plan.blocks { block.base = u32(bounds[block.owner]) }
+  proof laid_out(plan, surveys, replies, layout)
+  var rows = List.filled(bounds[surveys.size] + lanes, u32(0))
+  filled = plan.fill_all_rows(surveys, first_rows, slabs, replies, bounds, edit rows)
+  check_counts(filled, first_rows)
+  proof rows_are_listed(plan, surveys, replies, layout, first_rows, filled, rows)
+  (segments, bits) = place_strays(filled, bounds, edit rows, proof_only(layout))
 
-  size = bounds[surveys.size]
-  var rows = List.filled(size + lanes, u32(0))
-  filled = parallel.map_parts(edit rows, bounds, (owner, edit part) => {
-    plan.fill_rows(surveys[owner].segment, owner, first_rows[owner], slabs, replies, edit part)
+  set_bases(edit plan.blocks, bounds)
+  proof based(layout, plan.blocks)
+  size = first_rows[surveys.size]
+  Grid {
+    table: plan.table,
+    blocks: plan.blocks,
+    slabs,
+    rows,
+    bits,
+    segments,
+    first_rows,
+    size,
+    by_row: proof_only(layout.cells),
+  }
+}
+
+fn Plan.slabs(self, surveys: [Survey]) -> (List<Slab>, List<Replies>) {
+  proved require @is_for(surveys)
+  claim @has_slabs(surveys, result.0, result.1)
+
+  var slabs = List.filled(@first_slab(@blocks.size), Slab {})
+  bounds = @first_blocks.map(number => @first_slab(number))
+  replies = parallel.map_parts(edit slabs, bounds, (owner, edit part) => {
+    invariant every j in 0..owner {
+      0 <= bounds[j] <= bounds[j + 1] <= bounds[owner] <= slabs.size
+        and @has_part(surveys, j, slabs[bounds[j]..bounds[j + 1]])
+    }
+
+    @fill_slabs(surveys, owner, edit part)
   })
 
-  var segments = List<Segment>(), bits = List<List<u16>>()
-  for (segment, own_bits, strays) in take filled {
+  (slabs, replies)
+}
+
+// Returns how many cells an owner's blocks have in all.
+fn Plan.cell_count(self, owner: Int, slabs: [Slab]) -> Int {
+  claim result == @owned_count(owner, slabs)
+
+  own = slabs[@first_slab(@first_blocks[owner])..@first_slab(@first_blocks[owner + 1])]
+  own.last()?.end else 0
+}
+
+// Returns the first row of each segment, and then the end.
+fn Plan.first_rows(self, surveys: [Survey], replies: [Replies]) -> List<Int> {
+  var sizes = surveys.map(survey => Int(survey.segment.spots.size))
+  for owner, reply in replies {
+    for i, guest in @guests[owner] { sizes[guest.segment] -= reply.repeats[i] }
+  }
+
+  running_totals(sizes)
+}
+
+// The repeats were counted before they were dropped. That the two agree isn't proved, and if they
+// didn't, two segments would share some rows.
+fn check_counts(filled: [Filled], first_rows: [Int]) {
+  claim first_rows.size == filled.size + 1 and first_rows[0] == 0
+  claim every i, each in filled { first_rows[i + 1] == first_rows[i] + each.segment.spots.size }
+
+  if first_rows != running_totals(filled.map(each => Int(each.segment.spots.size))) {
+    panic("each segment has the rows that were counted for it")
+  }
+}
+
+// Each segment's thread fills in the rows of its own blocks, which lie between two of the bounds.
+fn Plan.fill_all_rows(
+  self,
+  surveys: [Survey],
+  first_rows: [Int],
+  slabs: [Slab],
+  replies: [Replies],
+  bounds: [Int],
+  edit rows: [u32],
+) -> List<Filled> {
+  proved require bounds.size == surveys.size + 1
+  proved require every owner, survey in surveys { @keeps_apart(owner, survey.segment.spots, slabs) }
+  claim @has_all_rows(surveys, first_rows, slabs, replies, bounds, rows, result)
+
+  parallel.map_parts(edit rows, bounds, (owner, edit part) => {
+    @fill_rows(surveys[owner].segment, owner, first_rows[owner], slabs, replies, edit part)
+  })
+}
+
+// Puts the guests' cells in their owners' blocks. Returns the segments, and each owner's bits.
+fn place_strays(
+  take filled: List<Filled>,
+  bounds: [Int],
+  edit rows: [u32],
+  layout: ProofOnly<Layout>,
+) -> (List<Segment>, List<List<u16>>) {
+  proved require layout.is_sound() and layout.bounds == bounds
+  proved require layout.awaits(rows, filled.map(each => each.bits), filled.map(each => each.strays))
+  claim result.0 == filled.map(each => each.segment) and layout.is_full(rows, result.1)
+
+  spec all = filled
+  var segments = List<Segment>(), bits = List<List<u16>>(), strays = List<List<Stray>>()
+  for i, each in take filled {
+    invariant segments == all[..i].map(each => each.segment)
+    invariant bits == all[..i].map(each => each.bits)
+      and strays == all[..i].map(each => each.strays)
+
+    Filled { segment, bits: own_bits, strays: own_strays } = take each
     segments.push(segment)
     bits.push(own_bits)
-    for stray in strays {
+    strays.push(own_strays)
+  }
+
+  for i, list in strays {
+    invariant layout.is_filled_up_to(rows, bits, strays, i, 0)
+
+    for j, stray in list {
+      invariant layout.is_filled_up_to(rows, bits, strays, i, j)
+
+      spec (earlier_rows, earlier_bits) = (rows, bits)
       rows[bounds[stray.owner] + stray.position] = stray.row
       bits[stray.owner][stray.position] = stray.bit
+      proof placing(layout, stray, earlier_rows, earlier_bits, rows, bits)
     }
   }
 
-  Grid { table: plan.table, blocks: plan.blocks, slabs, rows, bits, segments, first_rows, size }
+  (segments, bits)
+}
+
+fn set_bases(edit blocks: [Block], bounds: [Int]) {
+  claim every i, block in blocks {
+    block == Block { ..(old blocks)[i], base: block.base } and bounds.get(block.owner) == block.base
+  }
+
+  for edit block in blocks { block.base = u32(bounds[block.owner]) }
 }
 
 // Starts with zero, and ends with the sum.
 fn running_totals(sizes: [Int]) -> List<Int> {
+  claim result.size == sizes.size + 1 and result[0] == 0
+  claim every i, size in sizes { result[i + 1] == result[i] + size }
+
   var totals: List<Int> = [0]
   for i, size in sizes { totals.push(totals[i] + size) }
   totals
@@ -196,9 +323,8 @@ fn Plan.first_slab(self, number: Int) -> Int {
 simd fn Plan.fill_slabs(self, surveys: [Survey], owner: Int, edit slabs: [Slab]) -> Replies {
   proved require @is_for(surveys) and 0 <= owner < surveys.size
   proved require slabs.size == @slab_bound(owner + 1) - @slab_bound(owner)
-  spec arrivals = @visits[owner] + @guests[owner]
-  claim @has_masks(surveys, owner, slabs, arrivals.size) and is_counted(slabs, result.size)
-  claim @has_replies(surveys, owner, result.masks, @guests[owner].size)
+  claim @has_part(surveys, owner, slabs)
+    and @has_replies(surveys, owner, result.masks, @guests[owner].size)
 
   start = @first_slab(@first_blocks[owner])
   slabs.fill(Slab {})
@@ -224,8 +350,8 @@ simd fn Plan.fill_slabs(self, surveys: [Survey], owner: Int, edit slabs: [Slab])
     proof replying(self, surveys, owner, before, earlier, masks, i)
   }
 
-  size = count_cells(edit slabs)
-  Replies { masks, repeats, size }
+  count_cells(edit slabs)
+  Replies { masks, repeats }
 }
 
 // Adds the visit's masks to its block's. The slabs are those from number `start` on.
@@ -281,9 +407,9 @@ inline fn Visit.masks(self, surveys: [Survey]) -> [u64] {
   surveys[@segment].masks[@first_mask..][..@occupied.count_ones()]
 }
 
-// Sets where each slab's rows end, and returns how many rows there are.
-inline fn count_cells(edit slabs: [Slab]) -> Size {
-  claim is_counted(slabs, result) and every i, slab in slabs { slab.mask == (old slabs)[i].mask }
+// Sets where each slab's rows end.
+inline fn count_cells(edit slabs: [Slab]) {
+  claim is_counted(slabs) and every i, slab in slabs { slab.mask == (old slabs)[i].mask }
 
   var size = 0
   for i, edit slab in slabs {
@@ -294,12 +420,9 @@ inline fn count_cells(edit slabs: [Slab]) -> Size {
     size += slab.mask.count_ones()
     slab.end = u32(size)
   }
-
-  size
 }
 
-// Gives each of a segment's new cells its row. The rows are just those of its own blocks. Returns
-// the segment without its repeats, the bits that go with those rows, and the cells that don't.
+// Gives each of a segment's new cells its row. The rows are just those of its own blocks.
 simd fn Plan.fill_rows(
   self,
   segment: Segment,
@@ -308,7 +431,10 @@ simd fn Plan.fill_rows(
   slabs: [Slab],
   replies: [Replies],
   edit rows: [u32],
-) -> (Segment, List<u16>, List<Stray>) {
+) -> Filled {
+  proved require @keeps_apart(owner, segment.spots, slabs)
+  claim @has_rows(segment, owner, first_row, slabs, replies, rows, result)
+
   // Another core may have these in its cache. Fetching them in order is much quicker than waiting
   // for each where it's needed.
   rows.fill(0)
@@ -323,6 +449,12 @@ simd fn Plan.fill_rows(
   var bits = List.filled(rows.size + lanes, u16(0)), strays = List<Stray>()
   var at = 0
   while at < segment.spots.size {
+    invariant 0 <= at <= segment.spots.size and count == spots.size
+    invariant spots == @new_spots(owner, replies, segment.spots[..at])
+    invariant @has_placed(owner, first_row, slabs, spots, rows, bits, strays)
+
+    spec (earlier_rows, earlier_bits) = (rows, bits)
+
     // Whole runs of the segment's own cells go through a loop that does nothing else.
     placed = place_own(
       segment.spots[at..],
@@ -333,9 +465,18 @@ simd fn Plan.fill_rows(
       edit rows,
       edit bits,
     )
+    proof own_run(
+      self, owner, first_row, slabs, replies, segment.spots, at, placed, blocks, strays,
+      earlier_rows, earlier_bits, rows, bits,
+    )
     spots.extend(segment.spots[at..at + placed])
     (at, count) = (at + placed, count + placed)
     while segment.spots.get(at) is some(spot) and blocks[spot >> 12].owner != owner {
+      invariant 0 <= at <= segment.spots.size and count == spots.size
+      invariant spots == @new_spots(owner, replies, segment.spots[..at])
+      invariant @has_placed(owner, first_row, slabs, spots, rows, bits, strays)
+
+      prove segment.spots[..at + 1] == segment.spots[..at] + [spot]
       (block, visit) = (blocks[spot >> 12], visits[spot >> 12])
       (slab, flag) = (Int((spot >> 6) & 63), Int(spot & 63))
       fresh = replies[block.owner].masks[visit.reply_end - count_from(visit.occupied, slab)]
@@ -356,7 +497,7 @@ simd fn Plan.fill_rows(
     }
   }
 
-  (Segment { keys: segment.keys, spots }, bits, strays)
+  Filled { segment: Segment { keys: segment.keys, spots }, bits, strays }
 }
 
 // Places cells up to the first that's in another segment's block, and returns how many it placed.
@@ -370,11 +511,16 @@ inline fn place_own(
   edit bits: [u16],
 ) -> Size {
   require bits.size >= rows.size, first_row + spots.size <= max_cells
+  claim result <= spots.size
+    and is_placed(spots[..result], blocks, owner, slabs, first_row, old rows, old bits, rows, bits)
 
   for i, spot in spots {
+    invariant is_placed(spots[..i], blocks, owner, slabs, first_row, old rows, old bits, rows, bits)
+
     block = blocks[spot >> 12]
     if block.owner != owner { return i }
     position = slabs[block.slab_number(Int((spot >> 6) & 63))].position(Int(spot & 63))
+    prove position == place_in(blocks, slabs, spot)
     rows[position] = u32(first_row + i)
     bits[position] = u16(spot & 4095)
   }

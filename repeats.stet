@@ -35,3 +35,63 @@ pub proof fn renaming_keeps_repeats<T: Exact + Equal, U: Exact + Equal>(
     prove items.map(name)[..items.size - 1] == earlier.map(name)
   }
 }
+
+// The first `count` lists, one after another.
+pub spec fn joined<T: Exact + Equal>(lists: [[T]], count: Int) -> [T] {
+  if 0 < count <= lists.size { joined(lists, count - 1) + lists[count - 1] } else { [] }
+}
+
+pub proof fn joined_has<T: Exact + Equal>(lists: [[T]], count: Int, item: T) {
+  require 0 <= count <= lists.size
+  claim joined(lists, count).has(item) == any j in 0..count { lists[j].has(item) }
+}
+
+pub proof fn joined_grows<T: Exact + Equal>(lists: [[T]], low: Int, high: Int) {
+  require 0 <= low <= high <= lists.size
+  claim joined(lists, low).is_prefix_of(joined(lists, high))
+}
+
+pub proof fn repeats_of_join<T: Exact + Equal>(a: [T], b: [T]) {
+  decreases b.size
+  claim without_repeats(a + b)
+    == without_repeats(a) + without_repeats(b).filter(item => not a.has(item))
+
+  if b.size > 0 {
+    repeats_of_join(a, b[..b.size - 1])
+    prove (a + b)[..a.size + b.size - 1] == a + b[..b.size - 1]
+  }
+}
+
+pub proof fn no_repeats<T: Exact + Equal>(items: [T]) {
+  require is_distinct(items)
+  decreases items.size
+  claim without_repeats(items) == items
+
+  if items.size > 0 { no_repeats(items[..items.size - 1]) }
+}
+
+// Each list's own repeats can be dropped first.
+pub proof fn repeats_of_parts<T: Exact + Equal>(lists: [[T]], shorter: [[T]], count: Int) {
+  require 0 <= count <= lists.size, shorter.size == lists.size
+  require every j, list in lists { shorter[j] == without_repeats(list) }
+  decreases count
+  claim without_repeats(joined(shorter, count)) == without_repeats(joined(lists, count))
+
+  if count > 0 {
+    repeats_of_parts(lists, shorter, count - 1)
+    (a, b, last) = (joined(shorter, count - 1), joined(lists, count - 1), shorter[count - 1])
+    repeats_of_join(a, last)
+    repeats_of_join(b, lists[count - 1])
+    no_repeats(last)
+    prove every item in last { a.has(item) == b.has(item) }
+    same_new_items(last, a, b)
+  }
+}
+
+proof fn same_new_items<T: Exact + Equal>(items: [T], a: [T], b: [T]) {
+  require every item in items { a.has(item) == b.has(item) }
+  decreases items.size
+  claim items.filter(item => not a.has(item)) == items.filter(item => not b.has(item))
+
+  if items.size > 0 { same_new_items(items[..items.size - 1], a, b) }
+}

@@ -65,6 +65,8 @@ pub spec fn packed_mask(occupied: [u64], masks: [u64], number: Int, slab: Int) -
   masks.get(ones_before(occupied, number) + rank(slabs, slab)) else 0
 }
 
+pub proof fn cells_are_distinct(survey: Survey) { claim is_distinct(survey.segment.cells()) }
+
 pub proof fn masks_have_cells(survey: Survey, number: Int, slab: Int, flag: Int) {
   require 0 <= number < survey.segment.keys.size, 0 <= slab < 64, 0 <= flag < 64
 

@@ -212,8 +212,22 @@ spec fn Visit.reply_at(self, slab: Int) -> Int {
   @reply_end - ones(@occupied) + rank(@occupied, slab)
 }
 
-spec fn is_counted(slabs: [Slab], size: Int) -> Bool {
-  are_in_turn(slabs, 0, slabs.size) and every slab in slabs { ones(slab.mask) <= slab.end <= size }
+spec fn is_counted(slabs: [Slab]) -> Bool {
+  are_in_turn(slabs, 0, slabs.size)
+    and every slab in slabs { ones(slab.mask) <= slab.end <= slabs[slabs.size - 1].end }
+}
+
+// Whether an owner's slabs are finished.
+spec fn Plan.has_part(self, surveys: [Survey], owner: Int, slabs: [Slab]) -> Bool {
+  opaque
+  @has_masks(surveys, owner, slabs, @arrivals(owner).size) and is_counted(slabs)
+}
+
+spec fn Plan.owned_count(self, owner: Int, slabs: [Slab]) -> Int {
+  claim result >= 0
+
+  end = @slab_bound(owner + 1)
+  if end > @slab_bound(owner) { slabs.get(end - 1)?.end else 0 } else { 0 }
 }
 
 proof fn no_masks_yet(plan: Plan, surveys: [Survey], owner: Int, slabs: [Slab]) {

@@ -117,6 +117,30 @@ pub spec fn times_listed(left: [u32], right: [u32], count: Int, pair: Pair) -> I
 // New room is filled with zeros, so growing a list doesn't change any of these.
 pub spec fn item(list: [u32], at: Int) -> Int { list.get(at) else 0 }
 
+pub spec fn are_distinct(rows: [u32], count: Int) -> Bool {
+  every j in 0..count {
+    every i in 0..j { item(rows, i) != item(rows, j) }
+  }
+}
+
+// The value that's beside a row, if the first `count` have it.
+pub spec fn value_for(values: [u32], rows: [u32], count: Int, row: Int) -> Int? {
+  opaque
+
+  claim if result is some(value) {
+    any at in 0..count { item(rows, at) == row and item(values, at) == value }
+  } else {
+    every at in 0..count { item(rows, at) != row }
+  }
+
+  if count <= 0 { return none }
+  if item(rows, count - 1) == row {
+    item(values, count - 1)
+  } else {
+    value_for(values, rows, count - 1, row)
+  }
+}
+
 pub spec fn Columns.times(self, pair: Pair) -> Int { times_listed(@left, @right, @size, pair) }
 
 // Makes room for some more, and for the junk after them.

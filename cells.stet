@@ -56,6 +56,14 @@ inline fn divide_down(n: Int, length: Length) -> Int {
   if length.is_power_of_two() { n >> length.trailing_zeros() } else { n.floor_div(length) }
 }
 
+// Whether an output reads an input, at one offset of a filter.
+pub spec fn feeds(input: Cell, output: Cell, offset: Offset, stride: Stride) -> Bool {
+  input.scan == output.scan
+    and input.x == output.x * stride.x + offset.x
+    and input.y == output.y * stride.y + offset.y
+    and input.z == output.z * stride.z + offset.z
+}
+
 // Zero isn't special: moving a cell by one stride moves its coarse cell by one, wherever it is.
 pub proof fn coarsening_is_uniform(a: Cell, b: Cell, stride: Stride) {
   claim if b.x == a.x + stride.x { b.coarsened(stride).x == a.coarsened(stride).x + 1 }

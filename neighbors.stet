@@ -1,6 +1,6 @@
 // The gather and scatter lists of a window.
 
-import ./cells { Cell, Offset, Stride }
+import ./cells { Cell, Offset, Stride, feeds }
 import ./grid { Found, Grid, search }
 import ./windows { Window }
 
@@ -115,10 +115,4 @@ spec fn NeighborMap.has_only_neighbors(
       feeds(inputs.cell(row), outputs.cell(@scatter(k)[i]), offset, stride)
     }
   }
-}
-
-spec fn feeds(input: Cell, output: Cell, offset: Offset, stride: Stride) -> Bool {
-  input.x == output.x * stride.x + offset.x
-    and input.y == output.y * stride.y + offset.y
-    and input.z == output.z * stride.z + offset.z
 }

@@ -9,7 +9,7 @@ import ./vectors {
 
 // A tile has room for a block, and for shifts that differ by this much on each axis.
 pub const margin = 4
-pub const side = 16 + margin
+const side = 16 + margin
 const volume = side * side * side
 
 // How many positions, one after another, can be read with one load.

@@ -4,7 +4,7 @@ part proofs/tiles
 
 import ./vectors {
   Columns, Pair, are_distinct, are_lanes_distinct, is_kept, is_picked, item, lanes, lanes_after,
-  load, mask_of, same_pairs, times_listed, value_for,
+  load, mask_of, same_pairs, times_listed,
 }
 
 // A tile has room for a block, and for shifts that differ by this much on each axis.

@@ -123,24 +123,6 @@ pub spec fn are_distinct(rows: [u32], count: Int) -> Bool {
   }
 }
 
-// The value that's beside a row, if the first `count` have it.
-pub spec fn value_for(values: [u32], rows: [u32], count: Int, row: Int) -> Int? {
-  opaque
-
-  claim if result is some(value) {
-    any at in 0..count { item(rows, at) == row and item(values, at) == value }
-  } else {
-    every at in 0..count { item(rows, at) != row }
-  }
-
-  if count <= 0 { return none }
-  if item(rows, count - 1) == row {
-    item(values, count - 1)
-  } else {
-    value_for(values, rows, count - 1, row)
-  }
-}
-
 pub spec fn Columns.times(self, pair: Pair) -> Int { times_listed(@left, @right, @size, pair) }
 
 // Makes room for some more, and for the junk after them.

@@ -161,6 +161,16 @@ pub proof fn masks_combine(a: u64, b: u64) {
   }
 }
 
+// The lowest and highest of the flags that two masks share.
+pub proof fn outer_flags(a: u64, b: u64) {
+  spec (first, last) = ((a & b).trailing_zeros(), (a & b).bit_width() - 1)
+  claim a & b == 0
+    or (is_set(a, first) and is_set(b, first) and is_set(a, last) and is_set(b, last))
+  claim every flag in 0..64 {
+    if is_set(a, flag) and is_set(b, flag) { a & b != 0 and first <= flag <= last }
+  }
+}
+
 pub proof fn setting(mask: u64, flag: Flag) {
   spec after = mask | (u64(1) << flag)
   claim every other in 0..64 {

@@ -126,7 +126,7 @@ fn trimmed(take list: List<u32>, size: Size) -> List<u32> {
 simd fn Search.add_family(self, family: Int, edit progress: Progress) {
   for edit phase in progress.phases { phase.size = 0 }
   for child in @families.children[@families.starts[family]..@families.starts[family + 1]] {
-    (bits, rows, size) = @inputs.cells_in(@inputs.blocks[child], u64.max_value())
+    (bits, rows, size) = @inputs.cells_in(child, u64.max_value())
     add_inputs(
       edit progress.phases,
       @cluster.phases,
@@ -156,9 +156,9 @@ inline fn Search.pair_by_tile(self, family: Int, edit progress: Progress) {
 
     // This is the same neighbor of a later family, unless that's at an edge of the range.
     @outputs.table.prefetch(key -% own +% later)
-    block = @output_block(key, family, edit progress.probes) else continue
-    if block.occupied & neighbor.slabs == 0 { continue }
-    (bits, rows, size) = @outputs.cells_in(block, neighbor.slabs)
+    number = @output_block(key, family, edit progress.probes) else continue
+    if @outputs.blocks[number].occupied & neighbor.slabs == 0 { continue }
+    (bits, rows, size) = @outputs.cells_in(number, neighbor.slabs)
     if neighbor.fits {
       progress.tile.take_all(bits, rows, size, u16(neighbor.clip.origin))
     } else {
@@ -182,10 +182,17 @@ inline fn Search.pair_by_tile(self, family: Int, edit progress: Progress) {
   progress.tile.clear()
 }
 
-inline fn Search.output_block(self, key: u64, family: Int, edit probes: Int) -> Block? {
+// Returns the number of the outputs' block that has a key.
+inline fn Search.output_block(self, key: u64, family: Int, edit probes: Int) -> Int? {
+  claim if result is some(number) {
+    @outputs.table.keys.get(number) == key
+  } else {
+    not @outputs.table.keys.has(key)
+  }
+
   probes += 1
 
   // The outputs are usually the coarse blocks themselves, in the same order.
-  if @outputs.table.keys.get(family) == key { return @outputs.blocks[family] }
-  @outputs.blocks[try @outputs.table.find(key)]
+  if @outputs.table.keys.get(family) == key { return family }
+  Int(try @outputs.table.find(key))
 }

@@ -37,6 +37,8 @@ pub data Run {
   size: Size,
 }
 
+pub spec fn Run.has(self, member: Int) -> Bool { @first <= member < @first + @size }
+
 // An offset, with its phase_key and its number in the window.
 pub data Member { phase: u64, shift: Offset, number: Int }
 

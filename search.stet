@@ -11,11 +11,11 @@
 part of grid
 
 import ./cells { Offset }
-import ./clusters { Cluster, Member, clusters_of }
-import ./keys { moved }
-import ./phases { add_inputs }
-import ./tiles { Tile, nowhere }
-import ./vectors { Columns }
+import ./clusters { Cluster, Member, Point, Run, clusters_of, phase_of, run_start }
+import ./keys { blocks_stay_together, cell_in_block, keys_match, moved }
+import ./phases { add_inputs, is_input, position_in_phase }
+import ./tiles { Tile, nowhere, tile_position }
+import ./vectors { Columns, Pair, listed_twice, times_listed }
 
 // How many clusters a window is shared out among, unless the grid is tiny.
 const shares = 4
@@ -65,6 +65,7 @@ type Search {
   families: read Families,
   cluster: read Cluster,
 }
+  claim @cluster.is_sound(@stride) and @families.is_for(@inputs.table.keys, @stride)
 
 // What a search changes as it goes.
 type Progress {
@@ -124,20 +125,9 @@ fn trimmed(take list: List<u32>, size: Size) -> List<u32> {
 
 // Adds the pairs of one family's inputs.
 simd fn Search.add_family(self, family: Int, edit progress: Progress) {
-  for edit phase in progress.phases { phase.size = 0 }
-  for child in @families.children[@families.starts[family]..@families.starts[family + 1]] {
-    (bits, rows, size) = @inputs.cells_in(child, u64.max_value())
-    add_inputs(
-      edit progress.phases,
-      @cluster.phases,
-      @stride,
-      @inputs.table.keys[child],
-      bits,
-      rows,
-      size,
-    )
-    progress.cells += size
-  }
+  proved require @fits(progress)
+
+  progress.cells += @gather_inputs(family, edit progress.phases)
 
   // The offsets are about evenly spread over the phases.
   count = progress.phases.sum(phase => phase.size)
@@ -146,6 +136,28 @@ simd fn Search.add_family(self, family: Int, edit progress: Progress) {
   } else {
     @pair_by_tile(family, edit progress)
   }
+}
+
+// Sorts a family's inputs into their phases, and returns how many cells it has.
+inline fn Search.gather_inputs(self, family: Int, edit phases: [Columns]) -> Int {
+  proved require phases.size == @cluster.phases.keys.size
+  claim @has_inputs(family, phases)
+
+  for edit phase in phases { phase.size = 0 }
+  var cells = 0
+  (from, to) = (@families.starts[family], @families.starts[family + 1])
+  for i, child in @families.children[from..to] {
+    invariant @has_gathered(family, phases, from + i)
+
+    (bits, rows, size) = @inputs.cells_in(child, u64.max_value())
+    spec before = phases
+    add_inputs(edit phases, @cluster.phases, @stride, @inputs.table.keys[child], bits, rows, size)
+    proof gathering(self, family, from + i, bits, rows, size, before, phases)
+    cells += size
+  }
+
+  proof gathered(self, family, phases)
+  cells
 }
 
 inline fn Search.pair_by_tile(self, family: Int, edit progress: Progress) {

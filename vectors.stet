@@ -153,6 +153,15 @@ pub inline fn Columns.add(edit self, left: u32, right: u32) {
   @size += 1
 }
 
+// Fills out the last vector of the left list.
+pub inline fn Columns.pad(edit self, value: u32) {
+  claim @size == old @size and @right == old @right
+  claim every at in 0..@size { item(@left, at) == item(old @left, at) }
+  claim every at in @size..@size + lanes { item(@left, at) == value }
+
+  @left[@size..@size + lanes].fill(value)
+}
+
 // Adds the pair in each lane that isn't dropped, and no other. There has to be room for them.
 pub inline fn Columns.add_without(edit self, left: [u32; lanes], right: [u32; lanes], dropped: u8) {
   claim if are_lanes_distinct(left, right, dropped) {

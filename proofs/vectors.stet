@@ -41,3 +41,11 @@ pub proof fn picking(
     }
   }
 }
+
+pub proof fn listed_twice(left: [u32], right: [u32], count: Int, i: Int, j: Int) {
+  require 0 <= i < j < count, item(left, i) == item(left, j), item(right, i) == item(right, j)
+  decreases count
+  claim times_listed(left, right, count, Pair { left: item(left, i), right: item(right, i) }) >= 2
+
+  if j < count - 1 { listed_twice(left, right, count - 1, i, j) }
+}

@@ -1,7 +1,7 @@
 // A set of occupied cells, each with a row number.
 
 part families, lookups, merging, search
-part proofs/blocks, proofs/inputs, proofs/plans, proofs/rows
+part proofs/blocks, proofs/inputs, proofs/outputs, proofs/plans, proofs/rows
 
 import parallel
 import ./cells { Cell, Stride }

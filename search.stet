@@ -10,12 +10,14 @@
 
 part of grid
 
-import ./cells { Offset }
-import ./clusters { Cluster, Member, Point, Run, clusters_of, phase_of, run_start }
+import ./cells { Offset, feeds }
+import ./clusters { Cluster, Member, Neighbor, Point, Run, clusters_of, phase_of, run_start }
 import ./keys { blocks_stay_together, cell_in_block, keys_match, moved }
 import ./phases { add_inputs, is_input, position_in_phase }
-import ./tiles { Tile, nowhere, tile_position }
-import ./vectors { Columns, Pair, listed_twice, times_listed }
+import ./tiles {
+  Tile, bit_position, is_at, is_clipped, is_hit, is_padded, nowhere, tile_position, vacant,
+}
+import ./vectors { Columns, Pair, listed_twice, same_pairs, swapped_pairs, times_listed }
 
 // How many clusters a window is shared out among, unless the grid is tiny.
 const shares = 4
@@ -26,35 +28,120 @@ const sample_step = 37
 // Each offset has a list of input rows, and then a list of the output rows that they feed.
 internal data Found { lists: List<List<u32>>, probes: Int }
 
+// Whether two lists have each pair of an input and an output that it feeds, once, and nothing else.
+internal spec fn are_lists_of(
+  gather: [u32],
+  scatter: [u32],
+  inputs: Grid,
+  outputs: Grid,
+  offset: Offset,
+  stride: Stride,
+) -> Bool {
+  opaque
+  gather.size == scatter.size and every pair: Pair {
+    is_fed = inputs.by_row.get(pair.left) is some(input)
+      and outputs.by_row.get(pair.right) is some(output)
+      and feeds(input, output, offset, stride)
+    times_listed(gather, scatter, gather.size, pair) == Int(is_fed)
+  }
+}
+
+internal spec fn Found.has_lists(
+  self,
+  inputs: Grid,
+  outputs: Grid,
+  offsets: [Offset],
+  stride: Stride,
+) -> Bool {
+  @lists.size == 2 * offsets.size and every k, offset in offsets {
+    are_lists_of(@lists[2 * k], @lists[2 * k + 1], inputs, outputs, offset, stride)
+  }
+}
+
+// If A is at some offset from B, then B is at the opposite offset from A.
+internal proof fn lists_turn_around(left: [u32], right: [u32], a: Grid, b: Grid, offset: Offset) {
+  require are_lists_of(left, right, a, b, offset.opposite(), Stride(1))
+  claim are_lists_of(right, left, b, a, offset, Stride(1))
+
+  swapped_pairs(left, right, left.size)
+}
+
 // For each offset, finds the outputs that have an input at `output * stride + offset`.
 internal fn search(inputs: Grid, outputs: Grid, offsets: [Offset], stride: Stride) -> Found {
+  claim result.has_lists(inputs, outputs, offsets, stride)
+
   // A search goes through all of its inputs. With no stride, it can go through the outputs instead.
   if stride != Stride(1) or inputs.size <= outputs.size {
     return walk(inputs, outputs, offsets, stride)
   }
 
   var found = walk(outputs, inputs, offsets.map(offset => offset.opposite()), stride)
-  for k in 0..offsets.size { found.lists.swap(2 * k, 2 * k + 1) }
+  spec turned = found.lists
+  for k in 0..offsets.size {
+    invariant found.lists.size == turned.size and every j in 0..offsets.size {
+      found.lists[2 * j] == turned[2 * j + Int(j < k)]
+        and found.lists[2 * j + 1] == turned[2 * j + Int(j >= k)]
+    }
+
+    found.lists.swap(2 * k, 2 * k + 1)
+  }
+
+  prove every k, offset in offsets {
+    are_lists_of(turned[2 * k + 1], turned[2 * k], inputs, outputs, offset, stride)
+  } by {
+    lists_turn_around(turned[2 * k], turned[2 * k + 1], outputs, inputs, offset)
+  }
+
   found
 }
 
 fn walk(inputs: Grid, outputs: Grid, offsets: [Offset], stride: Stride) -> Found {
+  claim result.has_lists(inputs, outputs, offsets, stride)
+
   families = inputs.families(stride)
   clusters = clusters_of(offsets, stride, if inputs.size < 1024 { 1 } else { shares })
-  var parts = parallel.map(clusters, cluster => {
-    Search { inputs, outputs, stride, families, cluster }.run()
+  window: ProofOnly<List<Offset>> = proof_only(offsets)
+  parts = parallel.map(clusters, cluster => {
+    Search { inputs, outputs, stride, families, cluster }.run(window)
   })
 
-  var found = Found { lists: List.filled(2 * offsets.size, []), probes: 0 }
-  for i, edit part in parts {
-    found.probes += part.probes
-    for j, Member { number, .. } in clusters[i].members {
-      found.lists[2 * number] = part.lists[2 * j].take()
-      found.lists[2 * number + 1] = part.lists[2 * j + 1].take()
-    }
+  spec all = parts
+  prove every i, cluster in clusters {
+    all[i].has_members(inputs, outputs, offsets, stride, cluster.members)
   }
 
+  var found = Found { lists: List.filled(2 * offsets.size, []), probes: 0 }
+  for i, part in take parts {
+    invariant found.lists.size == 2 * offsets.size
+    invariant every j in 0..i {
+      every member in clusters[j].members {
+        found.has_offset(inputs, outputs, offsets, stride, member.number)
+      }
+    }
+
+    spec before = found
+    found.add(part, clusters[i].members)
+    proof collecting(before, found, all[i], clusters[i].members, inputs, outputs, offsets, stride)
+  }
+
+  prove every k in 0..offsets.size { found.has_offset(inputs, outputs, offsets, stride, k) }
   found
+}
+
+// Moves a cluster's lists to their offsets' places in the window.
+fn Found.add(edit self, take part: Found, members: [Member]) {
+  claim is_collected(old @lists, @lists, part.lists, members, members.size)
+
+  @probes += part.probes
+  spec lists = part.lists
+  for j, Member { number, .. } in members {
+    invariant is_collected(old @lists, @lists, lists, members, j)
+    invariant part.lists.size == lists.size
+      and every at in 2 * j..lists.size { part.lists[at] == lists[at] }
+
+    @lists[2 * number] = part.lists[2 * j].take()
+    @lists[2 * number + 1] = part.lists[2 * j + 1].take()
+  }
 }
 
 // One thread's job.
@@ -77,7 +164,10 @@ type Progress {
   probes: Int = 0,
 }
 
-fn Search.run(self) -> Found {
+fn Search.run(self, offsets: ProofOnly<List<Offset>>) -> Found {
+  proved require every member in @cluster.members { member.is_for(offsets, @stride) }
+  claim result.has_members(@inputs, @outputs, offsets, @stride, @cluster.members)
+
   var progress = Progress {
     tile: Tile(),
     phases: List.filled(@cluster.phases.keys.size, Columns {}),
@@ -86,26 +176,55 @@ fn Search.run(self) -> Found {
 
   if @families.keys.size > sample_step { @reserve(edit progress) }
   for first in 0..@families.keys.size by fetch_step {
+    invariant @fits(progress) and @has_families(progress, first)
+
     end = min(first + fetch_step, @families.keys.size)
     @inputs.fetch(@families.starts[first], @families.starts[end])
     if @stride != Stride(1) { @outputs.fetch(first, end) }
-    for family in first..end { @add_family(family, edit progress) }
+    for family in first..end {
+      invariant @fits(progress) and @has_families(progress, family)
+
+      @add_family(family, edit progress)
+    }
   }
 
   @finish_lookups(edit progress)
-  var found = Found { lists: [], probes: progress.probes }
-  for edit pairs in progress.pairs {
-    found.lists.push(trimmed(pairs.left.take(), pairs.size))
-    found.lists.push(trimmed(pairs.right.take(), pairs.size))
+  proof searched(self, progress)
+  spec columns = progress.pairs
+  found = Found { lists: lists_of(progress.pairs), probes: progress.probes }
+  proof listed(self, columns, found, offsets)
+  found
+}
+
+fn lists_of(take columns: List<Columns>) -> List<List<u32>> {
+  claim are_columns(result, columns, columns.size)
+
+  var lists = List<List<u32>>()
+  for k, pairs in take columns {
+    invariant are_columns(lists, old columns, k)
+
+    Columns { left, right, size } = take pairs
+    lists.push(trimmed(left, size))
+    lists.push(trimmed(right, size))
   }
 
-  found
+  lists
 }
 
 // Makes room for the lists, going by a sample. One that grew as it went would be copied several
 // times, and end up as much as twice too large.
 fn Search.reserve(self, edit progress: Progress) {
-  for family in 0..@families.keys.size by sample_step { @add_family(family, edit progress) }
+  proved require @fits(progress)
+  claim @fits(progress)
+    and progress.lookups.is_empty()
+    and every pairs in progress.pairs { pairs.size == 0 }
+
+  for family in 0..@families.keys.size by sample_step {
+    invariant @fits(progress)
+
+    @add_family(family, edit progress)
+  }
+
   @finish_lookups(edit progress)
   for edit pairs in progress.pairs {
     estimate = pairs.size * (@inputs.size / progress.cells + 1)
@@ -118,6 +237,9 @@ fn Search.reserve(self, edit progress: Progress) {
 
 // In a large window, most offsets may have had room for a whole block and found next to nothing.
 fn trimmed(take list: List<u32>, size: Size) -> List<u32> {
+  require size <= list.size
+  claim result == list[..size]
+
   if list.size > 4 * size { return copy list[..size] }
   list.truncate(size)
   list
@@ -126,6 +248,7 @@ fn trimmed(take list: List<u32>, size: Size) -> List<u32> {
 // Adds the pairs of one family's inputs.
 simd fn Search.add_family(self, family: Int, edit progress: Progress) {
   proved require @fits(progress)
+  claim @fits(progress) and @has_added(family, old progress, progress, @cluster.members.size)
 
   progress.cells += @gather_inputs(family, edit progress.phases)
 
@@ -161,37 +284,89 @@ inline fn Search.gather_inputs(self, family: Int, edit phases: [Columns]) -> Int
 }
 
 inline fn Search.pair_by_tile(self, family: Int, edit progress: Progress) {
+  proved require @fits(progress) and @has_inputs(family, progress.phases)
+  claim @fits(progress) and @has_added(family, old progress, progress, @cluster.members.size)
+
+  @take_outputs(family, edit progress.tile, edit progress.probes)
+  if progress.tile.is_empty() {
+    proof no_outputs(self, family, progress.tile, progress.phases)
+    return
+  }
+
+  progress.tile.fill()
+  pad(edit progress.phases)
+  proof padding(self, family, old progress.phases, progress.phases)
+  @pair_runs(family, progress.tile, progress.phases, edit progress.pairs)
+  progress.tile.clear()
+}
+
+// Has the tile take the outputs that a family's inputs might feed.
+inline fn Search.take_outputs(self, family: Int, edit tile: Tile, edit probes: Int) {
+  proved require tile.cells.size == 0
+  claim @has_outputs(family, tile, @cluster.neighbors.size)
+
   own = @families.keys[family]
   later = @families.keys.get(family + 2) else own
-  for neighbor in @cluster.neighbors {
+  for i, neighbor in @cluster.neighbors {
+    invariant @has_outputs(family, tile, i)
+
+    spec before = tile
+    proof stepping(self, family, neighbor)
     key = moved(own, neighbor.step) else continue
 
     // This is the same neighbor of a later family, unless that's at an edge of the range.
     @outputs.table.prefetch(key -% own +% later)
-    number = @output_block(key, family, edit progress.probes) else continue
-    if @outputs.blocks[number].occupied & neighbor.slabs == 0 { continue }
+    number = @output_block(key, family, edit probes) else continue
+    if @outputs.blocks[number].occupied & neighbor.slabs == 0 {
+      proof passing_over(self, family, neighbor, number)
+      continue
+    }
+
     (bits, rows, size) = @outputs.cells_in(number, neighbor.slabs)
     if neighbor.fits {
-      progress.tile.take_all(bits, rows, size, u16(neighbor.clip.origin))
+      tile.take_all(bits, rows, size, u16(neighbor.clip.origin))
     } else {
-      progress.tile.take_some(bits, rows, size, neighbor.clip)
+      tile.take_some(bits, rows, size, neighbor.clip)
     }
-  }
 
-  if progress.tile.is_empty() { return }
-  progress.tile.fill()
-  for edit phase in progress.phases {
-    if phase.size > 0 { phase.left[phase.size..phase.size + lanes].fill(nowhere) }
+    proof taking(self, family, neighbor, number, bits, rows, size, before, tile)
   }
+}
 
-  for run in @cluster.runs {
-    inputs = progress.phases[run.phase]
+inline fn pad(edit phases: [Columns]) {
+  claim every i, phase in phases { is_padding_of(phase, (old phases)[i]) }
+
+  for i, edit phase in phases {
+    invariant every j in 0..phases.size {
+      if j < i { is_padding_of(phases[j], (old phases)[j]) } else { phases[j] == (old phases)[j] }
+    }
+
+    if phase.size > 0 { phase.pad(nowhere) }
+  }
+}
+
+inline fn Search.pair_runs(
+  self,
+  family: Int,
+  tile: Tile,
+  phases: [Columns],
+  edit pairs: [Columns],
+) {
+  proved require @has_outputs(family, tile, @cluster.neighbors.size) and tile.is_filled()
+  proved require @has_inputs(family, phases)
+    and every phase in phases { phase.size == 0 or is_padded(phase) }
+  claim @has_paired(family, old pairs, pairs, @cluster.members.size)
+
+  prove every position in nowhere..tile.rows.size { tile.rows[position] == vacant }
+  for n, run in @cluster.runs {
+    invariant @has_paired(family, old pairs, pairs, run_start(@cluster.runs, n))
+
+    inputs = phases[run.phase]
+    proof hits(self, family, tile, phases, run)
     if inputs.size > 0 {
-      progress.tile.pair(inputs, run.shift, edit progress.pairs[run.first..run.first + run.size])
+      tile.pair(inputs, run.shift, edit pairs[run.first..run.first + run.size])
     }
   }
-
-  progress.tile.clear()
 }
 
 // Returns the number of the outputs' block that has a key.

@@ -140,7 +140,7 @@ proof fn gathered(search: Search, family: Int, phases: [Columns]) {
     blocks_stay_together(key_of(cell), bit_in(cell), search.stride)
   }
 
-  prove every n, phase in phases {
+  prove every phase in phases {
     every j in 0..phase.size {
       every i in 0..j { item(phase.right, i) != item(phase.right, j) }
     }

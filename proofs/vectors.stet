@@ -49,3 +49,13 @@ pub proof fn listed_twice(left: [u32], right: [u32], count: Int, i: Int, j: Int)
 
   if j < count - 1 { listed_twice(left, right, count - 1, i, j) }
 }
+
+pub proof fn swapped_pairs(left: [u32], right: [u32], count: Int) {
+  decreases count
+  claim every pair: Pair {
+    times_listed(right, left, count, pair)
+      == times_listed(left, right, count, Pair { left: pair.right, right: pair.left })
+  }
+
+  if count > 0 { swapped_pairs(left, right, count - 1) }
+}

@@ -1,7 +1,10 @@
 // The gather and scatter lists of a window.
 
-import ./cells { Cell, Offset, Stride, feeds }
-import ./grid { Found, Grid, search }
+part proofs/neighbors
+
+import ./cells { Offset, Stride, feeds }
+import ./grid { Found, Grid, are_lists_of, lists_turn_around, search }
+import ./vectors { Pair, are_distinct, item, listed_twice, times_listed }
 import ./windows { Window }
 
 // For the window's offset number k, the input in row gather(k)[i] feeds the output in row
@@ -13,6 +16,18 @@ pub type NeighborMap {
   lists: List<List<u32>>,
   sources: List<Source>,  // One for each offset.
 }
+  // An offset's lists are equally long, and have rows of the grids, but none twice.
+  claim every source in @sources {
+    @lists.get(source.gather) is some(gather)
+      and @lists.get(source.scatter) is some(scatter)
+      and gather.size == scatter.size
+      and are_rows(gather, @input_size)
+      and are_rows(scatter, @output_size)
+  }
+
+pub spec fn are_rows(list: [u32], size: Int) -> Bool {
+  are_distinct(list, list.size) and every row in list { row < size }
+}
 
 // Which of the lists an offset uses.
 type Source { gather: Int, scatter: Int }
@@ -23,32 +38,54 @@ type Source { gather: Int, scatter: Int }
 // point forward are searched, and the others borrow their lists. Taking them all from one side
 // means that the blocks on the other side are never probed.
 pub fn NeighborMap.within(grid: Grid, window: Window) -> NeighborMap {
-  tested claim result.stays_in_scans(grid, grid)
-  tested claim result.has_only_neighbors(grid, grid, window, Stride(1))
+  claim result.has_pairs_of(grid, grid, window, Stride(1))
+  claim result.stays_in_scans(grid, grid)
 
   var searched = Map<Offset, Int>()
-  for offset in window.offsets {
+  for k, offset in window.offsets {
+    invariant is_numbered(searched) and not searched.has(center)
+    invariant every j in 0..k {
+      window.offsets[j] == center or searched.has(forward(window.offsets[j]))
+    }
+
     if offset != center { _ = searched.get_or_insert(forward(offset), searched.size) }
   }
 
-  Found { lists, probes } = take search(grid, grid, searched.keys(), Stride(1))
-  var map = NeighborMap {
-    input_size: grid.size(),
-    output_size: grid.size(),
-    probes,
-    lists,
-    sources: [],
-  }
+  var found = search(grid, grid, searched.keys(), Stride(1))
 
   // Each cell is its own neighbor at the center, which needs no search and only one list.
-  if window.offsets.has(center) { map.lists.push(List.filled_by(grid.size(), row => u32(row))) }
-  map.sources = window.offsets.map(offset => match searched.get(forward(offset)) {
+  if window.offsets.has(center) {
+    found.lists.push(List.filled_by(grid.size(), row => u32(row)))
+  }
+
+  sources = window.offsets.map(offset => match searched.get(forward(offset)) {
     none => Source { gather: 2 * searched.size, scatter: 2 * searched.size }
     some(n) if offset == forward(offset) => Source { gather: 2 * n, scatter: 2 * n + 1 }
     some(n) => Source { gather: 2 * n + 1, scatter: 2 * n }
   })
 
-  map
+  prove every k, offset in window.offsets {
+    sources[k].is_for(found.lists, grid, grid, offset, Stride(1))
+  } by {
+    if offset == center {
+      own_neighbors(found.lists[2 * searched.size], grid)
+    } else {
+      n = searched[forward(offset)]
+      prove are_lists_of(
+        found.lists[2 * n],
+        found.lists[2 * n + 1],
+        grid,
+        grid,
+        forward(offset),
+        Stride(1),
+      )
+      if offset != forward(offset) {
+        lists_turn_around(found.lists[2 * n], found.lists[2 * n + 1], grid, grid, offset)
+      }
+    }
+  }
+
+  map_of(grid, grid, found, sources, proof_only(window), proof_only(Stride(1)))
 }
 
 const center = Offset { x: 0, y: 0, z: 0 }
@@ -65,16 +102,49 @@ pub fn NeighborMap.between(
   window: Window,
   stride: Stride = Stride(1),
 ) -> NeighborMap {
-  tested claim result.stays_in_scans(inputs, outputs)
-  tested claim result.has_only_neighbors(inputs, outputs, window, stride)
+  claim result.has_pairs_of(inputs, outputs, window, stride)
+  claim result.stays_in_scans(inputs, outputs)
 
   found = search(inputs, outputs, window.offsets, stride)
+  sources = List.filled_by(window.offsets.size, k => Source { gather: 2 * k, scatter: 2 * k + 1 })
+  map_of(inputs, outputs, found, sources, proof_only(window), proof_only(stride))
+}
+
+fn map_of(
+  inputs: Grid,
+  outputs: Grid,
+  take found: Found,
+  take sources: List<Source>,
+  window: ProofOnly<Window>,
+  stride: ProofOnly<Stride>,
+) -> NeighborMap {
+  proved require sources.size == window.offsets.size
+  proved require every k, offset in window.offsets {
+    sources[k].is_for(found.lists, inputs, outputs, offset, stride)
+  }
+
+  claim result.has_pairs_of(inputs, outputs, window, stride)
+    and result.stays_in_scans(inputs, outputs)
+
+  prove every k, source in sources {
+    are_sound(found.lists[source.gather], found.lists[source.scatter], inputs, outputs)
+  } by {
+    no_row_twice(
+      found.lists[source.gather],
+      found.lists[source.scatter],
+      inputs,
+      outputs,
+      window.offsets[k],
+      stride,
+    )
+  }
+
   NeighborMap {
     input_size: inputs.size(),
     output_size: outputs.size(),
     probes: found.probes,
     lists: found.lists,
-    sources: List.filled_by(window.offsets.size, k => Source { gather: 2 * k, scatter: 2 * k + 1 }),
+    sources,
   }
 }
 
@@ -97,22 +167,28 @@ pub fn NeighborMap.scatter(self, k: Int) -> [u32] {
   @lists[@sources[k].scatter]
 }
 
-spec fn NeighborMap.stays_in_scans(self, inputs: Grid, outputs: Grid) -> Bool {
-  every k in 0..@offset_count() {
-    every i, row in @gather(k) { inputs.cell(row).scan == outputs.cell(@scatter(k)[i]).scan }
-  }
-}
-
-spec fn NeighborMap.has_only_neighbors(
+// Whether each offset's lists have every pair of cells that are that far apart, once, and no other.
+pub spec fn NeighborMap.has_pairs_of(
   self,
   inputs: Grid,
   outputs: Grid,
   window: Window,
   stride: Stride,
 ) -> Bool {
-  every k, offset in window.offsets {
+  @input_size == inputs.size()
+    and @output_size == outputs.size()
+    and @offset_count() == window.offsets.size
+    and every k, offset in window.offsets {
+      are_lists_of(@gather(k), @scatter(k), inputs, outputs, offset, stride)
+    }
+}
+
+spec fn NeighborMap.stays_in_scans(self, inputs: Grid, outputs: Grid) -> Bool {
+  every k in 0..@offset_count() {
     every i, row in @gather(k) {
-      feeds(inputs.cell(row), outputs.cell(@scatter(k)[i]), offset, stride)
+      inputs.by_row.get(row) is some(input)
+        and outputs.by_row.get(@scatter(k)[i]) is some(output)
+        and input.scan == output.scan
     }
   }
 }

@@ -5,8 +5,12 @@
 // with the weights rounded to multiples of 256. Only one number has that remainder and is near that
 // estimate.
 
+part proofs/matrices
+
+import ./vectors { are_distinct, item }
+
 // How many output channels make a group, which is worked out together.
-const width = 16
+pub const width = 16
 
 // An estimate is off by at most this for each product.
 const max_error = 1 << 22
@@ -20,9 +24,17 @@ type Rounded = i16 where -128 <= it <= 128
 // The weights from a couple of input channels to a group of output channels, with the couple's two
 // weights side by side. The rounded ones are in units of 256.
 type Strip { weights: [i16; 2 * width], rounded: [Rounded; 2 * width] }
+  claim every i in 0..2 * width { -128 <= @weights[i] - 256 * @rounded[i] <= 128 }
 
 // A group's sums so far.
 pub data Tally { remainders: [i32; width] = [0; width], estimates: [i32; width] = [0; width] }
+
+// Whether `sum` was added to a lane exactly modulo 2^32, and as roughly as some couples allow.
+pub spec fn Tally.has_gained(self, before: Tally, lane: Int, sum: Int, couples: Int) -> Bool {
+  0 <= lane < width
+    and (Int(@remainders[lane]) - before.remainders[lane] - sum).floor_mod(1 << 32) == 0
+    and (sum - 256 * (@estimates[lane] - before.estimates[lane])).abs() <= 2 * couples * max_error
+}
 
 // A filter's weights, padded with zeros to whole strips.
 pub type Matrices {
@@ -30,6 +42,10 @@ pub type Matrices {
   pub readonly groups: Count,
   strips: List<Strip>,    // By offset, then by group, and then by couple.
   needs_estimates: Bool,  // If the products are small, zero is near enough.
+}
+
+pub spec fn Matrices.suits(self, features: [i16]) -> Bool {
+  @needs_estimates or are_small(features, @strips)
 }
 
 // The weights are laid out as in a Filter.
@@ -71,6 +87,10 @@ inline fn group_at(row: [i16], column: Int) -> [i16; width] {
 }
 
 inline fn strip_of(first: [i16; width], second: [i16; width]) -> Strip {
+  claim every lane in 0..width {
+    result.weights[2 * lane] == first[lane] and result.weights[2 * lane + 1] == second[lane]
+  }
+
   var strip = Strip { weights: [0; 2 * width], rounded: [0; 2 * width] }
   for i in 0..2 * width {
     strip.weights[i] = if i % 2 == 0 { first[i / 2] } else { second[i / 2] }
@@ -100,6 +120,7 @@ pub simd fn Matrices.add_products(
   edit tallies: [Tally],
 ) {
   require inputs.size == outputs.size
+  proved require are_distinct(outputs, outputs.size) and @suits(features)
 
   for group in 0..@groups {
     strips = @strips.chunk(k * @groups + group, @couples)[first_couple..].first_items(max_couples)
@@ -116,6 +137,9 @@ pub simd fn Matrices.add_products(
 type Source { strips: [Strip], features: [i16], couples: Count } where strips.size <= max_couples
 
 inline fn Source.row(self, number: u32) -> [i16] {
+  claim result.size == 2 * @strips.size
+    and every i, feature in result { feature == @feature(number, i) and @features.has(feature) }
+
   start = Int(number) * @couples * 2
   @features[start..start + 2 * @strips.size]
 }
@@ -129,38 +153,88 @@ inline fn Source.add_products(
   has_estimates: Bool,
 ) {
   require inputs.size == outputs.size
+  proved require are_distinct(outputs, outputs.size)
+    and (has_estimates or are_small(@features, @strips))
+  claim @has_added(inputs, outputs, old tallies, tallies, inputs.size)
 
   last = inputs.size - 1
   for at in 0..inputs.size by 4 {
-    (a, b) = (@row(inputs[at]), @row(inputs[min(at + 1, last)]))
-    (c, d) = (@row(inputs[min(at + 2, last)]), @row(inputs[min(at + 3, last)]))
+    invariant @has_added(inputs, outputs, old tallies, tallies, at)
+
+    (a, b) = (inputs[at], inputs[min(at + 1, last)])
+    (c, d) = (inputs[min(at + 2, last)], inputs[min(at + 3, last)])
     if at + 20 <= inputs.size {
       for r in 16..20 { @features.prefetch(Int(inputs[at + r]) * @couples * 2) }
     }
 
-    var sum_a = Tally {}, sum_b = Tally {}, sum_c = Tally {}, sum_d = Tally {}
-    for i, strip in @strips {
-      // These rule out overflow, which would take longer to test for than the products do.
-      invariant every lane in 0..width { -i * (1 << 23) <= sum_a.estimates[lane] <= i * (1 << 23) }
-      invariant every lane in 0..width { -i * (1 << 23) <= sum_b.estimates[lane] <= i * (1 << 23) }
-      invariant every lane in 0..width { -i * (1 << 23) <= sum_c.estimates[lane] <= i * (1 << 23) }
-      invariant every lane in 0..width { -i * (1 << 23) <= sum_d.estimates[lane] <= i * (1 << 23) }
-
-      sum_a = sum_a.plus(a[2 * i], a[2 * i + 1], strip, has_estimates)
-      sum_b = sum_b.plus(b[2 * i], b[2 * i + 1], strip, has_estimates)
-      sum_c = sum_c.plus(c[2 * i], c[2 * i + 1], strip, has_estimates)
-      sum_d = sum_d.plus(d[2 * i], d[2 * i + 1], strip, has_estimates)
+    (sum_a, sum_b, sum_c, sum_d) = @tallies_of(a, b, c, d, has_estimates)
+    proof {
+      adding(self, sum_a, a, has_estimates)
+      adding(self, sum_b, b, has_estimates)
+      adding(self, sum_c, c, has_estimates)
+      adding(self, sum_d, d, has_estimates)
     }
 
     tallies[outputs[at]].add(sum_a, has_estimates)
+    prove @has_added(inputs, outputs, old tallies, tallies, at + 1)
     if at + 1 <= last { tallies[outputs[at + 1]].add(sum_b, has_estimates) }
+    prove @has_added(inputs, outputs, old tallies, tallies, min(at + 2, inputs.size))
     if at + 2 <= last { tallies[outputs[at + 2]].add(sum_c, has_estimates) }
+    prove @has_added(inputs, outputs, old tallies, tallies, min(at + 3, inputs.size))
     if at + 3 <= last { tallies[outputs[at + 3]].add(sum_d, has_estimates) }
+    prove @has_added(inputs, outputs, old tallies, tallies, min(at + 4, inputs.size))
   }
+}
+
+// Multiplies four rows of features by the strips.
+inline fn Source.tallies_of(
+  self,
+  row_a: u32,
+  row_b: u32,
+  row_c: u32,
+  row_d: u32,
+  has_estimates: Bool,
+) -> (Tally, Tally, Tally, Tally) {
+  proved require has_estimates or are_small(@features, @strips)
+  claim @is_tally(result.0, row_a, @strips.size, has_estimates)
+    and @is_tally(result.1, row_b, @strips.size, has_estimates)
+  claim @is_tally(result.2, row_c, @strips.size, has_estimates)
+    and @is_tally(result.3, row_d, @strips.size, has_estimates)
+
+  (a, b, c, d) = (@row(row_a), @row(row_b), @row(row_c), @row(row_d))
+  var sum_a = Tally {}, sum_b = Tally {}, sum_c = Tally {}, sum_d = Tally {}
+  for i, strip in @strips {
+    // These rule out overflow, which would take longer to test for than the products do.
+    invariant every lane in 0..width { -i * (1 << 23) <= sum_a.estimates[lane] <= i * (1 << 23) }
+    invariant every lane in 0..width { -i * (1 << 23) <= sum_b.estimates[lane] <= i * (1 << 23) }
+    invariant every lane in 0..width { -i * (1 << 23) <= sum_c.estimates[lane] <= i * (1 << 23) }
+    invariant every lane in 0..width { -i * (1 << 23) <= sum_d.estimates[lane] <= i * (1 << 23) }
+
+    invariant @is_tally(sum_a, row_a, i, has_estimates)
+      and @is_tally(sum_b, row_b, i, has_estimates)
+    invariant @is_tally(sum_c, row_c, i, has_estimates)
+      and @is_tally(sum_d, row_d, i, has_estimates)
+
+    proof {
+      one_more_couple(self, sum_a, row_a, i, has_estimates)
+      one_more_couple(self, sum_b, row_b, i, has_estimates)
+      one_more_couple(self, sum_c, row_c, i, has_estimates)
+      one_more_couple(self, sum_d, row_d, i, has_estimates)
+    }
+
+    sum_a = sum_a.plus(a[2 * i], a[2 * i + 1], strip, has_estimates)
+    sum_b = sum_b.plus(b[2 * i], b[2 * i + 1], strip, has_estimates)
+    sum_c = sum_c.plus(c[2 * i], c[2 * i + 1], strip, has_estimates)
+    sum_d = sum_d.plus(d[2 * i], d[2 * i + 1], strip, has_estimates)
+  }
+
+  (sum_a, sum_b, sum_c, sum_d)
 }
 
 // Adds the products of a couple of features.
 inline fn Tally.plus(self, first: i16, second: i16, strip: Strip, has_estimates: Bool) -> Tally {
+  claim result.is_after(self, first, second, strip, has_estimates)
+
   var remainders = @remainders, estimates = @estimates
   for lane in 0..width {
     remainders[lane] +%= i32(first) * i32(strip.weights[2 * lane])
@@ -178,6 +252,8 @@ inline fn Tally.plus(self, first: i16, second: i16, strip: Strip, has_estimates:
 }
 
 inline fn Tally.add(edit self, other: Tally, has_estimates: Bool) {
+  claim @is_sum_of(old self, other, has_estimates)
+
   var remainders = @remainders
   for lane in 0..width { remainders[lane] +%= other.remainders[lane] }
   @remainders = remainders
@@ -196,21 +272,44 @@ pub simd fn settle(edit tallies: [Tally], edit sums: [Int], output_channels: Siz
   for row in 0..rows {
     edit out = sums.chunk(row, output_channels)
     for group in 0..output_channels.ceil_div(width) {
-      tally = replace(edit tallies[group * rows + row], Tally {})
-      var exact = [0; width]
-      for lane in 0..width {
-        error = tally.remainders[lane] -% (tally.estimates[lane] <<% 8)
-        exact[lane] = Int(tally.estimates[lane]) * 256 + Int(error)
-      }
-
-      edit part = out[group * width..].first_items(width)
-      if not is_first {
-        for lane, edit sum in part { sum += exact[lane] }
-      } else if part.size == width {
-        for lane in 0..width { part[lane] = exact[lane] }
-      } else {
-        for lane, edit sum in part { sum = exact[lane] }
-      }
+      exact = replace(edit tallies[group * rows + row], Tally {}).exact()
+      add_exact(exact, edit out[group * width..].first_items(width), is_first)
     }
+  }
+}
+
+// Returns the sums that a tally stands for.
+inline fn Tally.exact(self) -> [Int; width] {
+  claim every lane in 0..width { @can_only_be(lane, result[lane]) }
+
+  var exact = [0; width]
+  for lane in 0..width {
+    invariant every done in 0..lane { @can_only_be(done, exact[done]) }
+
+    error = @remainders[lane] -% (@estimates[lane] <<% 8)
+    exact[lane] = Int(@estimates[lane]) * 256 + Int(error)
+  }
+
+  exact
+}
+
+// Whether this is the only sum of up to max_couples couples that could have made a lane's tally.
+pub spec fn Tally.can_only_be(self, lane: Int, exact: Int) -> Bool {
+  every sum: Int {
+    if @has_gained(Tally {}, lane, sum, max_couples) { sum == exact }
+  }
+}
+
+inline fn add_exact(exact: [Int; width], edit sums: [Int], is_first: Bool) {
+  claim every lane, sum in sums {
+    lane < width and sum == exact[lane] + if is_first { 0 } else { (old sums)[lane] }
+  }
+
+  if not is_first {
+    for lane, edit sum in sums { sum += exact[lane] }
+  } else if sums.size == width {
+    for lane in 0..width { sums[lane] = exact[lane] }
+  } else {
+    for lane, edit sum in sums { sum = exact[lane] }
   }
 }

@@ -55,32 +55,63 @@ pub simd fn Matrices.new(
   output_channels: Size,
   features: [i16],
 ) -> Matrices {
-  couples = input_channels.ceil_div(2)
-  var strips = List<Strip>()
-  for matrix in weights.chunks(input_channels * output_channels) {
-    for column in 0..output_channels by width {
-      for couple in 0..couples {
-        first = group_at(matrix.chunk(2 * couple, output_channels), column)
-        second = if 2 * couple + 1 < input_channels {
-          group_at(matrix.chunk(2 * couple + 1, output_channels), column)
-        } else {
-          [i16(0); width]
-        }
+  proved require input_channels > 0 and output_channels > 0
+  claim result.are_for(weights, input_channels, output_channels) and result.suits(features)
 
-        strips.push(strip_of(first, second))
-      }
-    }
+  (couples, groups) = (input_channels.ceil_div(2), output_channels.ceil_div(width))
+  count = weights.size / (input_channels * output_channels)
+  strips = List.filled_by(count * groups * couples, n => {
+    strip_at(
+      weights,
+      input_channels,
+      output_channels,
+      n / couples / groups,
+      n / couples % groups,
+      n % couples,
+    )
+  })
+
+  (feature_peak, weight_peak) = (peak(features), peak(weights))
+  proof if feature_peak * weight_peak <= max_error {
+    small_products(features, weights, strips, feature_peak, weight_peak)
   }
 
-  Matrices {
+  matrices = Matrices {
     couples,
-    groups: output_channels.ceil_div(width),
+    groups,
     strips,
-    needs_estimates: peak(features) * peak(weights) > max_error,
+    needs_estimates: feature_peak * weight_peak > max_error,
   }
+
+  proof laid_out(matrices, weights, input_channels, output_channels, count)
+  matrices
+}
+
+inline fn strip_at(
+  weights: [i16],
+  input_channels: Size,
+  output_channels: Size,
+  k: Size,
+  group: Size,
+  couple: Size,
+) -> Strip {
+  claim result.is_from(weights, input_channels, output_channels, k, group, couple)
+  claim every weight in result.weights { weight == 0 or weights.has(weight) }
+
+  row = k * input_channels + 2 * couple
+  first = group_at(weights.chunk(row, output_channels), group * width)
+  second = if 2 * couple + 1 < input_channels {
+    group_at(weights.chunk(row + 1, output_channels), group * width)
+  } else {
+    [i16(0); width]
+  }
+
+  strip_of(first, second)
 }
 
 inline fn group_at(row: [i16], column: Int) -> [i16; width] {
+  claim every lane in 0..width { result[lane] == (row.get(column + lane) else 0) }
+
   var group = [i16(0); width]
   for lane, weight in row[column..].first_items(width) { group[lane] = weight }
   group
@@ -102,6 +133,8 @@ inline fn strip_of(first: [i16; width], second: [i16; width]) -> Strip {
 
 // Returns how far from zero the numbers go.
 inline fn peak(numbers: [i16]) -> Int {
+  claim result >= 0 and every n in numbers { -result <= n <= result }
+
   var low: i16 = 0, high: i16 = 0
   for n in numbers { (low, high) = (min(low, n), max(high, n)) }
   max(-Int(low), Int(high))
@@ -121,8 +154,13 @@ pub simd fn Matrices.add_products(
 ) {
   require inputs.size == outputs.size
   proved require are_distinct(outputs, outputs.size) and @suits(features)
+  spec job = Job { matrices: self, features, k, first_couple }
+  claim job.has_added(inputs, outputs, old tallies, tallies, @groups)
 
   for group in 0..@groups {
+    invariant job.has_added(inputs, outputs, old tallies, tallies, group)
+
+    spec before = tallies
     strips = @strips.chunk(k * @groups + group, @couples)[first_couple..].first_items(max_couples)
     source = Source { strips, features: features[2 * first_couple..], couples: @couples }
     if @needs_estimates {
@@ -130,6 +168,8 @@ pub simd fn Matrices.add_products(
     } else {
       source.add_products(inputs, outputs, edit tallies.chunk(group, tallies.size / @groups), false)
     }
+
+    proof one_more_group(job, source, group, inputs, outputs, old tallies, before, tallies)
   }
 }
 
@@ -268,13 +308,70 @@ inline fn Tally.add(edit self, other: Tally, has_estimates: Bool) {
 // most max_couples couples. The first time, the sums are zero and aren't read, since reading new
 // memory before it's written would have the system map it twice.
 pub simd fn settle(edit tallies: [Tally], edit sums: [Int], output_channels: Size, is_first: Bool) {
+  proved require output_channels > 0
+  spec height = sums.size / output_channels
+  claim every row in 0..height {
+    is_settled(old tallies, old sums, sums, height, output_channels, is_first, row)
+  }
+
+  claim are_cleared(old tallies, tallies, height, output_channels.ceil_div(width), height)
+
   rows = sums.size / output_channels
   for row in 0..rows {
-    edit out = sums.chunk(row, output_channels)
-    for group in 0..output_channels.ceil_div(width) {
-      exact = replace(edit tallies[group * rows + row], Tally {}).exact()
-      add_exact(exact, edit out[group * width..].first_items(width), is_first)
+    invariant every done in 0..row {
+      is_settled(old tallies, old sums, sums, rows, output_channels, is_first, done)
     }
+
+    invariant every at in row * output_channels..sums.size { sums[at] == (old sums)[at] }
+    invariant are_cleared(old tallies, tallies, rows, output_channels.ceil_div(width), row)
+
+    spec (earlier_tallies, earlier_sums) = (tallies, sums)
+    settle_row(edit tallies, rows, row, edit sums.chunk(row, output_channels), is_first)
+    proof one_more_row(
+      old tallies,
+      old sums,
+      earlier_tallies,
+      earlier_sums,
+      sums,
+      rows,
+      output_channels,
+      is_first,
+      row,
+    )
+  }
+}
+
+inline fn settle_row(
+  edit tallies: [Tally],
+  rows: Size,
+  row: Size,
+  edit sums: [Int],
+  is_first: Bool,
+) {
+  proved require row < rows
+  spec groups = sums.size.ceil_div(width)
+  claim every channel, sum in sums {
+    tally_at(old tallies, rows, channel / width, row)
+      .can_only_be(channel % width, sum - if is_first { 0 } else { (old sums)[channel] })
+  }
+
+  claim is_row_cleared(old tallies, tallies, rows, groups, row)
+
+  for group in 0..sums.size.ceil_div(width) {
+    invariant every channel, sum in sums {
+      if channel < group * width {
+        tally_at(old tallies, rows, channel / width, row)
+          .can_only_be(channel % width, sum - if is_first { 0 } else { (old sums)[channel] })
+      } else {
+        sum == (old sums)[channel]
+      }
+    }
+
+    invariant is_row_cleared(old tallies, tallies, rows, group, row)
+
+    proof one_tally_changes(tallies, rows, group, row, Tally {})
+    exact = replace(edit tallies[group * rows + row], Tally {}).exact()
+    add_exact(exact, edit sums[group * width..].first_items(width), is_first)
   }
 }
 
@@ -295,8 +392,9 @@ inline fn Tally.exact(self) -> [Int; width] {
 
 // Whether this is the only sum of up to max_couples couples that could have made a lane's tally.
 pub spec fn Tally.can_only_be(self, lane: Int, exact: Int) -> Bool {
-  every sum: Int {
-    if @has_gained(Tally {}, lane, sum, max_couples) { sum == exact }
+  opaque
+  every sum: Amount {
+    if @has_gained(Tally {}, lane, sum.value, max_couples) { sum.value == exact }
   }
 }
 

@@ -1,7 +1,8 @@
 // Runs an integer filter by a map's gather and scatter lists. The sums are exact, so they can be
 // compared bit for bit with a full grid's, or with an accelerator's.
 
-import ./bands { Bands }
+import parallel
+import ./bands { Bands, Batch }
 import ./matrices { Matrices, Tally, max_couples, settle }
 import ./neighbors { NeighborMap }
 
@@ -68,28 +69,61 @@ fn padded(features: [i16], channels: Channels) -> List<i16> {
 fn Filter.add_sums(self, map: NeighborMap, features: [i16], edit sums: [Int]) {
   matrices = Matrices(@weights, @input_channels, @output_channels, features)
   bands = Bands(map, (band_tallies / matrices.groups).clamp(1, max(map.output_size / 16, 256)))
-  sums.parallel_chunks(bands.height * @output_channels, (start, edit band) => {
-    var tallies = List.filled(band.size / @output_channels * matrices.groups, Tally {})
-    var taken = 0  // The most couples that any tally has taken.
-    var is_first = true
-    for first in 0..matrices.couples by max_couples {
-      couples = min(matrices.couples - first, max_couples)
-      var current = -1
-      bands.each_batch(map, start / @output_channels, (k, inputs, outputs) => {
-        // No row is in an offset's list twice, so each offset adds to a tally at most once.
-        if k != current {
-          if taken + couples > max_couples {
-            settle(edit tallies, edit band, @output_channels, is_first)
-            (taken, is_first) = (0, false)
-          }
-
-          (current, taken) = (k, taken + couples)
-        }
-
-        matrices.add_products(k, first, features, inputs, outputs, edit tallies)
-      })
-    }
-
-    settle(edit tallies, edit band, @output_channels, is_first)
+  parallel.each_index(map.output_size.ceil_div(bands.height), number => {
+    edit band = sums.chunk_up_to(number, bands.height * @output_channels)
+    Pass { matrices, map, bands, features, band: number, channels: @output_channels }.run(edit band)
   })
+}
+
+// One thread's job.
+type Pass {
+  matrices: read Matrices,
+  map: read NeighborMap,
+  bands: read Bands,
+  features: [i16],
+  band: Size,
+  channels: Channels,  // How many sums each row has.
+}
+
+fn Pass.run(self, edit sums: [Int]) {
+  var tallies = List.filled(sums.size / @channels * @matrices.groups, Tally {})
+  var batch = Batch()
+  var taken = 0  // The most couples that any tally has taken.
+  var is_first = true
+  for first in 0..@matrices.couples by max_couples {
+    couples = min(@matrices.couples - first, max_couples)
+    var at = 0
+    while @bands.offset_at(@band, at) is some(k) {
+      // No row is in an offset's list twice, so each offset adds to a tally at most once.
+      if taken + couples > max_couples {
+        settle(edit tallies, edit sums, @channels, is_first)
+        (taken, is_first) = (0, false)
+      }
+
+      at = @add_offset(k, first, at, edit batch, edit tallies)
+      taken += couples
+    }
+  }
+
+  settle(edit tallies, edit sums, @channels, is_first)
+}
+
+// Adds the band's pairs at offset number k, whose stretches start at `from`. Returns where they
+// end.
+inline fn Pass.add_offset(
+  self,
+  k: Size,
+  first_couple: Size,
+  from: Size,
+  edit batch: Batch,
+  edit tallies: [Tally],
+) -> Size {
+  var at = from
+  while @bands.offset_at(@band, at) == k {
+    at = @bands.fill(@map, @band, at, edit batch)
+    (inputs, outputs) = (batch.inputs[..batch.size], batch.outputs[..batch.size])
+    @matrices.add_products(k, first_couple, @features, inputs, outputs, edit tallies)
+  }
+
+  at
 }

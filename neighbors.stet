@@ -3,7 +3,7 @@
 part proofs/neighbors
 
 import ./cells { Offset, Stride, feeds }
-import ./grid { Found, Grid, are_lists_of, lists_turn_around, search }
+import ./grid { Found, Grid, are_lists_of, lists_turn_around, max_cells, search }
 import ./vectors { Pair, are_distinct, item, listed_twice, times_listed }
 import ./windows { Window }
 
@@ -24,6 +24,7 @@ pub type NeighborMap {
       and are_rows(gather, @input_size)
       and are_rows(scatter, @output_size)
   }
+  claim @output_size <= max_cells
 
 pub spec fn are_rows(list: [u32], size: Int) -> Bool {
   are_distinct(list, list.size) and every row in list { row < size }
@@ -156,6 +157,7 @@ pub fn NeighborMap.pair_count(self) -> Int { @sources.sum(source => @lists[sourc
 // Returns the input rows to read for offset number k.
 pub fn NeighborMap.gather(self, k: Int) -> [u32] {
   require 0 <= k < @offset_count()
+  claim are_rows(result, @input_size)
 
   @lists[@sources[k].gather]
 }
@@ -163,8 +165,21 @@ pub fn NeighborMap.gather(self, k: Int) -> [u32] {
 // Returns the output rows to add to for offset number k.
 pub fn NeighborMap.scatter(self, k: Int) -> [u32] {
   require 0 <= k < @offset_count()
+  claim are_rows(result, @output_size) and result.size == @gather(k).size
 
   @lists[@sources[k].scatter]
+}
+
+// Where an output row is in the lists of offset number k.
+pub spec fn NeighborMap.position(self, k: Int, output: Int) -> Int? {
+  opaque
+  if 0 <= k < @offset_count() { @scatter(k).find_where(row => row == output) } else { none }
+}
+
+// The input row that feeds an output row at offset number k.
+pub spec fn NeighborMap.source(self, k: Int, output: Int) -> Int? {
+  opaque
+  if 0 <= k < @offset_count() { item(@gather(k), try @position(k, output)) } else { none }
 }
 
 // Whether each offset's lists have every pair of cells that are that far apart, once, and no other.

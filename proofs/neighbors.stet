@@ -68,3 +68,23 @@ proof fn no_row_twice(
     listed_twice(gather, scatter, gather.size, i, j)
   }
 }
+
+pub proof fn sources_are_listed(map: NeighborMap, k: Int) {
+  require 0 <= k < map.offset_count()
+
+  spec (gather, scatter) = (map.gather(k), map.scatter(k))
+  claim gather.size == scatter.size
+    and are_rows(gather, map.input_size)
+    and are_rows(scatter, map.output_size)
+  claim every at, row in scatter {
+    map.position(k, row) == at and map.source(k, row) == gather[at]
+  }
+
+  claim every row in 0..map.output_size {
+    if map.position(k, row) is some(at) {
+      scatter.get(at) == row
+    } else {
+      map.source(k, row) is none
+    }
+  }
+}

@@ -28,6 +28,10 @@ pub type Refused = out_of_range(OutOfRange) | too_many_cells
 // The first cell that was out of range, and its position in the list that was given.
 pub data OutOfRange { position: Int, cell: Cell }
 
+spec fn OutOfRange.is_first_in(self, cells: [Cell]) -> Bool {
+  cells.find_where(cell => not cell.is_in_range()) == @position and cells[@position] == @cell
+}
+
 Refused is Shown {
   fn text(self) -> Text {
     match self {
@@ -93,6 +97,7 @@ pub type Grid {
 pub fn Grid.new(cells: [Cell]) -> Grid fails Refused {
   claim fails == (cells.size > max_cells or cells.any(cell => not cell.is_in_range()))
   claim if succeeds { result.by_row == without_repeats(cells) }
+  claim if fails :out_of_range(first) { first.is_first_in(cells) }
 
   if cells.size > max_cells { fail :too_many_cells }
 
@@ -105,6 +110,7 @@ fn surveys_of(cells: [Cell], size: Size) -> List<Survey> fails Refused {
   proved require 0 < size <= max_segment_size
   claim fails == cells.any(cell => not cell.is_in_range())
   claim if succeeds { merged_cells(result) == without_repeats(cells) }
+  claim if fails :out_of_range(first) { first.is_first_in(cells) }
 
   surveys = parallel.filled_by(cells.size.ceil_div(size), number => {
     segment = cells.chunk_up_to(number, size)

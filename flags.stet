@@ -64,7 +64,7 @@ pub proof fn ones_add_up(masks: [u64], low: Int, high: Int) {
   claim ones_before(masks, low) + ones(masks[low]) <= ones_before(masks, high)
 }
 
-proof fn rank_steps(mask: u64, flag: Int) {
+pub proof fn rank_steps(mask: u64, flag: Int) {
   require 0 <= flag < 64
   claim rank(mask, flag + 1) == rank(mask, flag) + Int(is_set(mask, flag))
 
@@ -159,6 +159,10 @@ pub proof fn masks_combine(a: u64, b: u64) {
   claim every flag in 0..64 {
     is_set(a & ~b, flag) == (is_set(a, flag) and not is_set(b, flag))
   }
+}
+
+pub proof fn masks_overlap(a: u64, b: u64) {
+  claim every flag in 0..64 { is_set(a & b, flag) == (is_set(a, flag) and is_set(b, flag)) }
 }
 
 // The lowest and highest of the flags that two masks share.

@@ -1,13 +1,13 @@
 // A set of occupied cells, each with a row number.
 
 part families, lookups, merging, search
-part proofs/blocks, proofs/inputs, proofs/outputs, proofs/plans, proofs/rows
+part proofs/blocks, proofs/inputs, proofs/outputs, proofs/plans, proofs/repeats, proofs/rows
 
 import parallel
 import ./cells { Cell, Stride }
 import ./flags {
-  count_from, flag_at, has, is_set, masks_combine, next_flag, ones, ones_before, outer_flags,
-  rank_grows, rank, without_lowest,
+  count_from, flag_at, has, is_set, masks_combine, masks_overlap, rank_steps, next_flag, ones,
+  ones_before, outer_flags, rank_grows, rank, without_lowest,
 }
 import ./keys { Flag, bit_in, cell_at, flag_of, key_of, place_of, slab_of }
 import ./repeats {

@@ -64,7 +64,12 @@ fn merged(surveys: [Survey]) -> Grid {
   proof laid_out(plan, surveys, replies, layout)
   var rows = List.filled(bounds[surveys.size] + lanes, u32(0))
   filled = plan.fill_all_rows(surveys, first_rows, slabs, replies, bounds, edit rows)
-  check_counts(filled, first_rows)
+  prove every j, each in filled {
+    first_rows[j + 1] == first_rows[j] + each.segment.spots.size
+  } by {
+    new_count(plan, surveys, slabs, replies, j)
+  }
+
   proof rows_are_listed(plan, surveys, replies, layout, first_rows, filled, rows)
   (segments, bits) = place_strays(filled, bounds, edit rows, proof_only(layout))
 
@@ -86,7 +91,7 @@ fn merged(surveys: [Survey]) -> Grid {
 
 fn Plan.slabs(self, surveys: [Survey]) -> (List<Slab>, List<Replies>) {
   proved require @is_for(surveys)
-  claim @has_slabs(surveys, result.0, result.1)
+  claim @has_slabs(surveys, result.0, result.1) and @has_all_repeats(surveys, result.1)
 
   var slabs = List.filled(@first_slab(@blocks.size), Slab {})
   bounds = @first_blocks.map(number => @first_slab(number))
@@ -112,23 +117,31 @@ fn Plan.cell_count(self, owner: Int, slabs: [Slab]) -> Int {
 
 // Returns the first row of each segment, and then the end.
 fn Plan.first_rows(self, surveys: [Survey], replies: [Replies]) -> List<Int> {
+  proved require @is_for(surveys) and @has_all_repeats(surveys, replies)
+  claim result.size == surveys.size + 1 and result[0] == 0
+  claim every j, survey in surveys {
+    result[j + 1]
+      == result[j] + survey.segment.spots.size - repeats_before(surveys, j, survey.occupied.size)
+  }
+
   var sizes = surveys.map(survey => Int(survey.segment.spots.size))
+  proof none_counted(self, surveys, sizes)
   for owner, reply in replies {
-    for i, guest in @guests[owner] { sizes[guest.segment] -= reply.repeats[i] }
+    invariant @has_sizes(surveys, sizes, owner, 0)
+
+    for i, guest in @guests[owner] {
+      invariant @has_sizes(surveys, sizes, owner, i)
+
+      spec before = sizes
+      sizes[guest.segment] -= reply.repeats[i]
+      proof one_more_counted(self, surveys, before, sizes, owner, i, reply.repeats)
+    }
+
+    proof owner_counted(self, surveys, sizes, owner)
   }
 
+  proof all_counted(self, surveys, sizes)
   running_totals(sizes)
-}
-
-// The repeats were counted before they were dropped. That the two agree isn't proved, and if they
-// didn't, two segments would share some rows.
-fn check_counts(filled: [Filled], first_rows: [Int]) {
-  claim first_rows.size == filled.size + 1 and first_rows[0] == 0
-  claim every i, each in filled { first_rows[i + 1] == first_rows[i] + each.segment.spots.size }
-
-  if first_rows != running_totals(filled.map(each => Int(each.segment.spots.size))) {
-    panic("each segment has the rows that were counted for it")
-  }
 }
 
 // Each segment's thread fills in the rows of its own blocks, which lie between two of the bounds.
@@ -325,6 +338,7 @@ simd fn Plan.fill_slabs(self, surveys: [Survey], owner: Int, edit slabs: [Slab])
   proved require slabs.size == @slab_bound(owner + 1) - @slab_bound(owner)
   claim @has_part(surveys, owner, slabs)
     and @has_replies(surveys, owner, result.masks, @guests[owner].size)
+  claim @has_repeats(surveys, owner, result.repeats, @guests[owner].size)
 
   start = @first_slab(@first_blocks[owner])
   slabs.fill(Slab {})
@@ -341,11 +355,12 @@ simd fn Plan.fill_slabs(self, surveys: [Survey], owner: Int, edit slabs: [Slab])
   var masks = List<u64>(), repeats = List<u16>()
   for i, guest in @guests[owner] {
     invariant @has_masks(surveys, owner, slabs, @visits[owner].size + i)
-    invariant @has_replies(surveys, owner, masks, i)
+    invariant @has_replies(surveys, owner, masks, i) and @has_repeats(surveys, owner, repeats, i)
 
     spec (before, earlier) = (slabs, masks)
     count = guest.add_guest(surveys, @blocks[guest.number], start, edit slabs, edit masks)
     repeats.push(u16(count))
+    proof counting(self, surveys, owner, before, i)
     proof arriving(self, surveys, owner, before, slabs, @visits[owner].size + i)
     proof replying(self, surveys, owner, before, earlier, masks, i)
   }
@@ -382,12 +397,14 @@ inline fn Visit.add_guest(
   proved require covers(block.occupied, @occupied)
   claim @is_added(surveys, block, start, old slabs, slabs, ones(@occupied))
   claim @is_answered(surveys, block, start, old slabs, old fresh, fresh, ones(@occupied))
+  claim result == @overlap(surveys, block, start, old slabs, ones(@occupied))
 
   var left = @occupied, count = 0
   for i, mask in @masks(surveys) {
     invariant left == without_lowest(@occupied, i)
       and @is_added(surveys, block, start, old slabs, slabs, i)
     invariant @is_answered(surveys, block, start, old slabs, old fresh, fresh, i)
+    invariant count == @overlap(surveys, block, start, old slabs, i)
 
     proof next_flag(@occupied, i)
     edit known = slabs[block.slab_number(left.trailing_zeros()) - start].mask

@@ -114,6 +114,9 @@ inline fn probe(slots: [u32], keys: [u64], key: u64) -> Size {
 // Keys come in lines, planes and lattices, and the top or bottom half of a product would crowd some
 // of those into a few slots. So the two are folded together.
 inline fn home(key: u64, slot_count: Size) -> Size {
+  require slot_count > 0
+  claim never panics
+
   odd: u64 = 0x9e37_79b9_7f4a_7c15
   Int(((key *% odd) ^ key.mul_high(odd)) & u64(slot_count - 1))
 }

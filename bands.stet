@@ -8,8 +8,8 @@ part proofs/bands
 import parallel
 import ./neighbors { NeighborMap, sources_are_listed }
 import ./vectors {
-  Pair, are_distinct, are_lanes_distinct, is_kept, is_picked, item, kept_count, lanes, listed_twice,
-  load, mask_of, picking, same_pairs, store_without, times_listed,
+  Pair, are_distinct, are_lanes_distinct, is_kept, is_picked, item, kept_count, lanes, load,
+  mask_of, picking, store_without, times_listed,
 }
 
 const stretch_size = 256
@@ -54,11 +54,7 @@ pub fn Bands.new(map: NeighborMap, least_height: Height) -> Bands {
 inline fn deal(stretch: Stretch, first: Int, last: Int, edit bands: [List<Stretch>]) {
   claim is_dealt(stretch, first, last + 1, old bands, bands)
 
-  for band in first..last + 1 {
-    invariant is_dealt(stretch, first, band, old bands, bands)
-
-    bands[band].push(stretch)
-  }
+  for band in first..last + 1 { bands[band].push(stretch) }
 }
 
 simd fn stretches_of(k: Int, rows: [u32]) -> List<Stretch> {
@@ -75,15 +71,7 @@ inline fn stretch_at(k: Int, rows: [u32], number: Int) -> Stretch {
 
   var low = u32.max_value(), high: u32 = 0
   part = rows.chunk_up_to(number, stretch_size)
-  for i, row in part {
-    invariant every j in 0..i { low <= part[j] <= high }
-
-    (low, high) = (min(low, row), max(high, row))
-  }
-
-  prove every at, row in rows {
-    if 0 <= at - number * stretch_size < stretch_size { part[at - number * stretch_size] == row }
-  }
+  for row in part { (low, high) = (min(low, row), max(high, row)) }
 
   Stretch { k, start: number * stretch_size, low, high }
 }
@@ -115,7 +103,6 @@ pub inline fn Bands.fill(
   var at = from
   while batch.size < stretch_size and stretches.get(at) is some(stretch) and stretch.k == k {
     invariant from <= at <= stretches.size and @has_batched(map, band, from, at, batch)
-    invariant if at == from { batch.size == 0 } else { stretches[at - 1].k == k }
 
     if stretches.get(at + 3) is some(later) {
       for line in later.start..later.start + stretch_size by 16 {
@@ -127,7 +114,6 @@ pub inline fn Bands.fill(
     spec before = batch
     inputs = map.gather(k)[stretch.start..].first_items(stretch_size)
     outputs = map.scatter(k)[stretch.start..].first_items(stretch_size)
-    proof sources_are_listed(map, k)
     batch.add(inputs, outputs, u32(first_row), u32(min(@height, map.output_size - first_row)))
     proof batching(self, map, band, from, at, inputs, outputs, before, batch)
     at += 1
@@ -183,11 +169,8 @@ simd fn Batch.add(edit self, inputs: [u32], outputs: [u32], first_row: u32, heig
         == (old self).times(pair) + Int(is_in_band(inputs, outputs, last, first_row, height, pair))
     }
 
-    spec before = self
     @inputs[size] = inputs[last]
     @outputs[size] = outputs[last] -% first_row
-    proof same_pairs(before.inputs, before.outputs, @inputs, @outputs, size)
-    proof one_more_pair(inputs, outputs, last, first_row, height)
     size += Int(outputs[last] -% first_row < height)
   }
 

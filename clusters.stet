@@ -124,16 +124,7 @@ fn add_clusters(edit clusters: List<Cluster>, shares: [List<Member>]) {
     every member in share { is_clustered(member, clusters) }
   }
 
-  for done, share in shares {
-    invariant (old clusters).is_prefix_of(clusters)
-    invariant every i in old clusters.size..clusters.size {
-      clusters[i].is_laid_out() and shares.has(clusters[i].members)
-    }
-
-    invariant every i in 0..done {
-      every member in shares[i] { is_clustered(member, clusters) }
-    }
-
+  for share in shares {
     if not share.is_empty() { clusters.push(cluster_of(share)) }
   }
 }
@@ -177,9 +168,6 @@ fn shared_out(members: [Member], count: Size) -> List<List<Member>> {
 
   var shares = List.filled(count, List<Member>())
   largest_first = units.sorted_by(each => -each.size)
-  prove every unit in largest_first {
-    every member in unit { members.has(member) }
-  }
 
   prove every member in members {
     any unit in largest_first { unit.has(member) }
@@ -229,8 +217,6 @@ fn runs_of(members: [Member], corner: Offset) -> (Table, List<Run>) {
 
   var phases = Table(), runs = List<Run>()
   for first, Member { phase, shift, .. } in members {
-    invariant are_runs(runs, phases.keys, members, corner, first)
-
     next = Run {
       phase: phases.add(phase),
       shift: position_of(shift.x - corner.x, shift.y - corner.y, shift.z - corner.z),
@@ -262,15 +248,10 @@ fn neighbors_of(low: Offset, high: Offset, corner: Offset) -> List<Neighbor> {
   )
   var neighbors = List<Neighbor>()
   for j, y in ys {
-    invariant every neighbor in neighbors { neighbor.is_in_tile(corner) }
-    invariant are_spanned(neighbors, xs, ys[..j], zs)
-
     for i, x in xs {
-      invariant every neighbor in neighbors { neighbor.is_in_tile(corner) }
       invariant are_spanned(neighbors, xs, ys[..j], zs) and are_spanned(neighbors, xs[..i], [y], zs)
 
       for k, z in zs {
-        invariant every neighbor in neighbors { neighbor.is_in_tile(corner) }
         invariant are_spanned(neighbors, xs, ys[..j], zs)
           and are_spanned(neighbors, xs[..i], [y], zs)
         invariant are_spanned(neighbors, [x], [y], zs[..k])
@@ -325,7 +306,6 @@ fn reaches(low: Int, high: Int, corner: Int) -> List<Reach> {
 
   var found = List<Reach>()
   for step in low.floor_div(side)..high.ceil_div(side) + 1 {
-    invariant every reach in found { reach.is_in_tile(corner) }
     invariant every n in low..min(step * side, high + side) {
       any reach in found { reach.wants(n) }
     }
@@ -351,9 +331,7 @@ fn bounds(members: [Member]) -> (Offset, Offset) {
     and every member in members { is_between(member.shift, result.0, result.1) }
 
   var low = members[0].shift, high = low
-  for i, Member { shift, .. } in members {
-    invariant every j in 0..i { is_between(members[j].shift, low, high) }
-
+  for Member { shift, .. } in members {
     low = Offset { x: min(low.x, shift.x), y: min(low.y, shift.y), z: min(low.z, shift.z) }
     high = Offset { x: max(high.x, shift.x), y: max(high.y, shift.y), z: max(high.z, shift.z) }
   }

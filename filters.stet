@@ -4,12 +4,12 @@
 part proofs/filters
 
 import parallel
-import ./bands { Bands, Batch, offsets_in_order, offsets_rise, staying_done }
+import ./bands { Bands, Batch, offsets_in_order }
 import ./matrices {
-  Job, Matrices, Tally, are_cleared, dots_agree, is_settled, max_couples, only_sum, plain_dot,
-  settle, sum_at, tally_at, width,
+  Job, Matrices, Tally, are_cleared, dots_agree, is_settled, max_couples, plain_dot, settle, sum_at,
+  tally_at, width,
 }
-import ./neighbors { NeighborMap, sources_are_listed }
+import ./neighbors { NeighborMap }
 import ./vectors { Pair, item }
 
 // How many tallies a thread works on at a time. They should stay in its own cache.
@@ -93,11 +93,7 @@ fn padded(features: [i16], channels: Channels) -> List<i16> {
 
   var wider = List.filled(features.size / channels * (channels + 1), i16(0))
   for row in 0..features.size / channels {
-    invariant is_widened(features, channels, wider, channels + 1, row)
-
-    spec before = wider
     wider.chunk(row, channels + 1)[..channels].copy_from(features.chunk(row, channels))
-    proof widening(features, channels, before, wider, row)
   }
 
   wider
@@ -162,7 +158,6 @@ fn Pass.run(self, edit sums: [Int]) {
 
     couples = min(@matrices.couples - first, max_couples)
     var at = 0
-    proof starting_pass(self, tallies, sums, is_first, taken, first)
     while @bands.offset_at(@band, at) is some(k) {
       invariant @starts_offset(at)
         and @holds(tallies, sums, is_first, taken, first, @next_offset(at))
@@ -208,7 +203,6 @@ inline fn Pass.add_offset(
   proof starting_offset(self, k, first_couple, tallies, from)
   while @bands.offset_at(@band, at) == k {
     invariant at == from or @bands.offset(@band, at - 1) == k
-    invariant @has_added(k, first_couple, old tallies, tallies, at)
 
     spec (before, start) = (tallies, at)
     at = @bands.fill(@map, @band, at, edit batch)
@@ -217,6 +211,5 @@ inline fn Pass.add_offset(
     proof one_more_batch(self, k, first_couple, batch, start, at, old tallies, before, tallies)
   }
 
-  proof offsets_rise(@bands, @map, @band, at)
   at
 }

@@ -6,8 +6,8 @@ part proofs/blocks, proofs/inputs, proofs/outputs, proofs/plans, proofs/repeats,
 import parallel
 import ./cells { Cell, Stride }
 import ./flags {
-  count_from, flag_at, has, is_set, masks_combine, masks_overlap, rank_steps, next_flag, ones,
-  ones_before, outer_flags, rank_grows, rank, without_lowest,
+  count_from, flag_at, has, is_set, masks_combine, masks_overlap, next_flag, ones, ones_before,
+  outer_flags, rank, rank_grows, rank_steps, without_lowest,
 }
 import ./keys { Flag, bit_in, cell_at, flag_of, key_of, place_of, slab_of }
 import ./repeats {
@@ -154,8 +154,6 @@ pub fn Grid.cells(self) -> List<Cell> {
   var cells = List<Cell>()
   cells.reserve_exact(@size)
   for number, segment in @segments {
-    invariant cells == joined(cell_lists(@segments), number)
-
     for i, spot in segment.spots {
       invariant cells == joined(cell_lists(@segments), number) + segment.cells()[..i]
 

@@ -61,8 +61,6 @@ inline fn Search.look_up(
 
   (x, y, z) = coordinates_at(position)
   for k in run.first..run.first + run.size {
-    invariant progress.phases == old progress.phases
-      and progress.pairs.size == old progress.pairs.size
     invariant every j in 0..progress.pairs.size {
       every pair: Pair {
         @times_found(progress, j, pair)
@@ -80,10 +78,6 @@ inline fn Search.look_up(
     }
 
     proof aiming(self, family, run, k, input)
-    prove @local(input) == Point { x, y, z }
-    prove every pair: Pair {
-      pair.left != input or @joins(k, pair) == (@outputs.by_row.get(pair.right) == cell)
-    }
 
     place = place_of(cell) else continue
     @start(Lookup { place, k, input }, family, edit progress)

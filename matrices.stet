@@ -76,15 +76,7 @@ pub simd fn Matrices.new(
     small_products(features, weights, strips, feature_peak, weight_peak)
   }
 
-  matrices = Matrices {
-    couples,
-    groups,
-    strips,
-    needs_estimates: feature_peak * weight_peak > max_error,
-  }
-
-  proof laid_out(matrices, weights, input_channels, output_channels, count)
-  matrices
+  Matrices { couples, groups, strips, needs_estimates: feature_peak * weight_peak > max_error }
 }
 
 inline fn strip_at(
@@ -158,8 +150,6 @@ pub simd fn Matrices.add_products(
   claim job.has_added(inputs, outputs, old tallies, tallies, @groups)
 
   for group in 0..@groups {
-    invariant job.has_added(inputs, outputs, old tallies, tallies, group)
-
     spec before = tallies
     strips = @strips.chunk(k * @groups + group, @couples)[first_couple..].first_items(max_couples)
     source = Source { strips, features: features[2 * first_couple..], couples: @couples }
@@ -216,11 +206,9 @@ inline fn Source.add_products(
     }
 
     tallies[outputs[at]].add(sum_a, has_estimates)
-    prove @has_added(inputs, outputs, old tallies, tallies, at + 1)
     if at + 1 <= last { tallies[outputs[at + 1]].add(sum_b, has_estimates) }
     prove @has_added(inputs, outputs, old tallies, tallies, min(at + 2, inputs.size))
     if at + 2 <= last { tallies[outputs[at + 2]].add(sum_c, has_estimates) }
-    prove @has_added(inputs, outputs, old tallies, tallies, min(at + 3, inputs.size))
     if at + 3 <= last { tallies[outputs[at + 3]].add(sum_d, has_estimates) }
     prove @has_added(inputs, outputs, old tallies, tallies, min(at + 4, inputs.size))
   }
@@ -250,9 +238,10 @@ inline fn Source.tallies_of(
     invariant every lane in 0..width { -i * (1 << 23) <= sum_c.estimates[lane] <= i * (1 << 23) }
     invariant every lane in 0..width { -i * (1 << 23) <= sum_d.estimates[lane] <= i * (1 << 23) }
 
+    // Each tally is right modulo 2^32, and its estimate is near enough.
     invariant @is_tally(sum_a, row_a, i, has_estimates)
       and @is_tally(sum_b, row_b, i, has_estimates)
-    invariant @is_tally(sum_c, row_c, i, has_estimates)
+      and @is_tally(sum_c, row_c, i, has_estimates)
       and @is_tally(sum_d, row_d, i, has_estimates)
 
     proof {
@@ -318,26 +307,10 @@ pub simd fn settle(edit tallies: [Tally], edit sums: [Int], output_channels: Siz
 
   rows = sums.size / output_channels
   for row in 0..rows {
-    invariant every done in 0..row {
-      is_settled(old tallies, old sums, sums, rows, output_channels, is_first, done)
-    }
-
     invariant every at in row * output_channels..sums.size { sums[at] == (old sums)[at] }
     invariant are_cleared(old tallies, tallies, rows, output_channels.ceil_div(width), row)
 
-    spec (earlier_tallies, earlier_sums) = (tallies, sums)
     settle_row(edit tallies, rows, row, edit sums.chunk(row, output_channels), is_first)
-    proof one_more_row(
-      old tallies,
-      old sums,
-      earlier_tallies,
-      earlier_sums,
-      sums,
-      rows,
-      output_channels,
-      is_first,
-      row,
-    )
   }
 }
 
@@ -358,15 +331,6 @@ inline fn settle_row(
   claim is_row_cleared(old tallies, tallies, rows, groups, row)
 
   for group in 0..sums.size.ceil_div(width) {
-    invariant every channel, sum in sums {
-      if channel < group * width {
-        tally_at(old tallies, rows, channel / width, row)
-          .can_only_be(channel % width, sum - if is_first { 0 } else { (old sums)[channel] })
-      } else {
-        sum == (old sums)[channel]
-      }
-    }
-
     invariant is_row_cleared(old tallies, tallies, rows, group, row)
 
     proof one_tally_changes(tallies, rows, group, row, Tally {})
@@ -381,8 +345,6 @@ inline fn Tally.exact(self) -> [Int; width] {
 
   var exact = [0; width]
   for lane in 0..width {
-    invariant every done in 0..lane { @can_only_be(done, exact[done]) }
-
     error = @remainders[lane] -% (@estimates[lane] <<% 8)
     exact[lane] = Int(@estimates[lane]) * 256 + Int(error)
   }

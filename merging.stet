@@ -127,9 +127,8 @@ fn Plan.first_rows(self, surveys: [Survey], replies: [Replies]) -> List<Int> {
   var sizes = surveys.map(survey => Int(survey.segment.spots.size))
   proof none_counted(self, surveys, sizes)
   for owner, reply in replies {
-    invariant @has_sizes(surveys, sizes, owner, 0)
-
     for i, guest in @guests[owner] {
+      // Each size lacks the repeats of the guests so far.
       invariant @has_sizes(surveys, sizes, owner, i)
 
       spec before = sizes
@@ -177,7 +176,6 @@ fn place_strays(
   spec all = filled
   var segments = List<Segment>(), bits = List<List<u16>>(), strays = List<List<Stray>>()
   for i, each in take filled {
-    invariant segments == all[..i].map(each => each.segment)
     invariant bits == all[..i].map(each => each.bits)
       and strays == all[..i].map(each => each.strays)
 
@@ -188,8 +186,6 @@ fn place_strays(
   }
 
   for i, list in strays {
-    invariant layout.is_filled_up_to(rows, bits, strays, i, 0)
-
     for j, stray in list {
       invariant layout.is_filled_up_to(rows, bits, strays, i, j)
 
@@ -282,9 +278,6 @@ inline fn Plan.add_visit(
   if number == @blocks.size { @blocks.push(Block { owner: segment }) }
   proof masks_combine(@blocks[number].occupied, occupied)
   @blocks[number].occupied |= occupied
-  prove @has_owners()
-    and are_kept(old @blocks, @blocks)
-    and (old @table.keys).is_prefix_of(@table.keys)
 
   owner = @blocks[number].owner
   reply_end = reply_sizes[owner] + occupied.count_ones()
@@ -311,10 +304,6 @@ fn number_slabs(edit blocks: [Block]) {
 
   var slab_count = 0
   for i, edit block in blocks {
-    invariant every j in 0..blocks.size {
-      blocks[j] == Block { ..(old blocks)[j], slab_end: blocks[j].slab_end }
-    }
-
     invariant slab_count >= 0
       and are_numbered(blocks, i)
       and every j in 0..i { blocks[j].slab_end <= slab_count }
@@ -342,7 +331,6 @@ simd fn Plan.fill_slabs(self, surveys: [Survey], owner: Int, edit slabs: [Slab])
 
   start = @first_slab(@first_blocks[owner])
   slabs.fill(Slab {})
-  proof no_masks_yet(self, surveys, owner, slabs)
   for i, visit in @visits[owner] {
     invariant @has_masks(surveys, owner, slabs, i)
 
@@ -403,7 +391,6 @@ inline fn Visit.add_guest(
   for i, mask in @masks(surveys) {
     invariant left == without_lowest(@occupied, i)
       and @is_added(surveys, block, start, old slabs, slabs, i)
-    invariant @is_answered(surveys, block, start, old slabs, old fresh, fresh, i)
     invariant count == @overlap(surveys, block, start, old slabs, i)
 
     proof next_flag(@occupied, i)
@@ -532,8 +519,6 @@ inline fn place_own(
     and is_placed(spots[..result], blocks, owner, slabs, first_row, old rows, old bits, rows, bits)
 
   for i, spot in spots {
-    invariant is_placed(spots[..i], blocks, owner, slabs, first_row, old rows, old bits, rows, bits)
-
     block = blocks[spot >> 12]
     if block.owner != owner { return i }
     position = slabs[block.slab_number(Int((spot >> 6) & 63))].position(Int(spot & 63))

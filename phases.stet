@@ -7,9 +7,7 @@ import ./cells { Cell, Stride }
 import ./clusters { phase_key, phase_of }
 import ./keys { Key, Place, cell_at, cell_in_block, corner_of }
 import ./table { Table }
-import ./tiles {
-  add_block, bit_position, halved_position, is_at, position_of, positions_of, tile_position,
-}
+import ./tiles { add_block, halved_position, is_at, position_of, positions_of, tile_position }
 import ./vectors {
   Columns, Pair, are_distinct, are_lanes_distinct, is_kept, is_picked, item, lanes, lanes_after,
   load, mask_of,
@@ -82,7 +80,6 @@ pub inline fn add_inputs(
         }
       }
 
-      proof one_more_input(key, bits, rows, i, stride, wanted.keys)
       add_input(edit phases, wanted, stride, Place { key, bit }.cell(), rows[i])
     }
   }
@@ -120,22 +117,9 @@ simd fn add_halved(
     }
   }
 
-  for edit phase in phases {
-    invariant every i in 0..phases.size {
-      every pair: Pair { phases[i].times(pair) == (old phases)[i].times(pair) }
-    }
-
-    phase.make_room(size)
-  }
+  for edit phase in phases { phase.make_room(size) }
 
   for at in 0..size by lanes {
-    invariant every j in 0..phases.size {
-      every pair: Pair {
-        phases[j].times(pair)
-          == (old phases)[j].times(pair) + Int(is_halved(bits, rows, at, origin, wanted[j], pair))
-      }
-    }
-
     keys = parities(bits, at)
     (positions, own_rows) = (positions_of(bits, at, origin, 1), load(rows, at))
     for i, edit phase in phases {

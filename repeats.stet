@@ -32,7 +32,6 @@ pub proof fn renaming_keeps_repeats<T: Exact + Equal, U: Exact + Equal>(
   if items.size > 0 {
     earlier = items[..items.size - 1]
     renaming_keeps_repeats(earlier, name)
-    prove items.map(name)[..items.size - 1] == earlier.map(name)
   }
 }
 
@@ -83,7 +82,6 @@ pub proof fn repeats_of_parts<T: Exact + Equal>(lists: [[T]], shorter: [[T]], co
     repeats_of_join(a, last)
     repeats_of_join(b, lists[count - 1])
     no_repeats(last)
-    prove every item in last { a.has(item) == b.has(item) }
     same_new_items(last, a, b)
   }
 }

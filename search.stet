@@ -11,8 +11,8 @@
 part of grid
 
 import ./cells { Offset, feeds }
-import ./clusters { Cluster, Member, Neighbor, Point, Run, clusters_of, phase_of, run_start }
-import ./keys { blocks_stay_together, cell_in_block, keys_match, moved }
+import ./clusters { Cluster, Member, Neighbor, Point, Run, clusters_of, run_start }
+import ./keys { blocks_stay_together, cell_in_block, moved }
 import ./phases { add_inputs, is_input, position_in_phase }
 import ./tiles {
   Tile, bit_position, is_at, is_clipped, is_hit, is_padded, nowhere, tile_position, vacant,
@@ -105,23 +105,15 @@ fn walk(inputs: Grid, outputs: Grid, offsets: [Offset], stride: Stride) -> Found
     Search { inputs, outputs, stride, families, cluster }.run(window)
   })
 
-  spec all = parts
-  prove every i, cluster in clusters {
-    all[i].has_members(inputs, outputs, offsets, stride, cluster.members)
-  }
-
   var found = Found { lists: List.filled(2 * offsets.size, []), probes: 0 }
   for i, part in take parts {
-    invariant found.lists.size == 2 * offsets.size
     invariant every j in 0..i {
       every member in clusters[j].members {
         found.has_offset(inputs, outputs, offsets, stride, member.number)
       }
     }
 
-    spec before = found
     found.add(part, clusters[i].members)
-    proof collecting(before, found, all[i], clusters[i].members, inputs, outputs, offsets, stride)
   }
 
   prove every k in 0..offsets.size { found.has_offset(inputs, outputs, offsets, stride, k) }
@@ -133,12 +125,7 @@ fn Found.add(edit self, take part: Found, members: [Member]) {
   claim is_collected(old @lists, @lists, part.lists, members, members.size)
 
   @probes += part.probes
-  spec lists = part.lists
   for j, Member { number, .. } in members {
-    invariant is_collected(old @lists, @lists, lists, members, j)
-    invariant part.lists.size == lists.size
-      and every at in 2 * j..lists.size { part.lists[at] == lists[at] }
-
     @lists[2 * number] = part.lists[2 * j].take()
     @lists[2 * number + 1] = part.lists[2 * j + 1].take()
   }
@@ -200,9 +187,7 @@ fn lists_of(take columns: List<Columns>) -> List<List<u32>> {
   claim are_columns(result, columns, columns.size)
 
   var lists = List<List<u32>>()
-  for k, pairs in take columns {
-    invariant are_columns(lists, old columns, k)
-
+  for pairs in take columns {
     Columns { left, right, size } = take pairs
     lists.push(trimmed(left, size))
     lists.push(trimmed(right, size))
@@ -219,11 +204,7 @@ fn Search.reserve(self, edit progress: Progress) {
     and progress.lookups.is_empty()
     and every pairs in progress.pairs { pairs.size == 0 }
 
-  for family in 0..@families.keys.size by sample_step {
-    invariant @fits(progress)
-
-    @add_family(family, edit progress)
-  }
+  for family in 0..@families.keys.size by sample_step { @add_family(family, edit progress) }
 
   @finish_lookups(edit progress)
   for edit pairs in progress.pairs {
@@ -270,6 +251,7 @@ inline fn Search.gather_inputs(self, family: Int, edit phases: [Columns]) -> Int
   var cells = 0
   (from, to) = (@families.starts[family], @families.starts[family + 1])
   for i, child in @families.children[from..to] {
+    // The phases have the inputs of the children so far, each once.
     invariant @has_gathered(family, phases, from + i)
 
     (bits, rows, size) = @inputs.cells_in(child, u64.max_value())
@@ -295,7 +277,6 @@ inline fn Search.pair_by_tile(self, family: Int, edit progress: Progress) {
 
   progress.tile.fill()
   pad(edit progress.phases)
-  proof padding(self, family, old progress.phases, progress.phases)
   @pair_runs(family, progress.tile, progress.phases, edit progress.pairs)
   progress.tile.clear()
 }
@@ -336,11 +317,7 @@ inline fn Search.take_outputs(self, family: Int, edit tile: Tile, edit probes: I
 inline fn pad(edit phases: [Columns]) {
   claim every i, phase in phases { is_padding_of(phase, (old phases)[i]) }
 
-  for i, edit phase in phases {
-    invariant every j in 0..phases.size {
-      if j < i { is_padding_of(phases[j], (old phases)[j]) } else { phases[j] == (old phases)[j] }
-    }
-
+  for edit phase in phases {
     if phase.size > 0 { phase.pad(nowhere) }
   }
 }
@@ -357,7 +334,6 @@ inline fn Search.pair_runs(
     and every phase in phases { phase.size == 0 or is_padded(phase) }
   claim @has_paired(family, old pairs, pairs, @cluster.members.size)
 
-  prove every position in nowhere..tile.rows.size { tile.rows[position] == vacant }
   for n, run in @cluster.runs {
     invariant @has_paired(family, old pairs, pairs, run_start(@cluster.runs, n))
 

@@ -110,11 +110,8 @@ pub simd fn survey_cells(cells: [Cell]) -> Survey? {
     }
 
     if excesses != 0 { return none }
-    spec earlier = surveyor
     done += batch.size
     for i in 0..batch.size {
-      invariant surveyor.given == earlier.given
-        and earlier.table.keys.is_prefix_of(surveyor.table.keys)
       invariant every j in 0..i { is_spot_of(spots[j], surveyor.table.keys, batch[j]) }
       invariant every j in i..batch.size { spots[j] == bit_in(batch[j]) }
 
@@ -156,7 +153,6 @@ pub simd fn Segment.survey_coarse(self, stride: Stride) -> Survey {
   var done = 0
   while done < @spots.size {
     invariant 0 <= done <= @spots.size and surveyor.table.keys == keys
-    invariant are_spots_of(surveyor.given, keys, coarse[..done])
 
     batch = @spots[done..min(done + batch_size, @spots.size)]
     if stride == Stride(2) {
@@ -246,14 +242,14 @@ inline fn keep_new(
 
   var count = 0
   for i, spot in spots {
+    // The masks have every cell so far, and `kept` starts with the new ones.
     invariant marks(masks, given + spots[..i])
-    invariant 0 <= count <= i
+      and 0 <= count <= i
       and without_repeats(given + spots[..i]) == without_repeats(given) + kept[..count]
 
     before = masks[spot >> 6]
     after = before | (u64(1) << (spot & 63))
     proof marking(masks, given + spots[..i], spot)
-    prove given + spots[..i + 1] == given + spots[..i] + [spot]
     masks[spot >> 6] = after
     kept[count] = spot
     count += Int(after != before)
@@ -291,24 +287,14 @@ inline fn pack(slabs: [u64], edit masks: List<u64>) -> u64 {
 
   var occupied: u64 = 0
   for slab in 0..64 {
-    invariant every other in 0..64 {
-      is_set(occupied, other) == (other < slab and slabs[other] != 0)
-    }
-
-    proof setting(occupied, slab)
     occupied |= if slabs[slab] != 0 { u64(1) << slab } else { 0 }
   }
 
   var left = occupied
-  proof next_flag(occupied, 0)
   while left != 0 {
     spec count = masks.size - old masks.size
 
     invariant 0 <= count <= ones(occupied) and left == without_lowest(occupied, count)
-    invariant masks[..old masks.size] == old masks
-    invariant every at in old masks.size..masks.size {
-      masks[at] == slabs[flag_at(occupied, at - old masks.size)]
-    }
 
     proof next_flag(occupied, count)
     masks.push(slabs[left.trailing_zeros()])

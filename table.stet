@@ -69,12 +69,7 @@ fn slots_for(keys: [u64], count: Size) -> List<u32> {
   claim result.count(number => number != vacant) == keys.size
 
   var slots = List.filled(count, vacant)
-  for done, key in keys {
-    invariant slots.size == count and finds_all(slots, keys[..done])
-    invariant slots.count(number => number != vacant) == done
-
-    insert(edit slots, keys[..done], key)
-  }
+  for done, key in keys { insert(edit slots, keys[..done], key) }
 
   slots
 }
@@ -88,11 +83,6 @@ inline fn insert(edit slots: [u32], keys: [u64], key: u64) {
 
   at = probe(slots, keys, key)
   slots[at] = u32(keys.size)
-  prove every number, earlier in keys { leads_to(slots, earlier, number) } by {
-    prove leads_to(old slots, earlier, number)
-  }
-
-  prove leads_to(slots, key, keys.size)
 }
 
 // Returns the slot that has the key, or else the vacant one where it belongs.
@@ -102,11 +92,7 @@ inline fn probe(slots: [u32], keys: [u64], key: u64) -> Size {
   claim slots[result] == vacant or keys.get(slots[result]) == key
 
   var at = home(key, slots.size)
-  while slots[at] != vacant and keys[slots[at]] != key {
-    invariant 0 <= at < slots.size and has_passed(slots, keys, key, at)
-
-    at = (at + 1) & (slots.size - 1)
-  }
+  while slots[at] != vacant and keys[slots[at]] != key { at = (at + 1) & (slots.size - 1) }
 
   at
 }

@@ -139,10 +139,6 @@ pub simd fn add_block(edit cells: Columns, bits: [u16], rows: [u32], size: Size,
   edit own_rows = cells.right[cells.size..cells.size + whole]
   (all_bits, all_rows) = (bits[..whole], rows[..whole])
   for group in 0..whole / lanes {
-    invariant every i in 0..group * lanes {
-      positions[i] == origin + bit_position(bits[i]) and own_rows[i] == rows[i]
-    }
-
     at = group * lanes
     found = positions_of(all_bits, at, origin)
     for lane in 0..lanes { positions[at + lane] = found[lane] }
@@ -163,11 +159,6 @@ pub simd fn Tile.take_some(edit self, bits: [u16], rows: [u32], size: Size, clip
 
   @cells.make_room(size)
   for at in 0..size by lanes {
-    invariant @rows == old @rows
-    invariant every pair: Pair {
-      (@cells.times(pair) > 0) == ((old self).has(pair) or is_clipped(bits, rows, at, clip, pair))
-    }
-
     (found, outside) = clipped(bits, at, clip)
     (own, dropped) = (load(rows, at), outside | lanes_after(size - at))
     proof clipping(bits, rows, size, clip, at, found, own, dropped)
@@ -217,16 +208,11 @@ pub fn Tile.fill(edit self) {
 
   rows = @cells.right[..@cells.size]
   for i, position in @cells.left[..@cells.size] {
-    invariant every at, row in @rows {
-      row == vacant or @cells.times(Pair { left: at, right: row }) > 0
-    }
-
     invariant every j in 0..i {
       @rows.get(@cells.left[j]) is some(row)
         and @cells.times(Pair { left: @cells.left[j], right: row }) > 0
     }
 
-    prove @cells.times(Pair { left: position, right: rows[i] }) > 0
     @rows[position] = rows[i]
   }
 }
@@ -243,13 +229,7 @@ pub spec fn Tile.row_at(self, position: Int) -> Int { @rows.get(position) else v
 pub fn Tile.clear(edit self) {
   claim @cells.size == 0
 
-  for i, position in @cells.left[..@cells.size] {
-    invariant every at, row in @rows {
-      row == vacant or any j in i..@cells.size { @cells.left[j] == at }
-    }
-
-    @rows[position] = vacant
-  }
+  for position in @cells.left[..@cells.size] { @rows[position] = vacant }
 
   @cells.size = 0
 }
@@ -348,14 +328,6 @@ inline fn pair_run<n>(
   }
 
   for group in 0..inputs.size / lanes {
-    invariant every r, each in pairs {
-      every pair: Pair {
-        each.times(pair)
-          == (old pairs)[r].times(pair)
-            + Int(is_hit(rows, positions, inputs, min(group * lanes, size), r, pair))
-      }
-    }
-
     at = group * lanes
     loaded = load_fours(rows, positions, at)
     own = load(inputs, at)

@@ -138,7 +138,6 @@ fn Columns.grow(edit self, size: Size) {
 
   @left.grow_to(size + min(size, 256), 0)
   @right.grow_to(size + min(size, 256), 0)
-  proof same_pairs(old @left, old @right, @left, @right, @size)
 }
 
 pub inline fn Columns.add(edit self, left: u32, right: u32) {
@@ -147,9 +146,7 @@ pub inline fn Columns.add(edit self, left: u32, right: u32) {
   }
 
   @make_room(1)
-  spec before = self
   (@left[@size], @right[@size]) = (left, right)
-  proof same_pairs(before.left, before.right, @left, @right, @size)
   @size += 1
 }
 

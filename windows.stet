@@ -43,7 +43,6 @@ pub fn Window.dilated(self, factor: Length) -> Window {
 fn box_from(corner: Offset, x: Length, y: Length, z: Length) -> Window {
   claim result.is_box(corner.x, corner.y, corner.z, x, y, z)
 
-  proof numbering(x, y, z)
   Window {
     offsets: List.filled_by(x * y * z, i => Offset {
       x: corner.x + i / (y * z),
@@ -72,19 +71,5 @@ pub spec fn Window.is_box(
           and offset.z == low_z + c
       }
     }
-  }
-}
-
-proof fn numbering(x: Length, y: Length, z: Length) {
-  claim every a in 0..x {
-    every b in 0..y {
-      every c in 0..z {
-        i = (a * y + b) * z + c
-        0 <= i < x * y * z and i / (y * z) == a and i / z % y == b and i % z == c
-      }
-    }
-  } by {
-    prove 0 <= b * z + c < y * z and 0 <= a * y + b < x * y
-    prove ((a * y + b) * z + c) / z == a * y + b
   }
 }

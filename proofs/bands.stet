@@ -74,17 +74,6 @@ proof fn dealing(
     after,
   )
   claim are_dealt(after, map, height, stretch.k, stretch.start + stretch_size)
-
-  prove every at, row in map.scatter(stretch.k) {
-    if stretch.has(stretch.k, at) {
-      Int(stretch.low) / height <= Int(row) / height <= Int(stretch.high) / height
-        and after[Int(row) / height].has(stretch)
-    }
-  }
-
-  prove every band, list in before {
-    every earlier in list { after[band].has(earlier) }
-  }
 }
 
 pub spec fn Bands.are_for(self, map: NeighborMap) -> Bool {
@@ -139,13 +128,6 @@ pub proof fn offsets_in_order(
 
   claim if bands.is_done(map, band, at, k, row) {
     bands.source(map, band, k, row) is not none and bands.is_done(map, band, at + 1, k, row)
-  }
-
-  sources_are_listed(map, k)
-  prove (band * bands.height + row) / bands.height == band
-  prove are_dealt(bands.stretches, map, bands.height, map.offset_count(), 0)
-  if map.position(k, band * bands.height + row) is some(position) {
-    prove any stretch in bands.list(band) { stretch.has(k, position) }
   }
 }
 
@@ -241,25 +223,11 @@ proof fn batching(
 
   k = stretch.k
   sources_are_listed(map, k)
-  prove every i in 0..at { bands.list(band)[i].is_before(k, stretch.start) }
   prove every row in 0..rows {
     is_here = map.position(k, first_row + row) is some(position) and stretch.has(k, position)
     bands.is_done(map, band, at + 1, k, row) == (bands.is_done(map, band, at, k, row) or is_here)
       and not (is_here
         and (bands.is_done(map, band, at, k, row) or bands.is_done(map, band, from, k, row)))
-  }
-
-  prove every pair: Pair {
-    if 0 <= pair.right < rows {
-      is_in_band(inputs, outputs, outputs.size, first_row, rows, pair)
-        == (map.position(k, first_row + pair.right) is some(position)
-          and stretch.has(k, position)
-          and map.source(k, first_row + pair.right) == pair.left)
-    }
-  } by {
-    if map.position(k, first_row + pair.right) is some(position) and stretch.has(k, position) {
-      prove item(outputs, position - stretch.start) == first_row + pair.right
-    }
   }
 }
 
@@ -272,7 +240,6 @@ proof fn batched(bands: Bands, map: NeighborMap, band: Int, from: Int, to: Int, 
   } by {
     prove batch.times(Pair { left: item(batch.inputs, i), right: item(batch.outputs, i) }) > 0
     prove batch.times(Pair { left: item(batch.inputs, j), right: item(batch.outputs, j) }) > 0
-    listed_twice(batch.inputs, batch.outputs, batch.size, i, j)
   }
 }
 
@@ -301,22 +268,5 @@ proof fn picking_band(
     Int(is_in_band(inputs, outputs, at + lanes, first_row, height, pair))
       == Int(is_in_band(inputs, outputs, at, first_row, height, pair))
         + Int(is_picked(own, rows, dropped, lanes, pair))
-  }
-
-  prove every lane in 0..lanes {
-    row = item(outputs, at + lane) - first_row
-    is_kept(dropped, lane) == (0 <= row < height)
-      and (rows[lane] == row or not is_kept(dropped, lane))
-  }
-}
-
-proof fn one_more_pair(inputs: [u32], outputs: [u32], at: Int, first_row: u32, height: u32) {
-  require 0 <= at < outputs.size, are_distinct(outputs, outputs.size), first_row + height <= 1 << 32
-
-  spec row = outputs[at] -% first_row
-  claim every pair: Pair {
-    Int(is_in_band(inputs, outputs, at + 1, first_row, height, pair))
-      == Int(is_in_band(inputs, outputs, at, first_row, height, pair))
-        + Int(row < height and pair.left == item(inputs, at) and pair.right == row)
   }
 }

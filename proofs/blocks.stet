@@ -125,9 +125,6 @@ proof fn positions_are_used(block: Block, slabs: [Slab], low: Int, high: Int, po
     before = flag_at(block.occupied, high - 1)
     if last < before { rank_grows(block.occupied, last, before) }
   } else {
-    flag = flag_at(block.slab(slabs, last).mask, position - block.start(slabs, last))
-    prove 0 <= flag < 64 and bit == last * 64 + flag
-    prove bit >> 6 == last and bit & 63 == flag
     if last < first { rank_grows(block.occupied, last, first) }
   }
 }
@@ -141,17 +138,7 @@ proof fn slabs_are_in_order(block: Block, slabs: [Slab], low: Int, high: Int) {
   claim block.start(slabs, low) <= block.start(slabs, high)
     and block.slab(slabs, low).end <= block.slab(slabs, high).end
 
-  if low < high {
-    rank_grows(block.occupied, low, high)
-    first = block.first_slab()
-    ends_rise(
-      slabs,
-      first,
-      block.slab_end,
-      first + rank(block.occupied, low),
-      first + rank(block.occupied, high),
-    )
-  }
+  if low < high { rank_grows(block.occupied, low, high) }
 }
 
 proof fn listing(
@@ -186,7 +173,6 @@ proof fn listing(
   claim grid.lists_block(number, slabs, bits, rows, size)
 
   key = grid.table.keys[number]
-  slabs_are_in_order(block, grid.slabs, first, last)
   prove every at in 0..size {
     bit = item(bits, at)
     bit < 4096
@@ -203,7 +189,6 @@ proof fn listing(
     )
   }
 
-  prove are_distinct(rows, size)
   prove every row, cell in grid.by_row {
     if key_of(cell) == key and is_set(slabs, bit_in(cell) >> 6) {
       any at in 0..size { item(rows, at) == row }
@@ -213,8 +198,6 @@ proof fn listing(
     row_is_kept(grid, number, row)
     slabs_are_in_order(block, grid.slabs, first, bit >> 6)
     slabs_are_in_order(block, grid.slabs, bit >> 6, last)
-    at = block.place(grid.slabs, bit) - start
-    prove 0 <= at < size and item(rows, at) == row
   }
 }
 

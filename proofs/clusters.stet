@@ -167,14 +167,6 @@ proof fn spanning(
         and low.z <= point.z < high.z + side {
       any neighbor in neighbors { neighbor.wants(point) }
     }
-  } by {
-    x = xs[xs.find_where(reach => reach.wants(point.x)) else 0]
-    y = ys[ys.find_where(reach => reach.wants(point.y)) else 0]
-    z = zs[zs.find_where(reach => reach.wants(point.z)) else 0]
-    prove has_slab(x, y, (point.y & 15) * 4 + (point.x & 15) / 4)
-    prove every neighbor in neighbors {
-      if neighbor.spans(x, y, z) { neighbor.wants(point) }
-    }
   }
 }
 
@@ -199,8 +191,6 @@ proof fn phases_match(input: Cell, offset: Cell, output: Cell, stride: Stride) {
   prove (phase_of(input, stride) == phase_of(offset, stride))
     == (a_x == b_x and a_y == b_y and a_z == b_z)
   axis_matches(input.x, offset.x, output.x, stride.x)
-  axis_matches(input.y, offset.y, output.y, stride.y)
-  axis_matches(input.z, offset.z, output.z, stride.z)
 }
 
 proof fn axis_matches(input: Int, offset: Int, output: Int, length: Int) {
@@ -208,14 +198,6 @@ proof fn axis_matches(input: Int, offset: Int, output: Int, length: Int) {
   claim (input == output * length + offset)
     == (input.floor_mod(length) == offset.floor_mod(length)
       and output == input.floor_div(length) - offset.floor_div(length))
-
-  digits_match(
-    input.floor_div(length),
-    input.floor_mod(length),
-    output + offset.floor_div(length),
-    offset.floor_mod(length),
-    length,
-  )
 }
 
 proof fn digits_match(a: Int, a_low: Int, b: Int, b_low: Int, base: Int) {

@@ -17,32 +17,6 @@ spec fn is_widened(
   }
 }
 
-proof fn rows_are_apart(low: Int, high: Int, size: Int) {
-  require low < high, size >= 0
-  claim low * size + size <= high * size
-}
-
-proof fn widening(features: [i16], channels: Int, before: [i16], after: [i16], count: Int) {
-  spec start = count * (channels + 1)
-
-  require count >= 0, channels > 0, is_widened(features, channels, before, channels + 1, count)
-  require after.size == before.size,
-    start <= after.size,
-    every at in 0..start { after[at] == before[at] }
-  require every i in 0..channels { after.get(start + i) == features.get(count * channels + i) }
-
-  claim is_widened(features, channels, after, channels + 1, count + 1)
-
-  prove every row in 0..count {
-    every i in 0..channels {
-      after.get(row * (channels + 1) + i) == before.get(row * (channels + 1) + i)
-    }
-  } by {
-    rows_are_apart(row, count, channels + 1)
-    prove 0 <= row * (channels + 1) + i < start
-  }
-}
-
 spec fn Pass.rows(self) -> Int { @bands.rows(@map, @band) }
 
 spec fn Pass.source(self, k: Int, row: Int) -> Int? { @bands.source(@map, @band, k, row) }
@@ -83,10 +57,7 @@ proof fn starting_offset(pass: Pass, k: Int, first_couple: Int, tallies: [Tally]
   require at >= 0, pass.starts_offset(at), pass.bands.offset(pass.band, at) == k
   claim pass.has_added(k, first_couple, tallies, tallies, at)
 
-  offsets_rise(pass.bands, pass.map, pass.band, at)
-  prove every row in 0..pass.rows() { not pass.bands.is_done(pass.map, pass.band, at, k, row) } by {
-    offsets_in_order(pass.bands, pass.map, pass.band, at, k, row)
-  }
+  prove every row in 0..pass.rows() { not pass.bands.is_done(pass.map, pass.band, at, k, row) }
 }
 
 proof fn one_more_batch(
@@ -114,7 +85,6 @@ proof fn one_more_batch(
 
   claim pass.has_added(k, first_couple, first, after, to)
 
-  offsets_rise(pass.bands, pass.map, pass.band, from)
   prove before.size / pass.matrices.groups == pass.rows()
   prove every group in 0..pass.matrices.groups {
     every row in 0..pass.rows() {
@@ -128,13 +98,10 @@ proof fn one_more_batch(
       }
     }
   } by {
-    staying_done(pass.bands, pass.map, pass.band, from, to, k, row)
-    offsets_in_order(pass.bands, pass.map, pass.band, to, k, row)
     if pass.bands.is_done(pass.map, pass.band, to, k, row)
         and not pass.bands.is_done(pass.map, pass.band, from, k, row) {
       input = pass.source(k, row) else 0
       prove batch.times(Pair { left: input, right: row }) > 0
-      prove any at in 0..outputs.size { item(outputs, at) == row and item(inputs, at) == input }
     } else {
       prove every at in 0..outputs.size { item(outputs, at) != row } by {
         prove batch.times(Pair { left: item(batch.inputs, at), right: item(batch.outputs, at) }) > 0
@@ -195,14 +162,6 @@ proof fn no_couples(pass: Pass, row: Int, channel: Int, count: Int) {
   if count > 0 { no_couples(pass, row, channel, count - 1) }
 }
 
-proof fn skipping(pass: Pass, row: Int, channel: Int, couples: Int, from: Int, to: Int) {
-  require 0 <= from <= to, every k in from..to { pass.source(k, row) is none }
-  decreases to - from
-  claim pass.total(row, channel, couples, to) == pass.total(row, channel, couples, from)
-
-  if from < to { skipping(pass, row, channel, couples, from, to - 1) }
-}
-
 // The offsets between two stretches have nothing for the band.
 proof fn nothing_between(pass: Pass, row: Int, channel: Int, first: Int, at: Int) {
   require at >= 0, pass.starts_offset(at), 0 <= row < pass.rows()
@@ -210,21 +169,7 @@ proof fn nothing_between(pass: Pass, row: Int, channel: Int, first: Int, at: Int
   spec after = (pass.bands.offset(pass.band, at - 1) else -1) + 1
   claim pass.due(row, channel, first, pass.next_offset(at)) == pass.due(row, channel, first, after)
 
-  offsets_rise(pass.bands, pass.map, pass.band, at - 1)
-  offsets_rise(pass.bands, pass.map, pass.band, at)
-  prove every k in after..pass.next_offset(at) { pass.source(k, row) is none } by {
-    offsets_in_order(pass.bands, pass.map, pass.band, at, k, row)
-  }
-
-  skipping(pass, row, channel, min(first, pass.matrices.couples), after, pass.next_offset(at))
-  skipping(
-    pass,
-    row,
-    channel,
-    min(first + max_couples, pass.matrices.couples),
-    after,
-    pass.next_offset(at),
-  )
+  prove every k in after..pass.next_offset(at) { pass.source(k, row) is none }
 }
 
 proof fn starting(pass: Pass, tallies: [Tally], sums: [Int]) {
@@ -238,26 +183,6 @@ proof fn starting(pass: Pass, tallies: [Tally], sums: [Int]) {
     }
   } by {
     no_couples(pass, row, channel, pass.map.offset_count())
-  }
-}
-
-proof fn starting_pass(
-  pass: Pass,
-  tallies: [Tally],
-  sums: [Int],
-  is_first: Bool,
-  taken: Int,
-  first: Int,
-) {
-  require pass.holds(tallies, sums, is_first, taken, first, 0)
-  claim pass.holds(tallies, sums, is_first, taken, first, pass.next_offset(0))
-
-  prove every row in 0..pass.rows() {
-    every channel in 0..pass.channels {
-      pass.due(row, channel, first, pass.next_offset(0)) == pass.due(row, channel, first, 0)
-    }
-  } by {
-    nothing_between(pass, row, channel, first, 0)
   }
 }
 
@@ -298,7 +223,6 @@ proof fn one_more_offset(
 
   claim pass.holds(after, sums, is_first, taken + job.couples(), first, pass.next_offset(at))
 
-  offsets_rise(pass.bands, pass.map, pass.band, at - 1)
   prove every row in 0..pass.rows() {
     every channel in 0..pass.channels {
       (was, now) = (
@@ -325,38 +249,6 @@ proof fn one_more_offset(
   }
 }
 
-// A settled sum is exact, since its tally took no more than max_couples couples.
-proof fn settled_sum(
-  pass: Pass,
-  tallies: [Tally],
-  before: [Int],
-  after: [Int],
-  is_first: Bool,
-  taken: Int,
-  first: Int,
-  count: Int,
-) {
-  require pass.holds(tallies, before, is_first, taken, first, count)
-  require every row in 0..pass.rows() {
-    is_settled(tallies, before, after, pass.rows(), pass.channels, is_first, row)
-  }
-
-  claim every row in 0..pass.rows() {
-    every channel in 0..pass.channels {
-      sum_at(after, pass.channels, row, channel) == pass.due(row, channel, first, count)
-    }
-  } by {
-    settled = if is_first { 0 } else { sum_at(before, pass.channels, row, channel) }
-    tally = tally_at(tallies, pass.rows(), channel / width, row)
-    only_sum(
-      tally,
-      channel % width,
-      sum_at(after, pass.channels, row, channel) - settled,
-      pass.due(row, channel, first, count) - settled,
-    )
-  }
-}
-
 proof fn settling(
   pass: Pass,
   full: [Tally],
@@ -375,8 +267,6 @@ proof fn settling(
   }
 
   claim pass.holds(cleared, after, false, 0, first, count)
-
-  settled_sum(pass, full, before, after, is_first, taken, first, count)
 }
 
 proof fn ending(
@@ -393,8 +283,6 @@ proof fn ending(
   }
 
   claim pass.has_totals(after)
-
-  settled_sum(pass, tallies, before, after, is_first, taken, pass.matrices.couples, 0)
 }
 
 // How the bands make up the result.
@@ -483,7 +371,6 @@ proof fn totals_agree(
 
   if count > 0 {
     totals_agree(filter, pass, features, row, channel, count - 1)
-    sources_are_listed(pass.map, count - 1)
     if pass.source(count - 1, row) is some(input) {
       one_share(filter, pass, features, count - 1, input, channel)
     } else {
@@ -508,14 +395,7 @@ proof fn one_more_band(filter: Filter, pass: Pass, features: [i16], before: [Int
       sum_at(after, pass.channels, row, channel) == filter.sum(pass.map, features, row, channel)
     }
   } by {
-    if row < first_row {
-      rows_are_apart(row, first_row, pass.channels)
-      prove sum_at(after, pass.channels, row, channel)
-        == sum_at(before, pass.channels, row, channel)
-    } else {
-      rows_are_apart(row, first_row + pass.rows(), pass.channels)
-      prove sum_at(after, pass.channels, row, channel)
-        == sum_at(after[low..high], pass.channels, row - first_row, channel)
+    if row < first_row {} else {
       totals_agree(filter, pass, features, row - first_row, channel, pass.map.offset_count())
     }
   }

@@ -79,8 +79,6 @@ pub proof fn flags_have_numbers(mask: u64, flag: Int) {
     if flag > 0 { rank_grows(mask, 0, flag) }
     if is_set(mask, flag) {
       other = flag_at(mask, rank(mask, flag))
-      numbers_have_flags(mask, rank(mask, flag))
-      if other < flag { rank_grows(mask, other, flag) }
       if flag < other { rank_grows(mask, flag, other) }
     }
   }

@@ -179,15 +179,6 @@ proof fn aiming(search: Search, family: Int, run: Run, k: Int, row: Int) {
         == (search.point_of(family, pair.right)
           == Point { x: local.x + shift.x, y: local.y + shift.y, z: local.z + shift.z })
   }
-
-  coarse = search.inputs.by_row[row].coarsened(search.stride)
-  corner = search.corner(family)
-  prove phase_of(search.inputs.by_row[row], search.stride) == search.cluster.members[k].phase
-  cell_in_block(key_of(coarse), bit_in(coarse))
-  prove coarse.scan == corner.scan
-    and coarse.x == corner.x + local.x
-    and coarse.y == corner.y + local.y
-    and coarse.z == corner.z + local.z
 }
 
 // Whether an input is one of the first `count` in a phase.
@@ -207,8 +198,6 @@ proof fn looked_up(search: Search, family: Int, phases: [Columns], run: Run) {
       }
     }
   } by {
-    prove phase_of(search.inputs.by_row[pair.left], search.stride)
-      == search.cluster.phases.keys[run.phase]
     prove search.is_in(family, pair.left)
       == (search.input_at(family, run.phase, pair.left) is not none)
     if search.input_at(family, run.phase, pair.left) is some(position) {

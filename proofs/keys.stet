@@ -19,11 +19,9 @@ pub proof fn blocks_stay_together(key: u64, bit: Int, stride: Stride) {
 
   (cell, corner) = (cell_at(key, bit), cell_at(key, 0))
   (coarse, coarse_corner) = (cell.coarsened(stride), corner.coarsened(stride))
-  cell_in_block(key, bit)
   same_coarse_block(corner.x, cell.x, stride.x, coarse_corner.x, coarse.x)
   same_coarse_block(corner.y, cell.y, stride.y, coarse_corner.y, coarse.y)
   same_coarse_block(corner.z, cell.z, stride.z, coarse_corner.z, coarse.z)
-  keys_match(coarse, coarse_corner)
 }
 
 proof fn same_coarse_block(corner: Int, n: Int, length: Int, coarse_corner: Int, coarse: Int) {
@@ -31,11 +29,6 @@ proof fn same_coarse_block(corner: Int, n: Int, length: Int, coarse_corner: Int,
   require coarse_corner * length <= corner < (coarse_corner + 1) * length
   require coarse * length <= n < (coarse + 1) * length
   claim coarse >> 4 == coarse_corner >> 4
-
-  next = (coarse_corner >> 4) + 1
-  prove corner < side * (next * length)
-  prove n < side * (next * length)
-  prove coarse_corner <= coarse < side * next
 }
 
 pub proof fn cell_in_block(key: u64, bit: Int) {

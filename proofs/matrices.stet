@@ -70,8 +70,6 @@ spec fn Source.is_tally(self, tally: Tally, row: Int, count: Int, has_estimates:
 proof fn rounding(feature: Int, weight: Int, rounded: Int) {
   require feature.abs() <= 1 << 15, (weight - 256 * rounded).abs() <= 128
   claim (feature * weight - 256 * (feature * rounded)).abs() <= max_error
-
-  prove (feature * (weight - 256 * rounded)).abs() <= max_error
 }
 
 proof fn one_more_couple(source: Source, tally: Tally, row: Int, count: Int, has_estimates: Bool) {
@@ -93,7 +91,6 @@ proof fn one_more_couple(source: Source, tally: Tally, row: Int, count: Int, has
     (couple_product(first, second, strip.weights, lane) - 256 * estimate).abs() <= 2 * max_error
   } by {
     rounding(first, strip.weights[2 * lane], strip.rounded[2 * lane])
-    rounding(second, strip.weights[2 * lane + 1], strip.rounded[2 * lane + 1])
   }
 }
 
@@ -138,9 +135,6 @@ pub spec data Amount { value: Int }
 pub proof fn only_sum(tally: Tally, lane: Int, exact: Int, sum: Int) {
   require tally.can_only_be(lane, exact), tally.has_gained(Tally {}, lane, sum, max_couples)
   claim sum == exact
-
-  amount = Amount { value: sum }
-  prove tally.has_gained(Tally {}, lane, amount.value, max_couples)
 }
 
 // Where the weights go.
@@ -205,54 +199,6 @@ pub spec fn Matrices.are_for(
     }
 }
 
-proof fn digits(high: Int, low: Int, base: Int, limit: Int) {
-  require 0 <= high < limit, 0 <= low < base
-  claim 0 <= high * base + low < limit * base
-    and (high * base + low) / base == high
-    and (high * base + low) % base == low
-}
-
-proof fn laid_out(
-  matrices: Matrices,
-  weights: [i16],
-  input_channels: Int,
-  output_channels: Int,
-  count: Int,
-) {
-  spec (couples, groups) = (matrices.couples, matrices.groups)
-
-  require input_channels > 0,
-    output_channels > 0,
-    count == weights.size / (input_channels * output_channels)
-  require couples == input_channels.ceil_div(2),
-    groups == output_channels.ceil_div(width),
-    matrices.strips.size == count * groups * couples
-  require every n, strip in matrices.strips {
-    strip.is_from(
-      weights,
-      input_channels,
-      output_channels,
-      n / couples / groups,
-      n / couples % groups,
-      n % couples,
-    )
-  }
-
-  claim matrices.are_for(weights, input_channels, output_channels)
-
-  prove every k in 0..count {
-    every group in 0..groups {
-      every couple in 0..couples {
-        matrices.strip(k, group, couple) is some(strip)
-          and strip.is_from(weights, input_channels, output_channels, k, group, couple)
-      }
-    }
-  } by {
-    digits(k, group, groups, count)
-    digits(k * groups + group, couple, couples, count * groups)
-  }
-}
-
 proof fn small_products(
   features: [i16],
   weights: [i16],
@@ -268,19 +214,6 @@ proof fn small_products(
   }
 
   claim are_small(features, strips)
-
-  prove every feature in features {
-    every strip in strips {
-      every weight in strip.weights { (Int(feature) * weight).abs() <= max_error }
-    }
-  } by {
-    bounded_product(feature, weight, feature_peak, weight_peak)
-  }
-}
-
-proof fn bounded_product(a: Int, b: Int, a_peak: Int, b_peak: Int) {
-  require -a_peak <= a <= a_peak, -b_peak <= b <= b_peak
-  claim (a * b).abs() <= a_peak * b_peak
 }
 
 // What the matrices add to the tallies.
@@ -372,16 +305,6 @@ pub proof fn dots_agree(
         == weight_at(weights, input_channels, output_channels, k, 2 * count - 2, output)
       and strip.weights[2 * (output % width) + 1]
         == weight_at(weights, input_channels, output_channels, k, 2 * count - 1, output)
-    unfold plain_dot(
-      features,
-      row * matrices.couples * 2,
-      weights,
-      input_channels,
-      output_channels,
-      k,
-      output,
-      2 * count,
-    ) 2
   }
 }
 
@@ -447,12 +370,7 @@ proof fn source_dots(job: Job, source: Source, group: Int, input: Int, lane: Int
     == job.matrices.dot(job.k, job.features, input, group, lane, job.first_couple + count)
       - job.matrices.dot(job.k, job.features, input, group, lane, job.first_couple)
 
-  if count > 0 {
-    source_dots(job, source, group, input, lane, count - 1)
-    at = input * source.couples * 2 + 2 * (job.first_couple + count) - 2
-    prove source.feature(input, 2 * count - 2) == (job.features.get(at) else 0)
-    prove source.feature(input, 2 * count - 1) == (job.features.get(at + 1) else 0)
-  }
+  if count > 0 { source_dots(job, source, group, input, lane, count - 1) }
 }
 
 proof fn source_adds(
@@ -494,21 +412,6 @@ proof fn one_more_group(
   require every at in 0..after.size { low <= at < high or after[at] == before[at] }
 
   claim job.has_added(inputs, outputs, first, after, group + 1)
-
-  prove every other in 0..job.matrices.groups {
-    every row in 0..rows {
-      other == group or tally_at(after, rows, other, row) == tally_at(before, rows, other, row)
-    }
-  } by {
-    prove other * rows + row < low or other * rows + row >= high
-  }
-
-  prove every row in 0..rows {
-    tally_at(first, rows, group, row) == before[low..high][row]
-      and tally_at(after, rows, group, row) == after[low..high][row]
-  } by {
-    prove tally_at(first, rows, group, row) == tally_at(before, rows, group, row)
-  }
 
   prove every at in 0..outputs.size {
     job.is_added(
@@ -601,57 +504,4 @@ proof fn one_tally_changes(tallies: [Tally], rows: Int, group: Int, row: Int, ta
       }
     }
   }
-
-  prove every other: Size {
-    every other_row in 0..rows {
-      other * rows + other_row != group * rows + row or other == group
-    }
-  }
-}
-
-proof fn one_more_row(
-  first_tallies: [Tally],
-  first: [Int],
-  tallies: [Tally],
-  before: [Int],
-  after: [Int],
-  rows: Int,
-  channels: Int,
-  is_first: Bool,
-  row: Int,
-) {
-  spec start = row * channels
-
-  require 0 <= row < rows,
-    channels > 0,
-    start + channels <= after.size,
-    before.size == after.size,
-    first.size == after.size
-  require every done in 0..row {
-    is_settled(first_tallies, first, before, rows, channels, is_first, done)
-  }
-
-  require are_cleared(first_tallies, tallies, rows, channels.ceil_div(width), row)
-  require every at in start..before.size { before[at] == first[at] }
-  require every at in 0..start { after[at] == before[at] }
-  require every channel in 0..channels {
-    tally_at(tallies, rows, channel / width, row).can_only_be(
-      channel % width,
-      after[start + channel] - if is_first { 0 } else { before[start + channel] },
-    )
-  }
-
-  claim every done in 0..row + 1 {
-    is_settled(first_tallies, first, after, rows, channels, is_first, done)
-  }
-
-  prove every done in 0..row {
-    every channel in 0..channels {
-      sum_at(after, channels, done, channel) == sum_at(before, channels, done, channel)
-    }
-  } by {
-    digits(done, channel, channels, row)
-  }
-
-  prove is_settled(first_tallies, first, after, rows, channels, is_first, row)
 }

@@ -50,7 +50,6 @@ proof fn no_row_twice(
   require are_lists_of(gather, scatter, inputs, outputs, offset, stride)
   claim are_sound(gather, scatter, inputs, outputs)
 
-  prove gather.size == scatter.size
   prove every i, row in gather {
     row < inputs.by_row.size
       and scatter[i] < outputs.by_row.size
@@ -64,7 +63,6 @@ proof fn no_row_twice(
   } by {
     prove (inputs.by_row[gather[i]] == inputs.by_row[gather[j]])
       == (outputs.by_row[scatter[i]] == outputs.by_row[scatter[j]])
-    prove gather[i] == gather[j] and scatter[i] == scatter[j]
     listed_twice(gather, scatter, gather.size, i, j)
   }
 }

@@ -50,8 +50,6 @@ proof fn stepping(search: Search, family: Int, neighbor: Neighbor) {
         and is_set(neighbor.slabs, bit_in(cell) >> 6)
         and neighbor.clip.has(bit_in(cell))
     }
-  } by {
-    wanted_cell(search, family, neighbor, row)
   }
 }
 
@@ -65,8 +63,6 @@ proof fn wanted_cell(search: Search, family: Int, neighbor: Neighbor, row: Int) 
   (own, bit) = (search.corner(family), bit_in(cell))
   cell_in_block(key_of(cell), bit)
   cell_in_block(search.families.keys.get(family) else 0, 0)
-  prove (cell.x - own.x) & 15 == (bit >> 4) & 15
-  prove (cell.y - own.y) & 15 == bit >> 8
   prove (cell.z - own.z) & 15 == bit & 15
   prove bit >> 6 == (bit >> 8) * 4 + ((bit >> 4) & 15) / 4
 }
@@ -101,9 +97,6 @@ proof fn placed_cell(
   require neighbor.fits or neighbor.clip.has(bit)
   claim search.tile_place(family, row) == neighbor.clip.origin + bit_position(bit)
   claim 0 <= neighbor.clip.origin + bit_position(bit) < nowhere
-
-  cell_in_block(key, bit)
-  prove 0 <= neighbor.step.y * 16 - search.cluster.corner.y + (bit >> 8) < 20
 }
 
 proof fn taking(
@@ -156,7 +149,6 @@ proof fn taking(
     if search.is_wanted(family, neighbor, row) { search.has_output(family, after, row) }
   } by {
     wanted_cell(search, family, neighbor, row)
-    prove key_of(cell) == key
     prove any at in 0..size { item(rows, at) == row and item(bits, at) == bit_in(cell) }
   }
 }
@@ -180,12 +172,8 @@ proof fn hit(search: Search, family: Int, tile: Tile, run: Run, k: Int, position
 
   if search.joins(k, pair) {
     prove any neighbor in search.cluster.neighbors { neighbor.wants(point) }
-    prove search.has_output(family, tile, pair.right)
     prove tile.has(Pair { left: at, right: tile.row_at(at) })
     prove search.point_of(family, tile.row_at(at)) == point
-    prove tile.row_at(at) == pair.right
-  } else {
-    prove not tile.has(Pair { left: at, right: pair.right })
   }
 }
 
@@ -225,7 +213,6 @@ proof fn no_outputs(search: Search, family: Int, tile: Tile, phases: [Columns]) 
   }
 
   runs = search.cluster.runs
-  prove every row in tile.rows { row == vacant }
   prove every run in runs {
     every k in run.first..run.first + run.size {
       every pair: Pair {
@@ -248,18 +235,6 @@ spec fn is_padding_of(padded: Columns, phase: Columns) -> Bool {
     and padded.right == phase.right
     and (padded.size == 0 or is_padded(padded))
     and every at in 0..phase.size { item(padded.left, at) == item(phase.left, at) }
-}
-
-proof fn padding(search: Search, family: Int, before: [Columns], after: [Columns]) {
-  require search.has_inputs(family, before), after.size == before.size
-  require every i, phase in after { is_padding_of(phase, before[i]) }
-  claim search.has_inputs(family, after)
-
-  prove every i, phase in after {
-    every pair: Pair { phase.times(pair) == before[i].times(pair) }
-  } by {
-    same_pairs(before[i].left, before[i].right, phase.left, phase.right, phase.size)
-  }
 }
 
 // Whether the family's pairs were added to the lists of the first `count` members.
@@ -398,27 +373,6 @@ spec fn is_collected(
       }
     } else {
       after[2 * k] == before[2 * k] and after[2 * k + 1] == before[2 * k + 1]
-    }
-  }
-}
-
-proof fn collecting(
-  before: Found,
-  after: Found,
-  part: Found,
-  members: [Member],
-  inputs: Grid,
-  outputs: Grid,
-  offsets: [Offset],
-  stride: Stride,
-) {
-  require before.lists.size == 2 * offsets.size,
-    is_collected(before.lists, after.lists, part.lists, members, members.size)
-  require part.has_members(inputs, outputs, offsets, stride, members)
-  claim every k in 0..offsets.size {
-    if before.has_offset(inputs, outputs, offsets, stride, k)
-        or any member in members { member.number == k } {
-      after.has_offset(inputs, outputs, offsets, stride, k)
     }
   }
 }

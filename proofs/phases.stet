@@ -23,18 +23,6 @@ proof fn unstrided(key: u64, bits: [u16], rows: [u32], size: Int) {
   claim every pair: Pair {
     is_input(key, bits, rows, size, Stride(1), 0, pair) == is_at(bits, rows, size, 0, pair)
   }
-
-  prove every at in 0..size {
-    position_in_phase(cell_at(key, item(bits, at)), Stride(1), 0) == bit_position(item(bits, at))
-  } by {
-    unstrided_cell(key, item(bits, at))
-  }
-}
-
-proof fn unstrided_cell(key: u64, bit: Int) {
-  claim position_in_phase(cell_at(key, bit), Stride(1), 0) == bit_position(bit)
-
-  cell_in_block(key, bit)
 }
 
 proof fn halved(key: u64, bits: [u16], rows: [u32], size: Int, origin: Int, wanted: [u64]) {
@@ -72,14 +60,10 @@ proof fn halved_cell(key: u64, bit: Int, phase: Int) {
   cell_in_block(key, bit)
   cell = cell_at(key, bit)
   coarse = cell.coarsened(Stride(2))
-  prove corner.x & 7 == 0 and corner.y & 7 == 0 and corner.z & 7 == 0
   prove coarse.x & 15 == (corner.x & 15) + ((bit >> 5) & 7)
-  prove coarse.y & 15 == (corner.y & 15) + ((bit >> 9) & 7)
-  prove coarse.z & 15 == (corner.z & 15) + ((bit >> 1) & 7)
   prove cell.x.floor_mod(2) == (bit >> 4) & 1
     and cell.y.floor_mod(2) == (bit >> 8) & 1
     and cell.z.floor_mod(2) == bit & 1
-  prove phase_of(cell, Stride(2)) == parity_of(bit)
 }
 
 proof fn picking_phase(
@@ -105,26 +89,5 @@ proof fn picking_phase(
     Int(is_halved(bits, rows, min(at + lanes, size), origin, phase, pair))
       == Int(is_halved(bits, rows, at, origin, phase, pair))
         + Int(is_picked(positions, own, dropped, lanes, pair))
-  }
-}
-
-proof fn one_more_input(
-  key: u64,
-  bits: [u16],
-  rows: [u32],
-  at: Int,
-  stride: Stride,
-  wanted: [u64],
-) {
-  require at >= 0, are_distinct(rows, at + 1)
-
-  spec cell = cell_at(key, item(bits, at))
-  claim every phase in wanted {
-    every pair: Pair {
-      Int(is_input(key, bits, rows, at + 1, stride, phase, pair))
-        == Int(is_input(key, bits, rows, at, stride, phase, pair)) + Int(
-          pair.right == item(rows, at) and position_in_phase(cell, stride, phase) == pair.left
-        )
-    }
   }
 }

@@ -78,12 +78,6 @@ spec fn covers(mask: u64, part: u64) -> Bool {
   every flag in 0..64 { is_set(mask, flag) or not is_set(part, flag) }
 }
 
-spec fn are_kept(before: [Block], after: [Block]) -> Bool {
-  before.size <= after.size and every i, block in before {
-    after[i].owner == block.owner and covers(after[i].occupied, block.occupied)
-  }
-}
-
 // Whether the first `count` blocks have slabs of their own, in order.
 spec fn are_numbered(blocks: [Block], count: Int) -> Bool {
   count <= blocks.size and every j in 0..count {
@@ -98,15 +92,6 @@ spec fn slabs_before(blocks: [Block], number: Int) -> Int {
 // Where an owner's slabs start.
 spec fn Plan.slab_bound(self, owner: Int) -> Int {
   slabs_before(@blocks, @first_blocks.get(owner) else 0)
-}
-
-proof fn slabs_are_owners(plan: Plan, surveys: [Survey], number: Int) {
-  require plan.is_for(surveys), 0 <= number < plan.blocks.size
-
-  spec block = plan.blocks[number]
-  claim block.owner < surveys.size
-  claim 0 <= plan.slab_bound(block.owner) <= block.first_slab()
-  claim block.slab_end <= plan.slab_bound(block.owner + 1)
 }
 
 // The cells that a visit has in one slab.
@@ -230,11 +215,6 @@ spec fn Plan.owned_count(self, owner: Int, slabs: [Slab]) -> Int {
   if end > @slab_bound(owner) { slabs.get(end - 1)?.end else 0 } else { 0 }
 }
 
-proof fn no_masks_yet(plan: Plan, surveys: [Survey], owner: Int, slabs: [Slab]) {
-  require every slab in slabs { slab.mask == 0 }
-  claim plan.has_masks(surveys, owner, slabs, 0)
-}
-
 proof fn arriving(
   plan: Plan,
   surveys: [Survey],
@@ -266,7 +246,6 @@ proof fn arriving(
       }
     }
   } by {
-    slabs_are_owners(plan, surveys, number)
     at = block.first_slab() + rank(block.occupied, slab) - plan.slab_bound(owner)
     prove 0 <= at < before.size
     cases visit.number == number
@@ -302,16 +281,4 @@ proof fn replying(
   claim plan.has_replies(surveys, owner, after, i + 1)
 
   prove covers(plan.blocks[guest.number].occupied, guest.occupied)
-  prove every slab in 0..64 {
-    if is_set(guest.occupied, slab) {
-      after.get(guest.reply_at(slab))
-        == guest.mask(surveys, slab) & ~combined(
-          surveys,
-          plan.arrivals(owner),
-          plan.visits[owner].size + i,
-          guest.number,
-          slab,
-        )
-    }
-  }
 }

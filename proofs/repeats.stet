@@ -32,12 +32,6 @@ proof fn one_more_spot(surveys: [Survey], segment: Int, limit: Int) {
   claim repeats_below(surveys, segment, limit + 1)
     == repeats_below(surveys, segment, limit)
       + Int(spots.has(limit) and is_repeat(surveys, segment, limit))
-
-  prove every count in 0..spots.size + 1 {
-    spots[..count].count(spot => spot < limit + 1 and is_repeat(surveys, segment, spot))
-      == spots[..count].count(spot => spot < limit and is_repeat(surveys, segment, spot))
-        + Int(spots[..count].has(limit) and is_repeat(surveys, segment, limit))
-  }
 }
 
 // If a mask has just a slab's repeats, then its flags count them.
@@ -127,11 +121,9 @@ proof fn known_cell(
     and covers(block.occupied, guest.occupied)
   prove guest.mask(surveys, slab)
     == packed_mask(surveys[guest.segment].occupied, surveys[guest.segment].masks, i, slab)
-  prove is_set(guest.mask(surveys, slab), flag) == surveys[guest.segment].segment.spots.has(spot)
   masks_overlap(guest.mask(surveys, slab), known)
   if is_set(guest.occupied, slab) {
     arrivals_have(plan, surveys, guest.number, bit, count, guest.segment)
-    prove is_set(known, flag) == is_repeat(surveys, guest.segment, spot)
   }
 }
 
@@ -188,7 +180,6 @@ proof fn counting(plan: Plan, surveys: [Survey], owner: Int, slabs: [Slab], g: I
     ),
   )
 
-  prove rank(guest.occupied, 64) == ones(guest.occupied)
   prove every i, visit in plan.visits[guest.segment] {
     if visit == guest {
       repeats_in(surveys, guest.segment, i) == guest.overlap(
@@ -268,14 +259,6 @@ proof fn none_counted(plan: Plan, surveys: [Survey], sizes: [Int]) {
   require sizes.size == surveys.size,
     every j, survey in surveys { sizes[j] == survey.segment.spots.size }
   claim plan.has_sizes(surveys, sizes, 0, 0)
-
-  prove every j, survey in surveys {
-    plan.taken_off(surveys, j, survey.occupied.size, 0, 0) == 0
-  } by {
-    prove every count in 0..survey.occupied.size + 1 {
-      plan.taken_off(surveys, j, count, 0, 0) == 0
-    }
-  }
 }
 
 proof fn one_more_counted(
@@ -298,8 +281,6 @@ proof fn one_more_counted(
   claim plan.has_sizes(surveys, after, owner, g + 1)
 
   at = plan.visits[guest.segment].find(guest) else 0
-  prove plan.visits[guest.segment].get(at) == guest
-    and repeats[g] == repeats_in(surveys, guest.segment, at)
   prove every j, survey in surveys {
     after[j]
       == survey.segment.spots.size - plan.taken_off(surveys, j, survey.occupied.size, owner, g + 1)
@@ -331,10 +312,6 @@ proof fn one_guest_more(
 
   if count > 0 {
     one_guest_more(plan, surveys, segment, count - 1, owner, g, at)
-    prove (plan.visits[segment][count - 1] == guest)
-      == (segment == guest.segment and count - 1 == at)
-    prove not plan.is_taken_off(guest.segment, at, owner, g)
-      and plan.is_taken_off(guest.segment, at, owner, g + 1)
   }
 }
 
@@ -353,10 +330,6 @@ proof fn owner_counted(plan: Plan, surveys: [Survey], sizes: [Int], owner: Int) 
   } by {
     prove every i in 0..survey.occupied.size {
       plan.is_taken_off(j, i, owner + 1, 0) == plan.is_taken_off(j, i, owner, g)
-    }
-
-    prove every count in 0..survey.occupied.size + 1 {
-      plan.taken_off(surveys, j, count, owner + 1, 0) == plan.taken_off(surveys, j, count, owner, g)
     }
   }
 }
@@ -380,8 +353,6 @@ proof fn own_repeats(plan: Plan, surveys: [Survey], segment: Int, i: Int, count:
     own_repeats(plan, surveys, segment, i, count - 1)
     one_more_spot(surveys, segment, spot)
     arrivals_have(plan, surveys, number, count - 1, 0, segment)
-    prove spot >> 12 == i and spot & 4095 == count - 1
-    prove not is_repeat(surveys, segment, spot)
   }
 }
 

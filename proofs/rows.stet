@@ -102,7 +102,6 @@ proof fn visits_have(plan: Plan, surveys: [Survey], segment: Int, number: Int, b
 
   if survey.segment.cells().find(cell_at(plan.table.keys[number], bit)) is some(at) {
     spot_names(plan, surveys, segment, survey.segment.spots[at])
-    prove plan.visits[segment][survey.segment.spots[at] >> 12].number == number
   }
 }
 
@@ -246,9 +245,6 @@ proof fn owners_slabs(
   claim every at in low..high {
     ones(slabs[at].mask) <= slabs[at].end <= plan.owned_count(block.owner, slabs)
   }
-
-  slabs_are_owners(plan, surveys, number)
-  prove every at in low..high { slabs[at] == slabs[low..high][at - low] }
 }
 
 proof fn block_has(
@@ -295,13 +291,11 @@ proof fn places_differ(
   claim plan.blocks[a].place(slabs, a_bit) != plan.blocks[b].place(slabs, b_bit)
 
   owners_slabs(plan, surveys, slabs, replies, a)
-  owners_slabs(plan, surveys, slabs, replies, b)
   (low, high) = (plan.slab_bound(plan.blocks[a].owner), plan.slab_bound(plan.blocks[a].owner + 1))
   i = plan.blocks[a].first_slab() + rank(plan.blocks[a].occupied, a_bit >> 6)
   j = plan.blocks[b].first_slab() + rank(plan.blocks[b].occupied, b_bit >> 6)
   if i < j { ends_rise(slabs, low, high, i, j) }
   if j < i { ends_rise(slabs, low, high, j, i) }
-  prove if i == j { a == b and a_bit >> 6 == b_bit >> 6 }
 }
 
 spec fn Layout.is_of(self, plan: Plan, surveys: [Survey], replies: [Replies]) -> Bool {
@@ -325,9 +319,6 @@ proof fn laid_out(plan: Plan, surveys: [Survey], replies: [Replies], layout: Lay
   }
 
   cells_are_there(plan, surveys, layout.slabs, replies)
-  prove every j in 0..layout.bounds.size {
-    0 <= layout.bounds[j] and every i in 0..j { 0 <= layout.bounds[i] <= layout.bounds[j] }
-  }
 
   prove every number in 0..layout.blocks.size {
     every bit in 0..4096 {
@@ -389,7 +380,6 @@ proof fn own_place(
   claim layout.has_own_place(number, bit)
 
   owners_slabs(plan, surveys, layout.slabs, replies, number)
-  prove 0 <= layout.place(number, bit) < plan.owned_count(layout.owner(number), layout.slabs)
   prove every other in 0..layout.blocks.size {
     every other_bit in 0..4096 {
       if layout.has(other, other_bit)
@@ -453,11 +443,9 @@ proof fn spots_are_apart(
   spec spots = surveys[owner].segment.spots
   claim plan.keeps_apart(owner, spots, slabs)
 
-  cells_are_distinct(surveys[owner])
   prove every spot in spots { plan.block(owner, spot).has_bit(slabs, spot & 4095) } by {
     spot_names(plan, surveys, owner, spot)
     joined_has(survey_lists(surveys), surveys.size, spot_cell(surveys[owner].segment.keys, spot))
-    prove survey_lists(surveys)[owner] == surveys[owner].segment.cells()
     block_has(plan, surveys, slabs, replies, plan.visit(owner, spot).number, spot & 4095)
   }
 
@@ -468,9 +456,6 @@ proof fn spots_are_apart(
       }
     }
   } by {
-    spot_names(plan, surveys, owner, spots[i])
-    spot_names(plan, surveys, owner, spots[j])
-    prove surveys[owner].segment.cells()[i] != surveys[owner].segment.cells()[j]
     places_differ(
       plan,
       surveys,
@@ -631,20 +616,9 @@ proof fn own_run(
   claim plan.new_spots(owner, replies, all[..at + count]) == earlier + run
   claim plan.has_placed(owner, first_row, slabs, earlier + run, rows, bits, strays)
 
-  prove all[..at + count] == all[..at] + run
   prove every spot in run {
     plan.is_new(owner, replies, spot)
       and place_in(blocks, slabs, spot) == plan.place(owner, slabs, spot)
-  }
-
-  prove every spot in earlier {
-    if plan.block(owner, spot).owner == owner {
-      every later in run {
-        place_in(blocks, slabs, later) != plan.place(owner, slabs, spot)
-      }
-    }
-  } by {
-    prove all[..at].has(spot)
   }
 }
 
@@ -791,7 +765,6 @@ proof fn placing(
       else 0
     prove layout.is_for(stray, own, stray.bit)
     prove layout.has_own_place(own, stray.bit) and layout.has_own_place(number, bit)
-    cases own == number and stray.bit == bit
   }
 }
 
@@ -929,7 +902,6 @@ proof fn shares_add_up(layout: Layout, rows: [u32], filled: [Filled]) {
     joined_has(lists, filled.size, layout.cell(number, bit))
     owner = lists.find_where(list => list.has(layout.cell(number, bit))) else 0
     prove filled[owner].segment.cells().has(layout.cell(number, bit))
-    prove strays[owner] == filled[owner].strays and bits[owner] == filled[owner].bits
   }
 }
 

@@ -16,7 +16,6 @@ proof fn kept_spots(spots: [Spot], keys: [u64], cells: [Cell]) {
   claim without_repeats(spots).map(spot => spot_cell(keys, spot)) == without_repeats(cells)
 
   prove every i in 0..spots.size { spot_cell(keys, spots[i]) == cells[i] }
-  prove spots.map(spot => spot_cell(keys, spot)) == cells
 
   renaming_keeps_repeats(spots, spot => spot_cell(keys, spot))
 }
@@ -43,9 +42,7 @@ proof fn halving(corner: Spot, keys: [u64], key: u64, spot: Spot) {
   cell_in_block(key, spot & 4095)
   low = cell_at(key, 0).coarsened(Stride(2))
   (x, y, z) = ((spot >> 5) & 7, (spot >> 9) & 7, (spot >> 1) & 7)
-  prove low.x & 7 == 0 and low.y & 7 == 0 and low.z & 7 == 0
   prove coarse.x == low.x + x and coarse.y == low.y + y and coarse.z == low.z + z
-  prove bit_in(coarse) == bit_in(low) + y * 256 + x * 16 + z
   prove bit_in(low) & 0x777 == 0
   prove corner & 0x777 == 0
   prove corner | ((spot >> 1) & 0x777) == corner + y * 256 + x * 16 + z
@@ -97,17 +94,12 @@ proof fn packing(occupied: [u64], masks: [u64], next: u64, more: [u64], all: [u6
   claim packs(occupied + [next], more, all)
 
   longer = occupied + [next]
-  prove every n in 0..=occupied.size { ones_before(longer, n) == ones_before(occupied, n) }
   prove every number in 0..occupied.size {
     every slab in 0..64 {
       packed_mask(longer, more, number, slab) == packed_mask(occupied, masks, number, slab)
     }
   } by {
     ones_add_up(occupied, number, occupied.size)
-  }
-
-  prove every slab in 0..64 {
-    packed_mask(longer, more, occupied.size, slab) == all[start + slab]
   }
 }
 
@@ -118,9 +110,6 @@ proof fn packed_marks(occupied: [u64], masks: [u64], all: [u64], spots: [Spot]) 
       is_set(packed_mask(occupied, masks, number, bit >> 6), bit & 63)
         == spots.has(number * 4096 + bit)
     }
-  } by {
-    n = number * 4096 + bit
-    prove n >> 6 == number * 64 + (bit >> 6) and n & 63 == bit & 63
   }
 
   claim every spot in spots { spot >> 12 < occupied.size }

@@ -33,7 +33,6 @@ pub proof fn picking(
       == times_listed(old_left, old_right, at, pair)
         + Int(is_picked(left, right, dropped, lanes, pair))
   } by {
-    same_pairs(old_left, old_right, new_left, new_right, at)
     prove every count in 0..lanes + 1 {
       times_listed(new_left, new_right, at + kept_before(dropped, count), pair)
         == times_listed(new_left, new_right, at, pair)

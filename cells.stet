@@ -30,7 +30,11 @@ fn is_coordinate(n: Int) -> Bool { min_coordinate <= n <= max_coordinate }
 // How many fine cells make one coarse cell, along each axis.
 pub data Stride { x: Length, y: Length, z: Length }
 
-pub fn Stride.new(length: Length) -> Stride { Stride { x: length, y: length, z: length } }
+pub fn Stride.new(length: Length) -> Stride {
+  claim result.x == length and result.y == length and result.z == length
+
+  Stride { x: length, y: length, z: length }
+}
 
 // Returns the coarse cell that covers this one. It rounds down, since rounding toward zero would
 // make the coarse cell at zero almost twice as wide as the others.

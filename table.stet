@@ -15,7 +15,7 @@ pub type Table { slots: List<u32>, pub readonly keys: List<u64> } where slots.si
   claim is_distinct(@keys)
   claim @keys.size <= vacant and finds_all(@slots, @keys)
 
-  // At least half of the slots are vacant, so a probe always ends.
+  // At least half of the slots are vacant, for probes to end at.
   claim @slots.count(number => number != vacant) == @keys.size and @keys.size * 2 <= @slots.size
 
 // It grows if it's given more keys than `room`.

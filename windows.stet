@@ -5,7 +5,12 @@ import ./cells { Length, Offset, Stride }
 // The offsets can make any shape. Lists and weights are numbered in their order.
 pub data Window { offsets: List<Offset> }
 
-pub fn Window.cube(side: Length) -> Window { Window.box(side, side, side) }
+pub fn Window.cube(side: Length) -> Window {
+  spec low = -((side - 1) / 2)
+  claim result.is_box(low, low, low, side, side, side)
+
+  Window.box(side, side, side)
+}
 
 // Returns a box around zero, in which z varies fastest. A side of 3 runs from -1 to 1. An even side
 // has its extra cell above zero, so a side of 2 runs from 0 to 1, and one of 4 from -1 to 2.

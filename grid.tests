@@ -4,7 +4,7 @@ import ./windows { Window }
 
 type SegmentSize = Int where 1 <= it <= 40
 
-fn grid_of(cells: [Cell], size: Size) -> Grid { merged(surveys_of(cells, size)) }
+fn grid_of(cells: [Cell], size: SegmentSize) -> Grid { merged(surveys_of(cells, size)) }
 
 fn expect_cells(grid: Grid, cells: [Cell]) {
   var model = List<Cell>()

@@ -1,5 +1,5 @@
 import random
-import voxels { Cell, Filter, Grid, NeighborMap, Stride, Window }
+import voxels { Cell, Filter, Grid, Mismatch, NeighborMap, Stride, Window }
 import ./clouds { at, solid_cube }
 
 // The full grid has two scans, and runs from -reach up to reach on each axis.
@@ -220,4 +220,11 @@ test "weights and features have to fit the map" {
   // These channels would need 2^64 weights, which mustn't wrap around to none.
   huge = Filter { input_channels: 1 << 32, output_channels: 1 << 31, weights: [] }
   expect huge.apply(map, []) fails :weight_count(0)
+}
+
+test "a mismatch says what there were too many or too few of" {
+  expect "{Mismatch.weight_count(3)}"
+    == "the filter has 3 weights, which isn't one matrix for each offset"
+  expect "{Mismatch.feature_count(2)}"
+    == "there are 2 features, which isn't one for each input cell and channel"
 }

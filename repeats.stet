@@ -50,14 +50,25 @@ pub proof fn joined_grows<T: Exact + Equal>(lists: [[T]], low: Int, high: Int) {
   claim joined(lists, low).is_prefix_of(joined(lists, high))
 }
 
+proof fn one_more_item<T: Exact + Equal>(items: [T], last: T) {
+  claim without_repeats(items + [last])
+    == if items.has(last) { without_repeats(items) } else { without_repeats(items) + [last] }
+}
+
 pub proof fn repeats_of_join<T: Exact + Equal>(a: [T], b: [T]) {
   decreases b.size
   claim without_repeats(a + b)
     == without_repeats(a) + without_repeats(b).filter(item => not a.has(item))
 
+  // An importer proves this again, and doesn't find a proof without these steps.
   if b.size > 0 {
-    repeats_of_join(a, b[..b.size - 1])
-    prove (a + b)[..a.size + b.size - 1] == a + b[..b.size - 1]
+    (earlier, last) = (b[..b.size - 1], b[b.size - 1])
+    repeats_of_join(a, earlier)
+    prove a + b == (a + earlier) + [last] and b == earlier + [last]
+    one_more_item(a + earlier, last)
+    one_more_item(earlier, last)
+    prove (a + earlier).has(last) == (a.has(last) or earlier.has(last))
+    filter_join(without_repeats(earlier), [last], item => not a.has(item))
   }
 }
 

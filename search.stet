@@ -101,8 +101,10 @@ fn walk(inputs: Grid, outputs: Grid, offsets: [Offset], stride: Stride) -> Found
   families = inputs.families(stride)
   clusters = clusters_of(offsets, stride, if inputs.size < 1024 { 1 } else { shares })
   window: ProofOnly<List<Offset>> = proof_only(offsets)
-  parts = parallel.map(clusters, cluster => {
-    Search { inputs, outputs, stride, families, cluster }.run(window)
+
+  // With parallel.map, an importer would have to prove the closure for any cluster at all.
+  parts = parallel.filled_by(clusters.size, i => {
+    Search { inputs, outputs, stride, families, cluster: clusters[i] }.run(window)
   })
 
   var found = Found { lists: List.filled(2 * offsets.size, []), probes: 0 }

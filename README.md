@@ -80,16 +80,16 @@ bench/main.stet times other kinds of cloud. The plain Map uses one core.
 
 ## What's proved
 These hold for every input, of the tuned code that you call. The claims are on the public functions and in proved.stet, and proofs/ has the reasoning.
-- **Grids.** Making a grid fails exactly when a cell is out of range or there are too many, and a refusal for range names the first such cell. Otherwise its rows are the given cells, each once, in the order that they first come up. `size`, `cell`, `cells` and `row_of` agree with that, so no other cell has a row.
+- **Grids.** Making a grid fails exactly when a cell is out of range or there are too many. A refusal gives a true reason, and one for range names the first such cell. Otherwise its rows are the given cells, each once, in the order that they first come up. `size`, `cell`, `cells` and `row_of` agree with that, so no other cell has a row.
 - **Coarsening.** A cell's coarse cell is the one whose block covers it, on either side of zero and in the same scan. At every stride, including 2, a coarse grid's rows are just the coarse cells of the fine grid's, in the order that they first come up.
 - **Windows.** `cube`, `box`, `block` and `dilated` give the offsets that the table above describes, in that order.
-- **Lists.** For both `within` and `between`, an offset's lists have every pair of cells that are that far apart in one scan, once, and no other pair. So scans never mix, nothing wraps around an edge, and no row is in a list twice.
-- **Filters.** A filter fails exactly when its weights or features don't fit the map. Otherwise every sum is exactly what the same filter gives on a full grid whose empty cells are zero. That includes getting it back from a sum modulo 2^32 and an estimate.
+- **Lists.** For both `within` and `between`, an offset's lists have every pair of cells that are that far apart in one scan, once, and no other pair. So scans never mix, nothing wraps around an edge, and no row is in a list twice. `pair_count` is the number of those pairs.
+- **Filters.** A filter fails exactly when its weights or features don't fit the map, and a `Mismatch` names one that doesn't fit and how many there were. Otherwise every sum is exactly what the same filter gives on a full grid whose empty cells are zero. That includes getting it back from a sum modulo 2^32 and an estimate.
 
 ## Where the proofs stop
 - **They're about calls that return.** It isn't proved that a call ends, or that it doesn't panic. Indexes and overflow are checked at run time wherever they aren't proved safe, so a slip there would be a panic and not a wrong answer.
 - **They take a parallel loop to have a plain loop's result,** and rely on the claims of Stet's standard library and on its compiler.
-- **They say nothing of** the order of an offset's pairs, `probes`, `pair_count`, which `Mismatch` you get, the wording of messages, time or memory.
+- **They say nothing of** the order of an offset's pairs, `probes`, which reason you get when there are two, the wording of messages, time or memory.
 
 ## What's only tested
 It's tests that show that valid calls return without a panic. They check the answers too, on the built code and its threads.
@@ -97,4 +97,4 @@ It's tests that show that valid calls return without a panic. They check the ans
 - Filters are compared with a textbook filter on a full grid, with strides, dilation and many channels. Long sums of the largest features and weights are checked too.
 - test/real_size.stet compares grids and filters with plain versions, using several threads. It takes depth frames with and without noise, a shuffled one, dust, and all 65,536 scans. It also makes a grid of five million cells, which is the largest that's tried.
 - test/threads.sh checks that the pairs come in the same order on 1, 2, 3, 4, 7 and 16 threads.
-- Examples check `probes`, `pair_count`, each `Mismatch` and the message for a cell that's out of range.
+- Examples check `probes`, and the messages for a mismatch and for a cell that's out of range.

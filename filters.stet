@@ -39,6 +39,14 @@ pub fn Filter.apply(self, map: NeighborMap, features: [i16]) -> List<Int> fails 
   claim fails
     == (@weights.size != map.offset_count() * @input_channels * @output_channels
       or features.size != map.input_size * @input_channels)
+  claim if fails :weight_count(count) {
+    count == @weights.size and count != map.offset_count() * @input_channels * @output_channels
+  }
+
+  claim if fails :feature_count(count) {
+    count == features.size and count != map.input_size * @input_channels
+  }
+
   claim if succeeds { result.size == map.output_size * @output_channels }
   claim if succeeds {
     every row in 0..map.output_size {

@@ -95,9 +95,10 @@ pub type Grid {
 
 // Gives each cell a row, in the order of the list. A repeated cell keeps the row that it first got.
 pub fn Grid.new(cells: [Cell]) -> Grid fails Refused {
-  claim fails == (cells.size > max_cells or cells.any(cell => not cell.is_in_range()))
+  claim fails == (cells.size >= 1 << 32 or cells.any(cell => not cell.is_in_range()))
   claim if succeeds { result.by_row == without_repeats(cells) }
   claim if fails :out_of_range(first) { first.is_first_in(cells) }
+  claim if fails :too_many_cells { cells.size >= 1 << 32 }
 
   if cells.size > max_cells { fail :too_many_cells }
 
@@ -110,7 +111,7 @@ fn surveys_of(cells: [Cell], size: Size) -> List<Survey> fails Refused {
   proved require 0 < size <= max_segment_size
   claim fails == cells.any(cell => not cell.is_in_range())
   claim if succeeds { merged_cells(result) == without_repeats(cells) }
-  claim if fails :out_of_range(first) { first.is_first_in(cells) }
+  claim if fails { fails :out_of_range(first) and first.is_first_in(cells) }
 
   surveys = parallel.filled_by(cells.size.ceil_div(size), number => {
     segment = cells.chunk_up_to(number, size)

@@ -152,7 +152,11 @@ fn map_of(
 pub fn NeighborMap.offset_count(self) -> Size { @sources.size }
 
 // The number of pairs for all of the offsets together.
-pub fn NeighborMap.pair_count(self) -> Int { @sources.sum(source => @lists[source.gather].size) }
+pub fn NeighborMap.pair_count(self) -> Int {
+  claim result == range_list(0, @offset_count()).sum(k => @gather(k).size)
+
+  @sources.sum(source => @lists[source.gather].size)
+}
 
 // Returns the input rows to read for offset number k.
 pub fn NeighborMap.gather(self, k: Int) -> [u32] {

@@ -1,7 +1,7 @@
 # voxels
 Gather and scatter lists for running small filters over sparse point clouds. The package hashes the occupied cells of a 3D grid, and for each offset of a filter it lists which input cell feeds which output cell. It also builds coarser grids, and applies integer filters by those lists, so that you have exact results to check an accelerator against.
 
-Add it to your program with `stet add PATH_TO_THIS_FOLDER local/voxels`.
+Add it to your program with `stet add PATH_TO_THIS_FOLDER local/voxels`. Your first `stet release` then takes over a minute, since it proves the package's claims that your calls rely on. Commit the proofs/found/ that it writes.
 
 ```stet
 import local/voxels { Cell, Filter, Grid, NeighborMap, Stride, Window }
@@ -48,7 +48,7 @@ demo/main.stet takes a depth sensor's frame through four grids. Build and run it
 Coordinates run from -131,072 to 131,071, and scans from 0 to 65,535. A grid is made from at most 2^32 - 1 cells.
 
 ## How it works
-- **Grids.** The flat table has one 64-bit key for each occupied block of 16 x 16 x 16 cells, and masks say which of a block's cells are occupied. A list of points is cut into segments, which threads go through separately and which are then merged. The hash has no secret seed, so a cloud that was crafted to collide would be slow.
+- **Grids.** The flat table has one 64-bit key for each occupied block of 16 x 16 x 16 cells, and masks say which of a block's cells are occupied. A list of points is cut into segments, which threads go through separately and which are then merged.
 - **Lists.** The cells in and around a block are laid out in a small full grid, from which eight cells at a time read their neighbors. Each thread takes some of the offsets.
 - **Filters.** Sums are worked out with 16-bit dot products, once modulo 2^32 and once roughly, and the two together give the exact sum. If no feature times a weight can pass 2^22, as with 8-bit weights, the rough one isn't needed. Each thread takes a band of output rows.
 
@@ -78,6 +78,11 @@ bench/main.stet times other kinds of cloud. The plain Map uses one core.
 | 4 of those, shuffled | 455,240 | 9 ms | 2.5 ms | 370 ms | 1.5 ms |
 | Random dust, the worst case for blocks | 999,527 | 84 ms | 46 ms | 662 ms | 72 ms |
 
+Some calls give the right answer, but slowly:
+- **A cloud that was crafted to collide.** The hash has no secret seed, so the time grows with the square of the number of cells. A grid of 200,000 such cells takes 26 s, where dust takes 20 ms. Limit the size of a cloud that comes from a stranger.
+- **A wide window on thin dust,** since each coarse block goes through all of the offsets. For a million cells, the lists for `Window.block` take 0.25 s at a stride of 8, and 14 s at 32. Pool in several smaller steps.
+- **A few outputs with a stride.** Unless the stride is 1, `between` goes through all of the inputs, however few outputs there are. That's 50 ms for a million cells of dust and a 3 x 3 x 3 window.
+
 ## What's proved
 These hold for every input, of the tuned code that you call. The claims are on the public functions and in proved.stet, and proofs/ has the reasoning.
 - **Grids.** Making a grid fails exactly when a cell is out of range or there are too many. A refusal gives a true reason, and one for range names the first such cell. Otherwise its rows are the given cells, each once, in the order that they first come up. `size`, `cell`, `cells` and `row_of` agree with that, so no other cell has a row.
@@ -97,4 +102,5 @@ It's tests that show that valid calls return without a panic. They check the ans
 - Filters are compared with a textbook filter on a full grid, with strides, dilation and many channels. Long sums of the largest features and weights are checked too.
 - test/real_size.stet compares grids and filters with plain versions, using several threads. It takes depth frames with and without noise, a shuffled one, dust, and all 65,536 scans. It also makes a grid of five million cells, which is the largest that's tried.
 - test/threads.sh checks that the pairs come in the same order on 1, 2, 3, 4, 7 and 16 threads.
+- slow/importers.sh releases four programs that import the package, including the example above. It takes about five minutes, so `stet test --scripts` doesn't run it.
 - Examples check `probes`, and the messages for a mismatch and for a cell that's out of range.

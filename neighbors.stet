@@ -33,7 +33,8 @@ pub spec fn are_rows(list: [u32], size: Int) -> Bool {
 // Which of the lists an offset uses.
 type Source { gather: Int, scatter: Int }
 
-// Gives the same pairs as `between(grid, grid, window)`, with fewer probes and less memory.
+// Gives the same pairs as `between(grid, grid, window)`. Where the window has opposite offsets,
+// it takes less memory, and usually fewer probes.
 //
 // If A is at some offset from B, then B is at the opposite offset from A. So only the offsets that
 // point forward are searched, and the others borrow their lists. Taking them all from one side

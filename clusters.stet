@@ -81,9 +81,6 @@ pub fn clusters_of(offsets: [Offset], stride: Stride, wanted: Size) -> List<Clus
   tiles = members.group_by(member => tile_of(member.shift, low))
 
   prove every member in members { member.is_for(offsets, stride) and member.has_phase(stride) }
-  prove every number in 0..offsets.size {
-    any member in members { member.number == number }
-  }
 
   var clusters = List<Cluster>()
   for _, group in tiles {
@@ -174,10 +171,6 @@ fn shared_out(members: [Member], count: Size) -> List<List<Member>> {
   }
 
   for done, unit in largest_first {
-    invariant every share in shares {
-      every member in share { members.has(member) }
-    }
-
     invariant every i in 0..done {
       every member in largest_first[i] {
         any share in shares { share.has(member) }

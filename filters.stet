@@ -162,6 +162,7 @@ fn Pass.run(self, edit sums: [Int]) {
   var is_first = true
   proof starting(self, tallies, sums)
   for first in 0..@matrices.couples by max_couples {
+    // Between them, the tallies and sums have the products of all of the earlier couples.
     invariant @holds(tallies, sums, is_first, taken, first, 0)
 
     couples = min(@matrices.couples - first, max_couples)

@@ -331,6 +331,7 @@ inline fn settle_row(
   claim is_row_cleared(old tallies, tallies, rows, groups, row)
 
   for group in 0..sums.size.ceil_div(width) {
+    // Just this row's tallies for the earlier groups have been cleared.
     invariant is_row_cleared(old tallies, tallies, rows, group, row)
 
     proof one_tally_changes(tallies, rows, group, row, Tally {})

@@ -342,6 +342,7 @@ simd fn Plan.fill_slabs(self, surveys: [Survey], owner: Int, edit slabs: [Slab])
 
   var masks = List<u64>(), repeats = List<u16>()
   for i, guest in @guests[owner] {
+    // The guests so far have their cells in the slabs, and each has its reply.
     invariant @has_masks(surveys, owner, slabs, @visits[owner].size + i)
     invariant @has_replies(surveys, owner, masks, i) and @has_repeats(surveys, owner, repeats, i)
 

@@ -64,7 +64,6 @@ proof fn wanted_cell(search: Search, family: Int, neighbor: Neighbor, row: Int) 
   cell_in_block(key_of(cell), bit)
   cell_in_block(search.families.keys.get(family) else 0, 0)
   prove (cell.z - own.z) & 15 == bit & 15
-  prove bit >> 6 == (bit >> 8) * 4 + ((bit >> 4) & 15) / 4
 }
 
 proof fn passing_over(search: Search, family: Int, neighbor: Neighbor, number: Int) {

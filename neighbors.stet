@@ -24,7 +24,7 @@ pub type NeighborMap {
       and are_rows(gather, @input_size)
       and are_rows(scatter, @output_size)
   }
-  claim @output_size <= max_cells
+  claim @input_size <= max_cells and @output_size <= max_cells
 
 pub spec fn are_rows(list: [u32], size: Int) -> Bool {
   are_distinct(list, list.size) and every row in list { row < size }
@@ -147,6 +147,25 @@ fn map_of(
     probes: found.probes,
     lists: found.lists,
     sources,
+  }
+}
+
+// Returns the map that leads from this one's outputs back to its inputs. A filter on it is the
+// transposed filter, so it takes the features of this one's outputs. The lists are only copied if
+// the caller goes on using this map.
+pub fn NeighborMap.turned(take self) -> NeighborMap {
+  claim result.input_size == @output_size and result.output_size == @input_size
+  claim result.probes == 0 and result.offset_count() == @offset_count()
+  claim every k in 0..@offset_count() {
+    result.gather(k) == @scatter(k) and result.scatter(k) == @gather(k)
+  }
+
+  NeighborMap {
+    input_size: @output_size,
+    output_size: @input_size,
+    probes: 0,
+    lists: @lists,
+    sources: @sources.map(source => Source { gather: source.scatter, scatter: source.gather }),
   }
 }
 

@@ -41,6 +41,8 @@ pub fn solid_cube(low: Int, side: Int) -> List<Cell> {
 
 pub fn at(x: Int, y: Int, z: Int) -> Cell { Cell { x, y, z } }
 
+pub fn on_line(xs: [Int]) -> List<Cell> { xs.map(x => at(x, 0, 0)) }
+
 pub type Side = Int where 1 <= it <= 5
 pub data SmallStride { x: Side, y: Side, z: Side }
 

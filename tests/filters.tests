@@ -1,6 +1,6 @@
 import random
 import voxels { Cell, Filter, Grid, Mismatch, NeighborMap, Stride, Window }
-import ./clouds { at, solid_cube }
+import ./clouds { SmallStride, at, solid_cube }
 
 // The full grid has two scans, and runs from -reach up to reach on each axis.
 const reach = 5
@@ -109,6 +109,70 @@ test "on a coarser grid, the result is that of a full grid" (
   coarse = fine.coarsened(stride)
   map = NeighborMap.between(fine, coarse, layer.window(), stride)
   layer.expect_same_as_full_grid(map, fine, coarse, stride)
+}
+
+// The transposed filter on a full grid, in which every coarse cell adds to the fine cells around
+// it. Returns the sums of the given fine cells.
+fn Layer.full_transposed(
+  self,
+  coarse: [Cell],
+  features: [i16],
+  weights: [i16],
+  stride: Stride,
+  fine: [Cell],
+) -> List<Int> {
+  (from, to) = (@input_channels, @output_channels)
+  var full = List.filled(2 * side.pow(3) * to, 0)
+  for row, cell in coarse {
+    for k, offset in @window().offsets {
+      index = full_index(
+        cell.scan,
+        cell.x * stride.x + offset.x,
+        cell.y * stride.y + offset.y,
+        cell.z * stride.z + offset.z,
+      ) else continue
+
+      for i, feature in features.chunk(row, from) {
+        for o, weight in weights.chunk(k * from + i, to) {
+          full[index * to + o] += Int(feature) * Int(weight)
+        }
+      }
+    }
+  }
+
+  fine.flat_map(cell => {
+    index =
+      full_index(cell.scan, cell.x, cell.y, cell.z) else panic("the cells are in the full grid")
+    copy full.chunk(index, to)
+  })
+}
+
+fn Layer.expect_same_as_transposed(
+  self,
+  down: NeighborMap,
+  fine: Grid,
+  coarse: Grid,
+  stride: Stride,
+) {
+  var rng = random.stream(@seed, 1)
+  weight_count = @size_x * @size_y * @size_z * @input_channels * @output_channels
+  weights = List.filled_by(weight_count, _ => i16.wrap(rng.next()))
+  features = List.filled_by(coarse.size() * @input_channels, _ => i16.wrap(rng.next()))
+  filter = Filter { input_channels: @input_channels, output_channels: @output_channels, weights }
+  expect filter.apply(down.turned(), features)
+    == @full_transposed(coarse.cells(), features, weights, stride, fine.cells())
+}
+
+test "on a turned map within a grid, the result is that of the transposed filter" (layer: Layer) {
+  grid = layer.grid()
+  layer.expect_same_as_transposed(NeighborMap.within(grid, layer.window()), grid, grid, Stride(1))
+}
+
+test "so it is on the way back up from any other grid" (layer: Layer, seed: u16, by: SmallStride) {
+  (fine, stride) = (layer.grid(), by.stride())
+  coarse = Layer { ..layer, seed }.grid().coarsened(stride)
+  down = NeighborMap.between(fine, coarse, layer.window(), stride)
+  layer.expect_same_as_transposed(down, fine, coarse, stride)
 }
 
 test "a filter with no input cells gives zeros" {

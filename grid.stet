@@ -1,6 +1,6 @@
 // A set of occupied cells, each with a row number.
 
-part families, lookups, merging, search
+part families, growth, lookups, merging, search
 part proofs/blocks, proofs/inputs, proofs/outputs, proofs/plans, proofs/repeats, proofs/rows
 
 import parallel
@@ -25,7 +25,8 @@ pub const max_cells = 0xffff_ffff
 
 pub type Refused = out_of_range(OutOfRange) | too_many_cells
 
-// The first cell that was out of range, and its position in the list that was given.
+// The first cell that was out of range, and its position in the list that was given. For a grid
+// that's made from another, the position is the row that led to it.
 pub data OutOfRange { position: Int, cell: Cell }
 
 spec fn OutOfRange.is_first_in(self, cells: [Cell]) -> Bool {
@@ -101,10 +102,14 @@ pub fn Grid.new(cells: [Cell]) -> Grid fails Refused {
   claim if fails :too_many_cells { cells.size >= 1 << 32 }
 
   if cells.size > max_cells { fail :too_many_cells }
+  merged(surveys_of(cells, even_size(cells.size, segment_size)))
+}
 
-  // Equal segments that four threads can share evenly, or just one if there's too little to share.
-  count = if cells.size < 4096 { 1 } else { cells.size.ceil_div(segment_size).round_up(4) }
-  merged(surveys_of(cells, max(cells.size.ceil_div(count), 1)))
+// Returns the size of equal segments that four threads can share evenly, or of just one if there's
+// too little to share.
+fn even_size(total: Int, most: Size) -> Size {
+  count = if total < 4096 { 1 } else { total.ceil_div(most).round_up(4) }
+  max(total.ceil_div(count), 1)
 }
 
 fn surveys_of(cells: [Cell], size: Size) -> List<Survey> fails Refused {

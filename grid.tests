@@ -1,6 +1,5 @@
 // A caller needs thousands of cells to get a second segment, so these cut small lists into several.
 import ./tests/clouds { Cloud, SmallStride, at }
-import ./windows { Window }
 
 type SegmentSize = Int where 1 <= it <= 40
 
@@ -45,4 +44,19 @@ test "the order of the pairs doesn't depend on the segments" (cloud: Cloud, size
   stride = Stride(each(1, 2))
   expect search(cut, cut.coarsened(stride), offsets, stride).lists
     == search(whole, Grid(whole.coarsened(stride).cells()), offsets, stride).lists
+}
+
+test "a segment of steps may start and end anywhere in a row" (cloud: Cloud, size: SegmentSize) {
+  (grid, window) = (Grid(cloud.cells()).coarsened(Stride(2)), Window.box(3, 2, 2))
+  stride = Stride { x: 2, y: 1, z: 1 }
+  growth = Growth { grid, offsets: window.offsets, stride }
+  expect merged(growth.surveys(size)).cells() == grid.reached(window, stride).cells()
+}
+
+test "the first step that's out of range is refused, whichever segment it's in" {
+  grid = Grid([at(0, 0, 0), at(0, 5, 0), at(0, 131_071, 0), at(0, -131_072, 0)])
+  window = Window.box(1, 5, 1)
+  expect Growth { grid, offsets: window.offsets, stride: Stride(1) }.surveys(
+    each(1..=20)
+  ) fails :out_of_range(OutOfRange { position: 2, cell: Cell { y: 131_073, .. } })
 }

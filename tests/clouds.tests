@@ -1,7 +1,7 @@
 // Point clouds for the other tests. Cells that were drawn from the whole range would never meet, so
 // these are crowded around the places where a mistake is likely.
 import random
-import voxels { Cell, Stride, max_coordinate, max_scan, min_coordinate }
+import voxels { Cell, Offset, Stride, Window, max_coordinate, max_scan, min_coordinate }
 
 // A cloud is described by a few numbers, so that a test can generate one.
 pub data Cloud { seed: u16, count: u8, width: Int where 1 <= it <= 12 }
@@ -47,6 +47,22 @@ pub type Side = Int where 1 <= it <= 5
 pub data SmallStride { x: Side, y: Side, z: Side }
 
 pub fn SmallStride.stride(self) -> Stride { Stride { x: @x, y: @y, z: @z } }
+
+pub type Near = Int where -6 <= it <= 6
+pub type ShortSide = Int where 1 <= it <= 4
+
+pub type Shape =
+  | box(ShortSide, ShortSide, ShortSide)
+  | dilated(ShortSide)
+  | any_offsets(List<(Near, Near, Near)>)
+
+pub fn Shape.window(self) -> Window {
+  match self {
+    :box(x, y, z) => Window.box(x, y, z)
+    :dilated(factor) => Window.cube(3).dilated(factor + 1)
+    :any_offsets(triples) => Window { offsets: triples.map(((x, y, z)) => Offset { x, y, z }) }
+  }
+}
 
 // Enough cells to fill whole blocks, in boxes that overlap. A Cloud never has more than 255.
 pub data Boxes { seed: u16, count: Int where 1 <= it <= 3, hole_eighths: Int where 0 <= it <= 7 }

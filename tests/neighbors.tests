@@ -2,7 +2,7 @@ import random
 import voxels {
   Cell, Grid, NeighborMap, Offset, Stride, Window, max_coordinate, max_distance, min_coordinate,
 }
-import ./clouds { Boxes, Cloud, SmallStride, at, solid_cube }
+import ./clouds { Boxes, Cloud, Near, Shape, SmallStride, at, solid_cube }
 
 // Each offset's pairs as (output, input), in order.
 fn pairs_in(map: NeighborMap) -> List<List<(Int, Int)>> {
@@ -40,17 +40,7 @@ fn plain_pairs(
   })
 }
 
-type Near = Int where -6 <= it <= 6
 type Side = Int where 1 <= it <= 4
-type Shape = box(Side, Side, Side) | dilated(Side) | any_offsets(List<(Near, Near, Near)>)
-
-fn Shape.window(self) -> Window {
-  match self {
-    :box(x, y, z) => Window.box(x, y, z)
-    :dilated(factor) => Window.cube(3).dilated(factor + 1)
-    :any_offsets(triples) => Window { offsets: triples.map(((x, y, z)) => Offset { x, y, z }) }
-  }
-}
 
 test "the lists of a short line, worked by hand" {
   grid = Grid([at(0, 0, 0), at(-1, 0, 0), at(2, 0, 0)])

@@ -1,0 +1,119 @@
+import voxels {
+  Cell, Filter, Grid, NeighborMap, Offset, OutOfRange, Stride, Window, max_coordinate, max_distance,
+  min_coordinate,
+}
+import ./clouds { Cloud, Shape, SmallStride, at, on_line, solid_cube }
+
+fn line_window() -> Window { Window.box(3, 1, 1) }
+
+fn line_filter() -> Filter { Filter { weights: [100, 10, 1] } }
+
+// What a call gives, in a form that can be compared.
+type Outcome = cells(List<Cell>) | refused(Int, Cell)
+
+// The plain version goes through every row and offset, and puts the cells that it finds in a Set.
+fn plain_outcome(grid: Grid, window: Window, next: fn(Cell, Offset) -> Cell?) -> Outcome {
+  var found = Set<Cell>()
+  for row, given in grid.cells() {
+    for offset in window.offsets {
+      cell = next(given, offset) else continue
+      if not cell.is_in_range() { return :refused(row, cell) }
+      found.add(cell)
+    }
+  }
+
+  :cells(found.keys())
+}
+
+fn plain_reached(grid: Grid, window: Window, stride: Stride) -> Outcome {
+  plain_outcome(grid, window, (cell, offset) => {
+    (x, y, z) = (cell.x - offset.x, cell.y - offset.y, cell.z - offset.z)
+    if x % stride.x != 0 or y % stride.y != 0 or z % stride.z != 0 { return none }
+    Cell { scan: cell.scan, x: x / stride.x, y: y / stride.y, z: z / stride.z }
+  })
+}
+
+fn reached(grid: Grid, window: Window, stride: Stride) -> Outcome {
+  Outcome.cells(grid.reached(window, stride).cells()) catch :out_of_range(first) {
+    :refused(first.position, first.cell)
+  }
+}
+
+test "a reached grid has every output that reads a cell, in the order that they come up" {
+  fine = Grid(on_line([-3, 0, 5]))
+  coarse = fine.reached(line_window(), Stride(2))
+  expect coarse.cells() == on_line([-1, -2, 0, 3, 2])
+
+  down = NeighborMap.between(fine, coarse, line_window(), Stride(2))
+  expect line_filter().apply(down, [1, 2, 3]) == [100, 1, 20, 300, 3]
+}
+
+test "with no stride, each scan grows by itself" {
+  grid = Grid([at(0, 0, 0), Cell { scan: 1, x: 1, y: 0, z: 0 }])
+  grown = grid.reached(line_window())
+  expect grown.cells()
+    == on_line([1, 0, -1]) + on_line([2, 1, 0]).map(cell => Cell { ..cell, scan: 1 })
+  expect line_filter().apply(NeighborMap.between(grid, grown, line_window()), [1, 2])
+    == [100, 10, 1, 200, 20, 2]
+}
+
+test "at a stride of 2, a cell reaches one cell, eight or none" {
+  expect Grid([at(0, 0, 0)]).reached(Window.cube(3), Stride(2)).size() == 1
+  expect Grid([at(-1, -1, -1)]).reached(Window.cube(3), Stride(2)).size() == 8
+  expect Grid([at(-1, -1, -1)]).reached(Window.cube(1), Stride(2)).size() == 0
+}
+
+test "a block with uneven strides reaches the coarsened grid, worked by hand" {
+  (grid, stride) = (Grid([at(-1, 5, 2), at(-2, 5, 3), at(4, 4, 4)]), Stride { x: 2, y: 2, z: 1 })
+  cells = grid.reached(Window.block(stride), stride).cells()
+  expect cells == [at(-1, 2, 2), at(-1, 2, 3), at(2, 2, 4)]
+  expect cells == grid.coarsened(stride).cells()
+}
+
+test "any block reaches the coarsened grid, row for row" (cloud: Cloud, by: SmallStride) {
+  (grid, stride) = (Grid(cloud.cells()), by.stride())
+  expect grid.reached(Window.block(stride), stride).cells() == grid.coarsened(stride).cells()
+}
+
+test "a reached grid or its refusal matches the plain version" (
+  cloud: Cloud,
+  shape: Shape,
+  by: SmallStride,
+) {
+  grid = Grid(cloud.cells())
+  for stride in [by.stride(), Stride(1), Stride(2)] {
+    expect reached(grid, shape.window(), stride) == plain_reached(grid, shape.window(), stride)
+  }
+}
+
+test "the largest strides and offsets match the plain version" {
+  stride = Stride(each(1, 2, 3, max_coordinate, max_distance, max_distance + 1))
+  window = Window.cube(3).dilated(each(1, max_coordinate, max_distance))
+  grid = Grid(solid_cube(each(-1, min_coordinate, max_coordinate - 1), 2))
+  expect reached(grid, window, stride) == plain_reached(grid, window, stride)
+}
+
+test "a reached cell that's out of range is refused, with the row that led to it" {
+  grid = Grid(on_line([0, 131_071]))
+  expect grid.reached(line_window()) fails :out_of_range(OutOfRange {
+    position: 1,
+    cell: Cell { scan: 0, x: 131_072, y: 0, z: 0 },
+  })
+
+  expect grid.reached(line_window(), Stride(2)).cells() == on_line([0, 65_536, 65_535])
+}
+
+test "an offset that the stride steps over isn't refused, however far it points" {
+  window = Window { offsets: [Offset { x: -max_distance, y: 1, z: 0 }] }
+  expect Grid([at(9, 0, 0)]).reached(window, Stride { x: 1, y: 2, z: 1 }).size() == 0
+}
+
+test "a repeated offset adds nothing" {
+  window = Window { offsets: [5, 5, -2, 5].map(x => Offset { x, y: 0, z: 0 }) }
+  expect Grid(on_line([0, 7])).reached(window).cells() == on_line([-5, 2, 9])
+}
+
+test "an empty grid or window gives an empty grid" {
+  expect Grid([]).reached(Window.cube(3)).size() == 0
+  expect Grid([at(0, 0, 0)]).reached(Window { offsets: [] }).size() == 0
+}

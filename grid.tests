@@ -47,16 +47,19 @@ test "the order of the pairs doesn't depend on the segments" (cloud: Cloud, size
 }
 
 test "a segment of steps may start and end anywhere in a row" (cloud: Cloud, size: SegmentSize) {
-  (grid, window) = (Grid(cloud.cells()).coarsened(Stride(2)), Window.box(3, 2, 2))
+  (grid, window) = (Grid(cloud.cells()).coarsened(Stride(3)), Window.box(3, 2, 2))
   stride = Stride { x: 2, y: 1, z: 1 }
-  growth = Growth { grid, offsets: window.offsets, stride }
-  expect merged(growth.surveys(size)).cells() == grid.reached(window, stride).cells()
+  down = Growth { grid, offsets: window.offsets, stride, way: :down }
+  expect merged(down.surveys(size)).cells() == grid.reached(window, stride).cells()
+
+  up = Growth { ..down, way: :up }
+  expect merged(up.surveys(size)).cells() == grid.spread(window, stride).cells()
 }
 
 test "the first step that's out of range is refused, whichever segment it's in" {
   grid = Grid([at(0, 0, 0), at(0, 5, 0), at(0, 131_071, 0), at(0, -131_072, 0)])
   window = Window.box(1, 5, 1)
-  expect Growth { grid, offsets: window.offsets, stride: Stride(1) }.surveys(
+  expect Growth { grid, offsets: window.offsets, stride: Stride(1), way: :down }.surveys(
     each(1..=20)
   ) fails :out_of_range(OutOfRange { position: 2, cell: Cell { y: 131_073, .. } })
 }

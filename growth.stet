@@ -18,10 +18,19 @@ const segment_steps = 400_000
 // `cell * stride + offset`, for some offset. They're in the order that they first come up, by row
 // and then by offset.
 pub fn Grid.reached(self, window: Window, stride: Stride = Stride(1)) -> Grid fails Refused {
-  Growth { grid: self, offsets: window.offsets, stride }.run()
+  Growth { grid: self, offsets: window.offsets, stride, way: :down }.run()
 }
 
-type Growth { grid: read Grid, offsets: [Offset], stride: Stride }
+// Returns the grid of all the input cells that this grid's read: each `cell * stride + offset`.
+// They're in the order that they first come up, by row and then by offset.
+pub fn Grid.spread(self, window: Window, stride: Stride = Stride(1)) -> Grid fails Refused {
+  Growth { grid: self, offsets: window.offsets, stride, way: :up }.run()
+}
+
+// Down is from a filter's inputs to its outputs.
+type Way = down | up
+
+type Growth { grid: read Grid, offsets: [Offset], stride: Stride, way: Way }
 
 fn Growth.step_count(self) -> Int { @grid.size() * @offsets.size }
 
@@ -46,7 +55,7 @@ fn Growth.cells(self, from: Size, to: Size) -> List<Cell> {
     (cell, first) = (@grid.cell(step / @offsets.size), step % @offsets.size)
     offsets = @offsets[first..].first_items(to - step)
     for offset in offsets {
-      if output_at(cell, offset, @stride) is some(next) { cells.push(next) }
+      if @way.next(cell, offset, @stride) is some(next) { cells.push(next) }
     }
 
     step += offsets.size
@@ -63,6 +72,13 @@ fn Growth.refusal(self, from: Size, to: Size) -> Refused {
   }
 
   panic("its survey found one")
+}
+
+inline fn Way.next(self, cell: Cell, offset: Offset, stride: Stride) -> Cell? {
+  match self {
+    :down => output_at(cell, offset, stride)
+    :up => input_at(cell, offset, stride)
+  }
 }
 
 // Returns the output that reads a cell at an offset, or none if the stride steps over it.

@@ -11,10 +11,11 @@ fn main() -> u8 {
   start = Clock.monotonic()
   grown = match Env.args() {
     ["reached"] => grid.reached(window)
+    ["spread"] => grid.spread(window)
     ["strided"] => grid.reached(window, Stride(2))
     ["listed"] => Grid(listed(grid, window))
     else => {
-      Log.line("give one of reached, strided and listed")
+      Log.line("give one of reached, spread, strided and listed")
       return 2
     }
   }

@@ -175,6 +175,42 @@ test "so it is on the way back up from any other grid" (layer: Layer, seed: u16,
   layer.expect_same_as_transposed(down, fine, coarse, stride)
 }
 
+fn all_full_cells() -> List<Cell> {
+  cube = solid_cube(-reach, side)
+  cube + cube.map(cell => Cell { ..cell, scan: 1 })
+}
+
+// With ones for features and weights, nothing cancels out.
+test "a full grid's filter gives zero outside the reached grid, and only there" (
+  drawn: Layer,
+  by: SmallStride,
+) {
+  (layer, stride) = (Layer { ..drawn, input_channels: 1, output_channels: 1 }, by.stride())
+  var full = List.filled(2 * side.pow(3), i16(0))
+  for cell in layer.grid().cells() {
+    full[full_index(cell.scan, cell.x, cell.y, cell.z) else panic("it's in the full grid")] = 1
+  }
+
+  weights = List.filled(layer.window().offsets.size, i16(1))
+  coarse = layer.grid().reached(layer.window(), stride)
+  for cell in all_full_cells() {
+    expect (layer.full_filter(full, weights, stride, cell) == [0]) == (coarse.row_of(cell) is none)
+  }
+}
+
+test "its transposed filter gives zero outside the spread grid, and only there" (
+  drawn: Layer,
+  by: SmallStride,
+) {
+  (layer, stride) = (Layer { ..drawn, input_channels: 1, output_channels: 1 }, by.stride())
+  (coarse, cells) = (layer.grid().coarsened(stride), all_full_cells())
+  weights = List.filled(layer.window().offsets.size, i16(1))
+  sums =
+    layer.full_transposed(coarse.cells(), List.filled(coarse.size(), 1), weights, stride, cells)
+  fine = coarse.spread(layer.window(), stride)
+  for i, cell in cells { expect (sums[i] == 0) == (fine.row_of(cell) is none) }
+}
+
 test "a filter with no input cells gives zeros" {
   map = NeighborMap.between(Grid([]), Grid([at(0, 0, 0)]), Window.cube(1))
   expect Filter { input_channels: 601, weights: List.filled(601, 7) }.apply(map, []) == [0]

@@ -33,6 +33,21 @@ fn plain_reached(grid: Grid, window: Window, stride: Stride) -> Outcome {
   })
 }
 
+fn plain_spread(grid: Grid, window: Window, stride: Stride) -> Outcome {
+  plain_outcome(grid, window, (cell, offset) => Cell {
+    scan: cell.scan,
+    x: cell.x * stride.x + offset.x,
+    y: cell.y * stride.y + offset.y,
+    z: cell.z * stride.z + offset.z,
+  })
+}
+
+fn spread(grid: Grid, window: Window, stride: Stride) -> Outcome {
+  Outcome.cells(grid.spread(window, stride).cells()) catch :out_of_range(first) {
+    :refused(first.position, first.cell)
+  }
+}
+
 fn reached(grid: Grid, window: Window, stride: Stride) -> Outcome {
   Outcome.cells(grid.reached(window, stride).cells()) catch :out_of_range(first) {
     :refused(first.position, first.cell)
@@ -75,7 +90,7 @@ test "any block reaches the coarsened grid, row for row" (cloud: Cloud, by: Smal
   expect grid.reached(Window.block(stride), stride).cells() == grid.coarsened(stride).cells()
 }
 
-test "a reached grid or its refusal matches the plain version" (
+test "both grids and their refusals match the plain version" (
   cloud: Cloud,
   shape: Shape,
   by: SmallStride,
@@ -83,6 +98,7 @@ test "a reached grid or its refusal matches the plain version" (
   grid = Grid(cloud.cells())
   for stride in [by.stride(), Stride(1), Stride(2)] {
     expect reached(grid, shape.window(), stride) == plain_reached(grid, shape.window(), stride)
+    expect spread(grid, shape.window(), stride) == plain_spread(grid, shape.window(), stride)
   }
 }
 
@@ -91,6 +107,7 @@ test "the largest strides and offsets match the plain version" {
   window = Window.cube(3).dilated(each(1, max_coordinate, max_distance))
   grid = Grid(solid_cube(each(-1, min_coordinate, max_coordinate - 1), 2))
   expect reached(grid, window, stride) == plain_reached(grid, window, stride)
+  expect spread(grid, window, stride) == plain_spread(grid, window, stride)
 }
 
 test "a reached cell that's out of range is refused, with the row that led to it" {
@@ -103,6 +120,43 @@ test "a reached cell that's out of range is refused, with the row that led to it
   expect grid.reached(line_window(), Stride(2)).cells() == on_line([0, 65_536, 65_535])
 }
 
+test "a spread grid has every cell that the coarse cells add to" {
+  coarse = Grid(on_line([-1, 0]))
+  fine = coarse.spread(line_window(), Stride(2))
+  expect fine.cells() == on_line([-3, -2, -1, 0, 1])
+
+  up = NeighborMap.between(fine, coarse, line_window(), Stride(2)).turned()
+  expect line_filter().apply(up, [1, 2]) == [100, 10, 201, 20, 2]
+}
+
+test "a grid that can't be spread can still lead back to the cells that it came from" {
+  (fine, coarse) = (Grid(on_line([0, 131_071])), Grid(on_line([0, 65_536, 65_535])))
+  expect coarse.spread(line_window(), Stride(2)) fails :out_of_range(OutOfRange {
+    position: 1,
+    cell: Cell { scan: 0, x: 131_072, y: 0, z: 0 },
+  })
+
+  up = NeighborMap.between(fine, coarse, line_window(), Stride(2)).turned()
+  expect line_filter().apply(up, [1, 2, 3]) == [10, 203]
+}
+
+// Returns the rows that are in any of a map's scatter lists.
+fn rows_fed(map: NeighborMap) -> Set<u32> {
+  var rows = Set<u32>()
+  for k in 0..map.offset_count() { rows.extend(map.scatter(k)) }
+  rows
+}
+
+test "every cell of either grid is in a pair" (cloud: Cloud, shape: Shape, by: SmallStride) {
+  // Coarsening keeps the cloud far enough from the edges.
+  (grid, window, stride) = (Grid(cloud.cells()).coarsened(Stride(6)), shape.window(), by.stride())
+  coarse = grid.reached(window, stride)
+  expect rows_fed(NeighborMap.between(grid, coarse, window, stride)).size == coarse.size()
+
+  fine = grid.spread(window, stride)
+  expect rows_fed(NeighborMap.between(fine, grid, window, stride).turned()).size == fine.size()
+}
+
 test "an offset that the stride steps over isn't refused, however far it points" {
   window = Window { offsets: [Offset { x: -max_distance, y: 1, z: 0 }] }
   expect Grid([at(9, 0, 0)]).reached(window, Stride { x: 1, y: 2, z: 1 }).size() == 0
@@ -111,9 +165,12 @@ test "an offset that the stride steps over isn't refused, however far it points"
 test "a repeated offset adds nothing" {
   window = Window { offsets: [5, 5, -2, 5].map(x => Offset { x, y: 0, z: 0 }) }
   expect Grid(on_line([0, 7])).reached(window).cells() == on_line([-5, 2, 9])
+  expect Grid(on_line([0, 7])).spread(window).cells() == on_line([5, -2, 12])
 }
 
 test "an empty grid or window gives an empty grid" {
   expect Grid([]).reached(Window.cube(3)).size() == 0
   expect Grid([at(0, 0, 0)]).reached(Window { offsets: [] }).size() == 0
+  expect Grid([]).spread(Window.cube(3), Stride(2)).size() == 0
+  expect Grid([at(0, max_coordinate, 0)]).spread(Window { offsets: [] }, Stride(2)).size() == 0
 }

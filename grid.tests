@@ -63,3 +63,24 @@ test "the first step that's out of range is refused, whichever segment it's in" 
     each(1..=20)
   ) fails :out_of_range(OutOfRange { position: 2, cell: Cell { y: 131_073, .. } })
 }
+
+test "too many cells are refused, and repeats don't count" (cloud: Cloud, by: SmallStride) {
+  (grid, window) = (Grid(cloud.cells()).coarsened(Stride(6)), Window.box(3, 2, 2))
+  down = Growth { grid, offsets: window.offsets + window.offsets, stride: by.stride(), way: :down }
+  for growth in [down, Growth { ..down, way: :up }] {
+    size = growth.run().size()
+    growth.check_count(size)
+    if size > 0 { expect growth.check_count(size - 1) fails :too_many_cells }
+  }
+}
+
+test "counting refuses a cell that's out of range, unless too many have come before it" {
+  (grid, window) = (Grid([at(0, 0, 0), at(131_071, 0, 0)]), Window.box(3, 1, 1))
+  growth = Growth { grid, offsets: window.offsets, stride: Stride(1), way: :up }
+  expect growth.check_count(5) fails :out_of_range(OutOfRange {
+    position: 1,
+    cell: Cell { x: 131_072, .. },
+  })
+
+  expect growth.check_count(4) fails :too_many_cells
+}

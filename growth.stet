@@ -8,6 +8,7 @@ part of grid
 
 import parallel
 import ./cells { Offset }
+import ./keys { Place }
 import ./windows { Window }
 
 // How many steps make one segment. Nearby rows lead to the same cells, so in shorter segments more
@@ -35,7 +36,24 @@ type Growth { grid: read Grid, offsets: [Offset], stride: Stride, way: Way }
 fn Growth.step_count(self) -> Int { @grid.size() * @offsets.size }
 
 fn Growth.run(self) -> Grid fails Refused {
+  // Most steps may lead to repeats or to nothing, so having too many isn't a reason to refuse.
+  if @step_count() > max_cells { @check_count(max_cells) }
   merged(@surveys(even_size(@step_count(), segment_steps)))
+}
+
+// Fails if the steps lead to more than `most` different cells, or to one that's out of range. It
+// keeps just a bit for each cell, since their surveys could fill the memory before it's known.
+fn Growth.check_count(self, most: Size) fails Refused {
+  var seen = CellSet {}
+  for from in 0..@step_count() by segment_steps {
+    to = min(from + segment_steps, @step_count())
+    for cell in @cells(from, to) {
+      place = place_of(cell) else fail @refusal(from, to)
+      if seen.has(place) { continue }
+      if seen.size == most { fail :too_many_cells }
+      seen.add(place)
+    }
+  }
 }
 
 fn Growth.surveys(self, size: Size) -> List<Survey> fails Refused {
@@ -97,3 +115,18 @@ inline fn input_at(output: Cell, offset: Offset, stride: Stride) -> Cell {
     z: output.z * stride.z + offset.z,
   }
 }
+
+// Has a mask for each slab that has any cells.
+type CellSet { masks: Map<u64, u64> = Map(), size: Size = 0 }
+
+inline fn CellSet.has(self, place: Place) -> Bool {
+  has(@masks.get(slab_key(place)) else 0, place.bit & 63)
+}
+
+// The cell has to be new.
+inline fn CellSet.add(edit self, place: Place) {
+  @masks.get_or_insert(slab_key(place), 0) |= u64(1) << (place.bit & 63)
+  @size += 1
+}
+
+inline fn slab_key(place: Place) -> u64 { place.key * 64 + u64(place.bit >> 6) }

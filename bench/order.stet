@@ -1,5 +1,5 @@
-// Prints checksums that depend on the order of each offset's pairs. test/threads.sh compares them
-// on different numbers of threads.
+// Prints checksums that depend on the order of each offset's pairs, and of a new grid's rows.
+// test/threads.sh compares them on different numbers of threads.
 import random
 import voxels { Cell, Filter, Grid, NeighborMap, Stride, Window }
 import ./room
@@ -27,6 +27,18 @@ fn print_checksums(name: Str, points: [Cell]) {
       Console.print("{name} at stride {stride.x}: {checksum(map)}")
     }
   }
+
+  for stride in [Stride(1), Stride(2)] {
+    (reached, spread) = (fine.reached(Window.cube(3), stride), fine.spread(Window.cube(3), stride))
+    Console.print("{name} reached at stride {stride.x}: {row_checksum(reached)}")
+    Console.print("{name} spread at stride {stride.x}: {row_checksum(spread)}")
+  }
+}
+
+fn row_checksum(grid: Grid) -> u64 {
+  var total: u64 = 0
+  for cell in grid.cells() { total = mixed(mixed(mixed(total, cell.x), cell.y), cell.z) }
+  total
 }
 
 // It covers the lists, the count of probes and a filter's sums.

@@ -1,7 +1,7 @@
 // Checks the lists and a filter at a real size. Ordinary tests run parallel loops in order, so this
 // is also what tries them on several threads.
 import random
-import voxels { Cell, Filter, Grid, NeighborMap, Stride, Window, max_scan }
+import voxels { Cell, Filter, Grid, NeighborMap, Offset, Stride, Window, max_scan }
 import ../bench/room
 import ../demo/sensor
 
@@ -31,6 +31,7 @@ fn main() {
   }))
 
   check_long_list()
+  check_wide_window()
 }
 
 // This is more cells than four segments could hold, and each is in a block of its own, so a segment
@@ -42,6 +43,15 @@ fn check_long_list() {
   for row, point in points {
     if grid.row_of(point) != row { fail Wrong { what: "a long list has the wrong rows" } }
   }
+}
+
+// One row has more offsets than a segment could hold, and each leads to a block of its own.
+fn check_wide_window() {
+  check_growth(
+    Grid([Cell { x: 0, y: 0, z: 0 }, Cell { x: 16, y: 0, z: 0 }]),
+    Window.cube(103).dilated(16),
+    1,
+  )
 }
 
 fn check(points: [Cell]) {
@@ -71,6 +81,69 @@ fn check(points: [Cell]) {
       stride,
     )
   }
+
+  for stride in [1, 2] { check_growth(fine, window, stride) }
+
+  // A reached grid is an ordinary one, and a turned map leads back from it.
+  reached = fine.reached(window, Stride(2))
+  down = NeighborMap.between(fine, reached, window, Stride(2))
+  check_filter(down, fine, reached, window, 2)
+  check_transposed(down.turned(), fine, reached, window, 2)
+}
+
+// Compares the reached and spread grids with Sets of the same cells.
+fn check_growth(grid: Grid, window: Window, stride: Int) {
+  var reached = Set<Cell>(), spread = Set<Cell>()
+  for cell in grid.cells() {
+    for offset in window.offsets {
+      spread.add(input_of(cell, offset, stride))
+      (x, y, z) = (cell.x - offset.x, cell.y - offset.y, cell.z - offset.z)
+      if x % stride == 0 and y % stride == 0 and z % stride == 0 {
+        reached.add(Cell { scan: cell.scan, x: x / stride, y: y / stride, z: z / stride })
+      }
+    }
+  }
+
+  expect_rows(grid.reached(window, Stride(stride)), reached.keys(), "reached")
+  expect_rows(grid.spread(window, Stride(stride)), spread.keys(), "spread")
+}
+
+fn expect_rows(grid: Grid, cells: [Cell], kind: Str) {
+  if grid.cells() != cells { fail Wrong { what: "the {kind} grid has the wrong cells" } }
+  for row, cell in cells {
+    if grid.row_of(cell) != row { fail Wrong { what: "the {kind} grid has the wrong rows" } }
+  }
+}
+
+fn input_of(cell: Cell, offset: Offset, stride: Int) -> Cell {
+  Cell {
+    scan: cell.scan,
+    x: cell.x * stride + offset.x,
+    y: cell.y * stride + offset.y,
+    z: cell.z * stride + offset.z,
+  }
+}
+
+// Compares a filter on a turned map with one in which each coarse cell adds to its fine ones.
+fn check_transposed(up: NeighborMap, fine: Grid, coarse: Grid, window: Window, stride: Int) {
+  (from, to) = (5, 17)
+  weights = List.filled_by(window.offsets.size * from * to, i => i16.wrap(i * 7919 + 1))
+  features = List.filled_by(coarse.size() * from, i => i16.wrap(i * 104_729 + 1))
+
+  var expected = List.filled(fine.size() * to, 0)
+  for input, cell in coarse.cells() {
+    for k, offset in window.offsets {
+      output = fine.row_of(input_of(cell, offset, stride)) else continue
+      for i, feature in features.chunk(input, from) {
+        for o, weight in weights.chunk(k * from + i, to) {
+          expected[output * to + o] += Int(feature) * Int(weight)
+        }
+      }
+    }
+  }
+
+  filter = Filter { input_channels: from, output_channels: to, weights }
+  if filter.apply(up, features) != expected { fail Wrong { what: "the transposed sums differ" } }
 }
 
 // Compares a filter's result with one that looks up each neighbor in a Map.
@@ -85,13 +158,7 @@ fn check_filter(map: NeighborMap, inputs: Grid, outputs: Grid, window: Window, s
   var expected = List.filled(outputs.size() * to, 0)
   for output, cell in outputs.cells() {
     for k, offset in window.offsets {
-      input = rows.get(Cell {
-        scan: cell.scan,
-        x: cell.x * stride + offset.x,
-        y: cell.y * stride + offset.y,
-        z: cell.z * stride + offset.z,
-      }) else continue
-
+      input = rows.get(input_of(cell, offset, stride)) else continue
       for i, feature in features.chunk(input, from) {
         for o, weight in weights.chunk(k * from + i, to) {
           expected[output * to + o] += Int(feature) * Int(weight)

@@ -1,7 +1,8 @@
 // A set of occupied cells, each with a row number.
 
 part families, growth, lookups, merging, search
-part proofs/blocks, proofs/inputs, proofs/outputs, proofs/plans, proofs/repeats, proofs/rows
+part proofs/blocks, proofs/growth, proofs/inputs, proofs/outputs, proofs/plans, proofs/repeats
+part proofs/rows
 
 import parallel
 import ./cells { Cell, Stride }
@@ -108,6 +109,9 @@ pub fn Grid.new(cells: [Cell]) -> Grid fails Refused {
 // Returns the size of equal segments that four threads can share evenly, or of just one if there's
 // too little to share.
 fn even_size(total: Int, most: Size) -> Size {
+  proved require total >= 0 and most >= 4096
+  claim 0 < result <= most
+
   count = if total < 4096 { 1 } else { total.ceil_div(most).round_up(4) }
   max(total.ceil_div(count), 1)
 }

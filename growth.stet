@@ -8,7 +8,9 @@ part of grid
 
 import parallel
 import ./cells { Offset }
+import ./flags { setting }
 import ./keys { Place }
+import ./repeats { one_more_item }
 import ./windows { Window }
 
 // How many steps make one segment. Nearby rows lead to the same cells, so in shorter segments more
@@ -19,12 +21,42 @@ const segment_steps = 400_000
 // `cell * stride + offset`, for some offset. They're in the order that they first come up, by row
 // and then by offset.
 pub fn Grid.reached(self, window: Window, stride: Stride = Stride(1)) -> Grid fails Refused {
+  spec growth = Growth { grid: self, offsets: window.offsets, stride, way: :down }
+  claim fails
+    == (growth.rows().size >= 1 << 32 or growth.rows().any(cell => not cell.is_in_range()))
+  claim if succeeds { result.by_row == growth.rows() }
+  claim if succeeds {
+    every cell: Cell {
+      result.by_row.has(cell) == any input in @by_row {
+        any offset in window.offsets { feeds(input, cell, offset, stride) }
+      }
+    }
+  }
+
+  claim if fails :out_of_range(first) { growth.is_first(first, 0) }
+  claim if fails :too_many_cells { growth.rows().size >= 1 << 32 }
+
   Growth { grid: self, offsets: window.offsets, stride, way: :down }.run()
 }
 
 // Returns the grid of all the input cells that this grid's read: each `cell * stride + offset`.
 // They're in the order that they first come up, by row and then by offset.
 pub fn Grid.spread(self, window: Window, stride: Stride = Stride(1)) -> Grid fails Refused {
+  spec growth = Growth { grid: self, offsets: window.offsets, stride, way: :up }
+  claim fails
+    == (growth.rows().size >= 1 << 32 or growth.rows().any(cell => not cell.is_in_range()))
+  claim if succeeds { result.by_row == growth.rows() }
+  claim if succeeds {
+    every cell: Cell {
+      result.by_row.has(cell) == any output in @by_row {
+        any offset in window.offsets { feeds(cell, output, offset, stride) }
+      }
+    }
+  }
+
+  claim if fails :out_of_range(first) { growth.is_first(first, 0) }
+  claim if fails :too_many_cells { growth.rows().size >= 1 << 32 }
+
   Growth { grid: self, offsets: window.offsets, stride, way: :up }.run()
 }
 
@@ -33,9 +65,26 @@ type Way = down | up
 
 type Growth { grid: read Grid, offsets: [Offset], stride: Stride, way: Way }
 
-fn Growth.step_count(self) -> Int { @grid.size() * @offsets.size }
+fn Growth.step_count(self) -> Int {
+  claim result == @steps()
+
+  @grid.size() * @offsets.size
+}
 
 fn Growth.run(self) -> Grid fails Refused {
+  claim fails == (@rows().size > max_cells or not @is_in_range(0, @steps()))
+  claim @is_in_range(0, @steps()) == every cell in @rows() { cell.is_in_range() }
+  claim if succeeds { result.by_row == @rows() }
+  claim if succeeds {
+    every cell: Cell { result.by_row.has(cell) == @leads_to(cell) }
+  }
+
+  claim if fails :out_of_range(first) { @is_first(first, 0) }
+  claim if fails :too_many_cells { @rows().size > max_cells }
+
+  proof targets_in_range(self, 0, @steps())
+  prove every cell: Cell { @rows().has(cell) == @leads_to(cell) } by { rows_have(self, cell) }
+
   // Most steps may lead to repeats or to nothing, so having too many isn't a reason to refuse.
   if @step_count() > max_cells { @check_count(max_cells) }
   merged(@surveys(even_size(@step_count(), segment_steps)))
@@ -44,35 +93,92 @@ fn Growth.run(self) -> Grid fails Refused {
 // Fails if the steps lead to more than `most` different cells, or to one that's out of range. It
 // keeps just a bit for each cell, since their surveys could fill the memory before it's known.
 fn Growth.check_count(self, most: Size) fails Refused {
+  claim fails == (@rows().size > most or not @is_in_range(0, @steps()))
+  claim if fails :out_of_range(first) { @is_first(first, 0) }
+  claim if fails :too_many_cells { @rows().size > most }
+
   var seen = CellSet {}
-  for from in 0..@step_count() by segment_steps {
+  var from = 0
+  while from < @step_count() {
+    invariant 0 <= from <= @steps() and @is_in_range(0, from)
+    invariant seen.is_for(@targets(0, from)) and seen.size <= most
+
     to = min(from + segment_steps, @step_count())
-    for cell in @cells(from, to) {
+    cells = @cells(from, to)
+    proof targets_in_range(self, from, to)
+    proof targets_join(self, 0, from, to)
+    proof targets_join(self, 0, to, @steps())
+    for i, cell in cells {
+      invariant seen.is_for(@targets(0, from) + cells[..i]) and seen.size <= most
+      invariant every j in 0..i { cells[j].is_in_range() }
+
+      spec given = @targets(0, from) + cells[..i]
+      prove @targets(0, from) + cells[..i + 1] == given + [cell]
+      proof one_more_item(given, cell)
       place = place_of(cell) else fail @refusal(from, to)
       if seen.has(place) { continue }
-      if seen.size == most { fail :too_many_cells }
+      if seen.size == most {
+        prove @targets(0, @steps()) == (given + [cell]) + (cells[i + 1..] + @targets(to, @steps()))
+        proof repeats_of_join(given + [cell], cells[i + 1..] + @targets(to, @steps()))
+        fail :too_many_cells
+      }
+
       seen.add(place)
     }
+
+    from = to
   }
 }
 
 fn Growth.surveys(self, size: Size) -> List<Survey> fails Refused {
-  parallel.filled_by(@step_count().ceil_div(size), number => {
-    (from, to) = (number * size, min(number * size + size, @step_count()))
-    survey = survey_cells(@cells(from, to)) else fail @refusal(from, to)
-    copy survey  // This leaves behind the room that it had for repeats.
+  proved require 0 < size <= max_segment_size
+  claim fails == not @is_in_range(0, @steps())
+  claim if succeeds { merged_cells(result) == @rows() }
+  claim if fails { fails :out_of_range(first) and @is_first(first, 0) }
+
+  proof ranges_add_up(self, size)
+  surveys = parallel.filled_by(@step_count().ceil_div(size), number => {
+    @survey(number * size, min(number * size + size, @step_count()))
   })
+
+  prove every j in 0..surveys.size { @is_in_range(j * size, min(j * size + size, @steps())) }
+  prove @is_in_range(0, min(surveys.size * size, @steps()))
+  proof grown_apart(self, size, surveys)
+  surveys
+}
+
+fn Growth.survey(self, from: Size, to: Size) -> Survey fails Refused {
+  proved require from <= to <= @steps()
+  claim fails == not @is_in_range(from, to)
+  claim if succeeds {
+    result.segment.cells() == without_repeats(@targets(from, to))
+  }
+
+  claim if fails and @is_in_range(0, from) { fails :out_of_range(first) and @is_first(first, 0) }
+
+  proof targets_in_range(self, from, to)
+  survey = survey_cells(@cells(from, to)) else fail @refusal(from, to)
+  copy survey  // This leaves behind the room that it had for repeats.
 }
 
 // Returns the cells that some steps lead to, in order. They may be out of range.
 fn Growth.cells(self, from: Size, to: Size) -> List<Cell> {
+  proved require from <= to
+  claim result == @targets(from, to)
+
   var cells = List<Cell>()
   cells.reserve_exact(to - from)
   var step = from
   while step < to {
-    (cell, first) = (@grid.cell(step / @offsets.size), step % @offsets.size)
+    invariant from <= step <= to and cells == @targets(from, step)
+
+    (row, first) = (step / @offsets.size, step % @offsets.size)
+    cell = @grid.cell(row)
     offsets = @offsets[first..].first_items(to - step)
-    for offset in offsets {
+    for i, offset in offsets {
+      invariant cells == @targets(from, step + i)
+
+      proof step_of(self, row, first + i)
       if @way.next(cell, offset, @stride) is some(next) { cells.push(next) }
     }
 
@@ -83,7 +189,12 @@ fn Growth.cells(self, from: Size, to: Size) -> List<Cell> {
 }
 
 fn Growth.refusal(self, from: Size, to: Size) -> Refused {
+  proved require to <= @steps()
+  claim result is :out_of_range(first) and @is_first(first, from)
+
   for step in from..to {
+    invariant @is_in_range(from, step)
+
     if @cells(step, step + 1) is [cell] and not cell.is_in_range() {
       return :out_of_range(OutOfRange { position: step / @offsets.size, cell })
     }
@@ -93,6 +204,8 @@ fn Growth.refusal(self, from: Size, to: Size) -> Refused {
 }
 
 inline fn Way.next(self, cell: Cell, offset: Offset, stride: Stride) -> Cell? {
+  claim if cell.is_in_range() { result == @target(cell, offset, stride) }
+
   match self {
     :down => output_at(cell, offset, stride)
     :up => input_at(cell, offset, stride)
@@ -120,11 +233,19 @@ inline fn input_at(output: Cell, offset: Offset, stride: Stride) -> Cell {
 type CellSet { masks: Map<u64, u64> = Map(), size: Size = 0 }
 
 inline fn CellSet.has(self, place: Place) -> Bool {
+  claim result == @holds(cell_at(place.key, place.bit))
+
   has(@masks.get(slab_key(place)) else 0, place.bit & 63)
 }
 
 // The cell has to be new.
 inline fn CellSet.add(edit self, place: Place) {
+  claim @size == old @size + 1
+  claim every cell: Cell {
+    @holds(cell) == ((old self).holds(cell) or cell == cell_at(place.key, place.bit))
+  }
+
+  proof setting(@masks.get(slab_key(place)) else 0, place.bit & 63)
   @masks.get_or_insert(slab_key(place), 0) |= u64(1) << (place.bit & 63)
   @size += 1
 }

@@ -50,7 +50,7 @@ pub proof fn joined_grows<T: Exact + Equal>(lists: [[T]], low: Int, high: Int) {
   claim joined(lists, low).is_prefix_of(joined(lists, high))
 }
 
-proof fn one_more_item<T: Exact + Equal>(items: [T], last: T) {
+pub proof fn one_more_item<T: Exact + Equal>(items: [T], last: T) {
   claim without_repeats(items + [last])
     == if items.has(last) { without_repeats(items) } else { without_repeats(items) + [last] }
 }

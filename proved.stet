@@ -69,6 +69,66 @@ spec fn are_full_grids(
   }
 }
 
+// The transposed filter, in which each coarse cell adds to the fine cell at each of its offsets.
+// The empty ones are left out, since they'd add zero.
+spec fn FullGrid.transposed(
+  self,
+  filter: Filter,
+  window: Window,
+  stride: Stride,
+  fine: Cell,
+  channel: Int,
+) -> Int {
+  range_list(0, window.offsets.size).sum(
+    k => @added(
+      filter,
+      k,
+      window.offsets.get(k) else Offset { x: 0, y: 0, z: 0 },
+      stride,
+      fine,
+      channel,
+      @cells.size,
+    )
+  )
+}
+
+// What the first `count` coarse cells add to a fine one at one offset.
+spec fn FullGrid.added(
+  self,
+  filter: Filter,
+  k: Int,
+  offset: Offset,
+  stride: Stride,
+  fine: Cell,
+  channel: Int,
+  count: Int,
+) -> Int {
+  row = count - 1
+  coarse = @cells.get(row) else return 0
+  earlier = @added(filter, k, offset, stride, fine, channel, row)
+  if not feeds(fine, coarse, offset, stride) { return earlier }
+  earlier + range_list(0, @channels)
+    .sum(i => (@features.get(row * @channels + i) else 0) * filter.weight(k, i, channel))
+}
+
+spec fn are_transposed(
+  sums: [Int],
+  filter: Filter,
+  features: [i16],
+  fine: Grid,
+  coarse: Grid,
+  window: Window,
+  stride: Stride,
+) -> Bool {
+  full = FullGrid { cells: coarse.by_row, features, channels: filter.input_channels }
+  every row, cell in fine.by_row {
+    every channel in 0..filter.output_channels {
+      sums.get(row * filter.output_channels + channel)
+        == full.transposed(filter, window, stride, cell, channel)
+    }
+  }
+}
+
 // At every output cell, a filter gives what it would give on a full grid.
 pub proof fn filters_match_full_grids(
   filter: Filter,
@@ -98,6 +158,48 @@ pub proof fn symmetry_matches_too(filter: Filter, features: [i16], grid: Grid, w
 
   if NeighborMap.within(grid, window) returns map and filter.apply(map, features) returns sums {
     sums_match(sums, filter, features, map, grid, grid, window, Stride(1))
+  }
+}
+
+// At every fine cell, a filter on turned lists gives what the transposed filter would.
+pub proof fn turned_filters_are_transposed(
+  filter: Filter,
+  features: [i16],
+  fine: Grid,
+  coarse: Grid,
+  window: Window,
+  stride: Stride,
+) {
+  claim if NeighborMap.between(fine, coarse, window, stride) returns down
+      and down.turned() returns up
+      and filter.apply(up, features) returns sums {
+    are_transposed(sums, filter, features, fine, coarse, window, stride)
+  }
+
+  if NeighborMap.between(fine, coarse, window, stride) returns down
+      and down.turned() returns up
+      and filter.apply(up, features) returns sums {
+    turned_sums_match(sums, filter, features, up, fine, coarse, window, stride)
+  }
+}
+
+// So does one on the turned lists within a grid.
+pub proof fn turned_symmetry_matches_too(
+  filter: Filter,
+  features: [i16],
+  grid: Grid,
+  window: Window,
+) {
+  claim if NeighborMap.within(grid, window) returns map
+      and map.turned() returns turned
+      and filter.apply(turned, features) returns sums {
+    are_transposed(sums, filter, features, grid, grid, window, Stride(1))
+  }
+
+  if NeighborMap.within(grid, window) returns map
+      and map.turned() returns turned
+      and filter.apply(turned, features) returns sums {
+    turned_sums_match(sums, filter, features, turned, grid, grid, window, Stride(1))
   }
 }
 
@@ -205,5 +307,116 @@ proof fn shares_match(
     (cell.x * stride.x + offset.x, cell.y * stride.y + offset.y, cell.z * stride.z + offset.z)
   prove every i in 0..filter.input_channels {
     full.at(cell.scan, x, y, z, i) == filter.feature(features, map.source(k, row), i)
+  }
+}
+
+proof fn turned_sums_match(
+  sums: [Int],
+  filter: Filter,
+  features: [i16],
+  up: NeighborMap,
+  fine: Grid,
+  coarse: Grid,
+  window: Window,
+  stride: Stride,
+) {
+  require up.output_size == fine.by_row.size,
+    up.input_size == coarse.by_row.size,
+    up.offset_count() == window.offsets.size
+  require every k, offset in window.offsets {
+    are_lists_of(up.scatter(k), up.gather(k), fine, coarse, offset, stride)
+  }
+
+  require sums.size == up.output_size * filter.output_channels
+  require every row in 0..up.output_size {
+    every channel in 0..filter.output_channels {
+      (sums.get(row * filter.output_channels + channel) else 0)
+        == filter.sum(up, features, row, channel)
+    }
+  }
+
+  claim are_transposed(sums, filter, features, fine, coarse, window, stride)
+
+  full = FullGrid { cells: coarse.by_row, features, channels: filter.input_channels }
+  prove every row, cell in fine.by_row {
+    every channel in 0..filter.output_channels {
+      sums.get(row * filter.output_channels + channel)
+        == full.transposed(filter, window, stride, cell, channel)
+    }
+  } by {
+    prove 0 <= row * filter.output_channels + channel < sums.size
+    prove every k, offset in window.offsets {
+      filter.share(k, features, up.source(k, row), channel)
+        == full.added(filter, k, offset, stride, cell, channel, full.cells.size)
+    } by {
+      turned_source(up, fine, coarse, k, offset, stride, row)
+      one_cell_adds(
+        full,
+        filter,
+        k,
+        offset,
+        stride,
+        cell,
+        channel,
+        full.cells.size,
+        up.source(k, row),
+      )
+    }
+  }
+}
+
+// A fine cell's source is the one coarse cell that adds to it at that offset.
+proof fn turned_source(
+  up: NeighborMap,
+  fine: Grid,
+  coarse: Grid,
+  k: Int,
+  offset: Offset,
+  stride: Stride,
+  row: Int,
+) {
+  require 0 <= k < up.offset_count(), 0 <= row < fine.by_row.size
+  require up.output_size == fine.by_row.size, up.input_size == coarse.by_row.size
+  require are_lists_of(up.scatter(k), up.gather(k), fine, coarse, offset, stride)
+
+  claim if up.source(k, row) is some(input) { 0 <= input < coarse.by_row.size }
+  claim every input, cell in coarse.by_row {
+    feeds(fine.by_row[row], cell, offset, stride) == (up.source(k, row) == input)
+  }
+
+  sources_are_listed(up, k)
+  prove every input, cell in coarse.by_row {
+    feeds(fine.by_row[row], cell, offset, stride) == (up.source(k, row) == input)
+  } by {
+    prove (times_listed(up.scatter(k), up.gather(k), up.scatter(k).size, Pair {
+      left: row,
+      right: input,
+    }) > 0) == feeds(fine.by_row[row], cell, offset, stride)
+  }
+}
+
+proof fn one_cell_adds(
+  full: FullGrid,
+  filter: Filter,
+  k: Int,
+  offset: Offset,
+  stride: Stride,
+  fine: Cell,
+  channel: Int,
+  count: Int,
+  source: Int?,
+) {
+  require full.channels == filter.input_channels, 0 <= count <= full.cells.size
+  require every row, cell in full.cells { feeds(fine, cell, offset, stride) == (source == row) }
+  decreases count
+  claim full.added(filter, k, offset, stride, fine, channel, count)
+    == if source is some(row) and 0 <= row < count {
+      filter.share(k, full.features, source, channel)
+    } else {
+      0
+    }
+
+  if count > 0 {
+    one_cell_adds(full, filter, k, offset, stride, fine, channel, count - 1, source)
   }
 }

@@ -203,6 +203,98 @@ pub proof fn turned_symmetry_matches_too(
   }
 }
 
+// Outside a reached grid, the full grid's filter gives zero.
+pub proof fn nothing_is_lost_going_down(
+  filter: Filter,
+  features: [i16],
+  fine: Grid,
+  window: Window,
+  stride: Stride,
+  cell: Cell,
+  channel: Int,
+) {
+  spec full = FullGrid { cells: fine.by_row, features, channels: filter.input_channels }
+  claim if fine.reached(window, stride) returns coarse and not coarse.by_row.has(cell) {
+    full.filtered(filter, window, stride, cell, channel) == 0
+  }
+
+  if fine.reached(window, stride) returns coarse and not coarse.by_row.has(cell) {
+    prove every k, offset in window.offsets {
+      full.tap(filter, k, offset, stride, cell, channel) == 0
+    } by {
+      nothing_is_read(full, filter, k, offset, stride, cell, channel)
+    }
+  }
+}
+
+// Outside a spread grid, its transposed filter does.
+pub proof fn nothing_is_lost_going_up(
+  filter: Filter,
+  features: [i16],
+  coarse: Grid,
+  window: Window,
+  stride: Stride,
+  cell: Cell,
+  channel: Int,
+) {
+  spec full = FullGrid { cells: coarse.by_row, features, channels: filter.input_channels }
+  claim if coarse.spread(window, stride) returns fine and not fine.by_row.has(cell) {
+    full.transposed(filter, window, stride, cell, channel) == 0
+  }
+
+  if coarse.spread(window, stride) returns fine and not fine.by_row.has(cell) {
+    prove every k, offset in window.offsets {
+      full.added(filter, k, offset, stride, cell, channel, full.cells.size) == 0
+    } by {
+      one_cell_adds(full, filter, k, offset, stride, cell, channel, full.cells.size, none)
+    }
+  }
+}
+
+// Every cell of a reached grid is in a pair with the given grid.
+pub proof fn nothing_is_wasted_going_down(fine: Grid, window: Window, stride: Stride, row: u32) {
+  claim if fine.reached(window, stride) returns coarse
+      and NeighborMap.between(fine, coarse, window, stride) returns map
+      and row < coarse.size() {
+    any k in 0..map.offset_count() { map.scatter(k).has(row) }
+  }
+
+  if fine.reached(window, stride) returns coarse
+      and NeighborMap.between(fine, coarse, window, stride) returns map
+      and row < coarse.size() {
+    prove coarse.by_row.has(coarse.by_row[row])
+    prove every input, cell in fine.by_row {
+      every k, offset in window.offsets {
+        if feeds(cell, coarse.by_row[row], offset, stride) { map.scatter(k).has(row) }
+      }
+    } by {
+      pair_is_listed(map.gather(k), map.scatter(k), fine, coarse, offset, stride, u32(input), row)
+    }
+  }
+}
+
+// So is every cell of a spread grid.
+pub proof fn nothing_is_wasted_going_up(coarse: Grid, window: Window, stride: Stride, row: u32) {
+  claim if coarse.spread(window, stride) returns fine
+      and NeighborMap.between(fine, coarse, window, stride) returns map
+      and row < fine.size() {
+    any k in 0..map.offset_count() { map.gather(k).has(row) }
+  }
+
+  if coarse.spread(window, stride) returns fine
+      and NeighborMap.between(fine, coarse, window, stride) returns map
+      and row < fine.size() {
+    prove fine.by_row.has(fine.by_row[row])
+    prove every output, cell in coarse.by_row {
+      every k, offset in window.offsets {
+        if feeds(fine.by_row[row], cell, offset, stride) { map.gather(k).has(row) }
+      }
+    } by {
+      pair_is_listed(map.gather(k), map.scatter(k), fine, coarse, offset, stride, row, u32(output))
+    }
+  }
+}
+
 // Every cell that was given has a row of its own, and no other cell has one.
 pub proof fn only_given_cells_have_rows(cells: [Cell], cell: Cell) {
   claim if Grid(cells) returns grid and grid.row_of(cell) returns found {
@@ -419,4 +511,41 @@ proof fn one_cell_adds(
   if count > 0 {
     one_cell_adds(full, filter, k, offset, stride, fine, channel, count - 1, source)
   }
+}
+
+proof fn nothing_is_read(
+  full: FullGrid,
+  filter: Filter,
+  k: Int,
+  offset: Offset,
+  stride: Stride,
+  cell: Cell,
+  channel: Int,
+) {
+  require every input in full.cells { not feeds(input, cell, offset, stride) }
+  claim full.tap(filter, k, offset, stride, cell, channel) == 0
+
+  (x, y, z) =
+    (cell.x * stride.x + offset.x, cell.y * stride.y + offset.y, cell.z * stride.z + offset.z)
+  prove every i in 0..full.channels { full.at(cell.scan, x, y, z, i) == 0 }
+}
+
+proof fn pair_is_listed(
+  gather: [u32],
+  scatter: [u32],
+  inputs: Grid,
+  outputs: Grid,
+  offset: Offset,
+  stride: Stride,
+  input: u32,
+  output: u32,
+) {
+  require are_lists_of(gather, scatter, inputs, outputs, offset, stride)
+  require input < inputs.by_row.size, output < outputs.by_row.size
+  claim if feeds(inputs.by_row[input], outputs.by_row[output], offset, stride) {
+    gather.has(input) and scatter.has(output)
+  }
+
+  prove (times_listed(gather, scatter, gather.size, Pair { left: input, right: output }) > 0)
+    == feeds(inputs.by_row[input], outputs.by_row[output], offset, stride)
 }

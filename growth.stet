@@ -148,7 +148,8 @@ fn Growth.surveys(self, size: Size) -> List<Survey> fails Refused {
 }
 
 fn Growth.survey(self, from: Size, to: Size) -> Survey fails Refused {
-  proved require from <= to <= @steps()
+  // An importer couldn't prove this, since it tries the caller's closure on any number at all.
+  require from <= to <= @step_count()
   claim fails == not @is_in_range(from, to)
   claim if succeeds {
     result.segment.cells() == without_repeats(@targets(from, to))

@@ -1,5 +1,5 @@
 # voxels
-Gather and scatter lists for running small filters over sparse point clouds. The package hashes the occupied cells of a 3D grid, and for each offset of a filter it lists which input cell feeds which output cell. It also builds coarser grids, and applies integer filters by those lists, so that you have exact results to check an accelerator against.
+Gather and scatter lists for running small filters over sparse point clouds. The package hashes the occupied cells of a 3D grid, and for each offset of a filter it lists which input cell feeds which output cell. It also builds coarser and finer grids, turns the lists around for the way back up, and applies integer filters by those lists, so that you have exact results to check an accelerator against.
 
 Add it to your program with `stet add PATH_TO_THIS_FOLDER local/voxels`. Your first `stet release` then takes over a minute, since it proves the package's claims that your calls rely on. Commit the proofs/found/ that it writes.
 
@@ -30,25 +30,60 @@ fn main() {
 
 demo/main.stet takes a depth sensor's frame through four grids. Build and run it with `stet build demo/main.stet -o tmp/demo && tmp/demo`.
 
+## Going down and back up
+A coarsened grid can lack outputs that a strided filter would give on a full grid. A reached grid has them all, and a turned map leads back up.
+
+```stet
+import local/voxels { Cell, Filter, Grid, NeighborMap, Stride, Window }
+
+fn main() {
+  fine = Grid([-3, 0, 5].map(x => Cell { x, y: 0, z: 0 }))
+  (window, stride) = (Window.box(3, 1, 1), Stride(2))
+  filter = Filter { weights: [100, 10, 1] }
+
+  // Down to every cell that reads something. Coarsening would only give -2, 0 and 2.
+  coarse = fine.reached(window, stride)
+  down = NeighborMap.between(fine, coarse, window, stride)
+  Console.print("{coarse.cells().map(cell => cell.x)}")  // [-1, -2, 0, 3, 2]
+  Console.print("{filter.apply(down, [1, 2, 3])}")  // [100, 1, 20, 300, 3]
+
+  // Back up to the cells that we came from, with one feature for each coarse cell.
+  features: List<i16> = [1, 2, 3, 4, 5]
+  Console.print("{filter.apply(down.turned(), features)}")  // [102, 30, 405]
+
+  // Or up to every cell that the coarse ones add to.
+  spread = coarse.spread(window, stride)
+  up = NeighborMap.between(spread, coarse, window, stride).turned()
+  Console.print("{spread.cells().map(cell => cell.x)}")  // [-3, -2, -1, -5, -4, 0, 1, 5, 6, 7, 3, 4]
+  Console.print("{filter.apply(up, features)}")  // [102, 10, 301, 200, 20, 30, 3, 405, 40, 4, 500, 50]
+}
+```
+
 ## The calls
 | Call | What it does |
 |-|-|
 | `Grid(cells)` | Gives each cell a row, in the order of the list. Repeats are merged. It fails with `Refused` if a cell is out of range. |
 | `grid.size()`, `cell(row)`, `cells()`, `row_of(cell)` | Go from rows to cells and back. Use `row_of` to find where each point's features belong. |
 | `grid.coarsened(stride)`, `cell.coarsened(stride)` | Divide coordinates by the stride, rounding down. It's `Stride(2)`, or `Stride { x: 2, y: 2, z: 1 }`. |
+| `grid.reached(window, stride)` | Makes the grid of every cell for which some `cell * stride + offset` is occupied. The stride is 1 by default, which grows the cloud. |
+| `grid.spread(window, stride)` | Makes the grid of every `cell * stride + offset`, for this grid's cells. |
 | `Window.cube(3)`, `Window.box(3, 3, 1)` | A filter's offsets, with z varying fastest. A side of 3 runs from -1 to 1, and one of 2 from 0 to 1. |
 | `Window.block(stride)` | The cells under one coarse cell, for pooling. |
 | `window.dilated(2)`, `Window { offsets }` | Spread a window out, or give it any shape. |
 | `NeighborMap.within(grid, window)` | Lists the pairs within one grid. Opposite offsets share one search and one pair of lists. |
 | `NeighborMap.between(inputs, outputs, window, stride)` | Lists the pairs between any two grids. An output reads the input at `output * stride + offset`. |
 | `map.gather(k)`, `map.scatter(k)` | The input rows and the matching output rows for `window.offsets[k]`, as u32s. No row is in a list twice. |
+| `map.turned()` | Swaps each offset's lists, and the input and output sizes, with no search. A filter on it is the transposed filter, whose input channels are the coarse cells'. The lists are copied only if you go on using `map`. |
 | `Filter { input_channels, output_channels, weights }` | Holds i16 weights by offset, then input channel, then output channel. |
 | `filter.apply(map, features)` | Takes i16 features by row and then channel, and returns exact 64-bit sums. It fails with `Mismatch` if there are too many or too few features or weights. |
 
 Coordinates run from -131,072 to 131,071, and scans from 0 to 65,535. A grid is made from at most 2^32 - 1 cells.
 
+The rows of a reached or spread grid are in the order that their cells first come up, by the given grid's rows and then by offset. If one of those cells is out of range, the call fails with `Refused`, which has the first such cell, and as its `position` the row that led to it. Only different cells count toward the limit.
+
 ## How it works
 - **Grids.** The flat table has one 64-bit key for each occupied block of 16 x 16 x 16 cells, and masks say which of a block's cells are occupied. A list of points is cut into segments, which threads go through separately and which are then merged.
+- **Reached and spread grids.** A thread lists the cells for a few hundred thousand pairs of a row and an offset at a time, and drops their repeats. Those segments are then merged in the same way.
 - **Lists.** The cells in and around a block are laid out in a small full grid, from which eight cells at a time read their neighbors. Each thread takes some of the offsets.
 - **Filters.** Sums are worked out with 16-bit dot products, once modulo 2^32 and once roughly, and the two together give the exact sum. If no feature times a weight can pass 2^22, as with 8-bit weights, the rough one isn't needed. Each thread takes a band of output rows.
 
@@ -78,29 +113,37 @@ bench/main.stet times other kinds of cloud. The plain Map uses one core.
 | 4 of those, shuffled | 455,240 | 9 ms | 2.5 ms | 370 ms | 1.5 ms |
 | Random dust, the worst case for blocks | 999,527 | 84 ms | 46 ms | 662 ms | 72 ms |
 
+bench/growth.stet grows eight noisy frames by 3 x 3 x 3, from 1.7 million cells to 8.2 million. `reached` or `spread` takes 0.14 s and 200 MB, where listing every cell for `Grid(cells)` takes 0.3 s or more and 1.9 GB.
+
 Some calls give the right answer, but slowly:
 - **A cloud that was crafted to collide.** The hash has no secret seed, so the time grows with the square of the number of cells. A grid of 200,000 such cells takes 26 s, where dust takes 20 ms. Limit the size of a cloud that comes from a stranger.
 - **A wide window on thin dust,** since each coarse block goes through all of the offsets. For a million cells, the lists for `Window.block` take 0.25 s at a stride of 8, and 14 s at 32. Pool in several smaller steps.
+- **A reached or spread grid with a wide window,** since every offset is tried on every row. One frame takes 1.4 s at 15 x 15 x 15. If rows times offsets comes to 2^32 or more, one thread first counts the cells, which takes about a minute for each 2^32.
 - **A few outputs with a stride.** Unless the stride is 1, `between` goes through all of the inputs, however few outputs there are. That's 50 ms for a million cells of dust and a 3 x 3 x 3 window.
 
 ## What's proved
 These hold for every input, of the tuned code that you call. The claims are on the public functions and in proved.stet, and proofs/ has the reasoning.
 - **Grids.** Making a grid fails exactly when a cell is out of range or there are too many. A refusal gives a true reason, and one for range names the first such cell. Otherwise its rows are the given cells, each once, in the order that they first come up. `size`, `cell`, `cells` and `row_of` agree with that, so no other cell has a row.
 - **Coarsening.** A cell's coarse cell is the one whose block covers it, on either side of zero and in the same scan. At every stride, including 2, a coarse grid's rows are just the coarse cells of the fine grid's, in the order that they first come up.
+- **Reached and spread grids.** Their rows are just the cells that the table above describes, each once, in the order that they first come up. A call fails exactly when one of those is out of range or there are too many. A refusal gives a true reason, and one for range names the first such cell and its row.
+- **Nothing is lost or wasted.** Outside a reached grid the full grid's filter gives zero, and outside a spread grid its transposed filter does. Every cell of either is in at least one pair with the given grid.
 - **Windows.** `cube`, `box`, `block` and `dilated` give the offsets that the table above describes, in that order.
 - **Lists.** For both `within` and `between`, an offset's lists have every pair of cells that are that far apart in one scan, once, and no other pair. So scans never mix, nothing wraps around an edge, and no row is in a list twice. `pair_count` is the number of those pairs.
 - **Filters.** A filter fails exactly when its weights or features don't fit the map, and a `Mismatch` names one that doesn't fit and how many there were. Otherwise every sum is exactly what the same filter gives on a full grid whose empty cells are zero. That includes getting it back from a sum modulo 2^32 and an estimate.
+- **Turned lists.** Turning swaps each offset's lists, in their order, and the two sizes, and reports no probes. On a turned map from `within` or `between`, every sum is exactly what the transposed filter gives on a full grid.
 
 ## Where the proofs stop
 - **They're about calls that return.** It isn't proved that a call ends, or that it doesn't panic. Indexes and overflow are checked at run time wherever they aren't proved safe, so a slip there would be a panic and not a wrong answer.
 - **They take a parallel loop to have a plain loop's result,** and rely on the claims of Stet's standard library and on its compiler.
-- **They say nothing of** the order of an offset's pairs, `probes`, which reason you get when there are two, the wording of messages, time or memory.
+- **They say nothing of** the order in which a search lists an offset's pairs, its `probes`, which reason you get when there are two, the wording of messages, time or memory.
 
 ## What's only tested
 It's tests that show that valid calls return without a panic. They check the answers too, on the built code and its threads.
 - Grids and lists are compared with plain versions, on generated clouds around zero and at the edges of the range, in several scans, and on boxes that fill whole blocks.
-- Filters are compared with a textbook filter on a full grid, with strides, dilation and many channels. Long sums of the largest features and weights are checked too.
-- test/real_size.stet compares grids and filters with plain versions, using several threads. It takes depth frames with and without noise, a shuffled one, dust, and all 65,536 scans. It also makes a grid of five million cells, which is the largest that's tried.
-- test/threads.sh checks that the pairs come in the same order on 1, 2, 3, 4, 7 and 16 threads.
-- slow/importers.sh releases four programs that import the package, including the example above. It takes about five minutes, so `stet test --scripts` doesn't run it.
+- Reached and spread grids, and their refusals, are compared with plain versions on such clouds, with lopsided windows and the largest strides and offsets.
+- Filters are compared with a textbook filter on a full grid, and with its transpose, with strides, dilation and many channels. Long sums of the largest features and weights are checked too.
+- test/real_size.stet compares grids and filters, going down and back up, with plain versions, using several threads. It takes depth frames with and without noise, a shuffled one, dust, and all 65,536 scans. It also makes a grid of five million cells, and tries a window of a million offsets.
+- test/threads.sh checks that the pairs, and the rows of reached and spread grids, come in the same order on 1, 2, 3, 4, 7 and 16 threads.
+- slow/importers.sh releases six programs that import the package, including the examples above. It takes several minutes, so `stet test --scripts` doesn't run it.
+- slow/many_cells.stet has a spread grid of 2^32 cells refused, and makes a reached grid from that many repeats. It takes two minutes, and is also run by hand.
 - Examples check `probes`, and the messages for a mismatch and for a cell that's out of range.

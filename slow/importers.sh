@@ -30,8 +30,19 @@ check() {
   fi
 }
 
-sed -n '/^```stet$/,/^```$/p' "$package/README.md" | sed '/^```/d' > "$folder/example"
+# Prints one of the README's examples, counting from 1.
+example() {
+  awk -v wanted="$1" '/^```$/ { inside = 0 } inside; /^```stet$/ { inside = ++count == wanted }' \
+    "$package/README.md"
+}
+
+example 1 > "$folder/example"
 check readme '[0] feeds [1]' '[12, 120, 30]' '[1, 120, 3]' < "$folder/example"
+
+example 2 > "$folder/example"
+check down_and_up '[-1, -2, 0, 3, 2]' '[100, 1, 20, 300, 3]' '[102, 30, 405]' \
+  '[-3, -2, -1, -5, -4, 0, 1, 5, 6, 7, 3, 4]' '[102, 10, 301, 200, 20, 30, 3, 405, 40, 4, 500, 50]' \
+  < "$folder/example"
 
 check grids '2 1 1 true' << 'END'
 import local/voxels { Cell, Grid, Stride }
@@ -76,6 +87,29 @@ fn main() {
   cell = Cell { x: -1, y: 0, z: 0 }
   grid = Grid([cell])
   Console.print("{round_trip(grid, cell) == cell} {blurred(grid, [7])}")
+}
+END
+
+check turned_claims '[7] 27' << 'END'
+import local/voxels { Cell, Filter, Grid, NeighborMap, Stride, Window }
+
+fn decoded(fine: Grid, features: [i16]) -> List<Int> {
+  claim if succeeds { result.size == fine.size() }
+
+  coarse = fine.reached(Window.cube(3), Stride(2))
+  up = NeighborMap.between(fine, coarse, Window.cube(3), Stride(2)).turned()
+  Filter { weights: List.filled(27, 1) }.apply(up, features)
+}
+
+fn grown(grid: Grid, window: Window) -> Grid {
+  claim if succeeds and window.offsets.is_empty() { result.size() == 0 }
+
+  grid.spread(window)
+}
+
+fn main() {
+  grid = Grid([Cell { x: 0, y: 0, z: 0 }])
+  Console.print("{decoded(grid, [7])} {grown(grid, Window.cube(3)).size()}")
 }
 END
 

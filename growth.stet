@@ -100,8 +100,9 @@ fn Growth.check_count(self, most: Size) fails Refused {
   var seen = CellSet {}
   var from = 0
   while from < @step_count() {
-    invariant 0 <= from <= @steps() and @is_in_range(0, from)
+    // The set has the cells of the steps so far, and none of those was a reason to refuse.
     invariant seen.is_for(@targets(0, from)) and seen.size <= most
+    invariant 0 <= from <= @steps() and @is_in_range(0, from)
 
     to = min(from + segment_steps, @step_count())
     cells = @cells(from, to)
@@ -136,12 +137,10 @@ fn Growth.surveys(self, size: Size) -> List<Survey> fails Refused {
   claim if succeeds { merged_cells(result) == @rows() }
   claim if fails { fails :out_of_range(first) and @is_first(first, 0) }
 
-  proof ranges_add_up(self, size)
   surveys = parallel.filled_by(@step_count().ceil_div(size), number => {
     @survey(number * size, min(number * size + size, @step_count()))
   })
 
-  prove every j in 0..surveys.size { @is_in_range(j * size, min(j * size + size, @steps())) }
   prove @is_in_range(0, min(surveys.size * size, @steps()))
   proof grown_apart(self, size, surveys)
   surveys

@@ -221,8 +221,6 @@ pub proof fn nothing_is_lost_going_down(
   if fine.reached(window, stride) returns coarse and not coarse.by_row.has(cell) {
     prove every k, offset in window.offsets {
       full.tap(filter, k, offset, stride, cell, channel) == 0
-    } by {
-      nothing_is_read(full, filter, k, offset, stride, cell, channel)
     }
   }
 }
@@ -511,23 +509,6 @@ proof fn one_cell_adds(
   if count > 0 {
     one_cell_adds(full, filter, k, offset, stride, fine, channel, count - 1, source)
   }
-}
-
-proof fn nothing_is_read(
-  full: FullGrid,
-  filter: Filter,
-  k: Int,
-  offset: Offset,
-  stride: Stride,
-  cell: Cell,
-  channel: Int,
-) {
-  require every input in full.cells { not feeds(input, cell, offset, stride) }
-  claim full.tap(filter, k, offset, stride, cell, channel) == 0
-
-  (x, y, z) =
-    (cell.x * stride.x + offset.x, cell.y * stride.y + offset.y, cell.z * stride.z + offset.z)
-  prove every i in 0..full.channels { full.at(cell.scan, x, y, z, i) == 0 }
 }
 
 proof fn pair_is_listed(

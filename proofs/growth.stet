@@ -84,8 +84,6 @@ proof fn step_of(growth: Growth, row: Int, k: Int) {
   claim 0 <= step < growth.steps()
   claim growth.target(step)
     == growth.way.target(growth.grid.by_row[row], growth.offsets[k], growth.stride)
-
-  prove step / growth.offsets.size == row and step % growth.offsets.size == k
 }
 
 proof fn targets_have(growth: Growth, from: Int, to: Int) {
@@ -127,26 +125,6 @@ proof fn rows_have(growth: Growth, cell: Cell) {
 
   prove every step in 0..growth.steps() {
     if growth.target(step) == cell { growth.leads_to(cell) }
-  } by {
-    step_of(growth, step / growth.offsets.size, step % growth.offsets.size)
-  }
-}
-
-proof fn ranges_add_up(growth: Growth, size: Int) {
-  spec total = growth.steps()
-
-  require size > 0
-
-  claim every count in 0..total.ceil_div(size) + 1 {
-    if every j in 0..count { growth.is_in_range(j * size, min(j * size + size, total)) } {
-      growth.is_in_range(0, min(count * size, total))
-    }
-  } by {
-    prove every step in 0..min(count * size, total) { growth.is_in_range(step, step + 1) } by {
-      j = step / size
-      prove 0 <= j < count and j * size <= step < j * size + size
-      prove growth.is_in_range(j * size, min(j * size + size, total))
-    }
   }
 }
 

@@ -73,7 +73,7 @@ fn main() {
 | `NeighborMap.within(grid, window)` | Lists the pairs within one grid. Opposite offsets share one search and one pair of lists. |
 | `NeighborMap.between(inputs, outputs, window, stride)` | Lists the pairs between any two grids. An output reads the input at `output * stride + offset`. |
 | `map.gather(k)`, `map.scatter(k)` | The input rows and the matching output rows for `window.offsets[k]`, as u32s. No row is in a list twice. |
-| `map.turned()` | Swaps each offset's lists, and the input and output sizes, with no search. A filter on it is the transposed filter, whose input channels are the coarse cells'. The lists are copied only if you go on using `map`. |
+| `map.turned()` | Swaps each offset's lists, and the input and output sizes, with no search. A filter on it is the transposed filter, whose input channels are the coarse cells'. It copies the lists, unless this is the last use of a map that you own. |
 | `Filter { input_channels, output_channels, weights }` | Holds i16 weights by offset, then input channel, then output channel. |
 | `filter.apply(map, features)` | Takes i16 features by row and then channel, and returns exact 64-bit sums. It fails with `Mismatch` if there are too many or too few features or weights. |
 
@@ -118,7 +118,7 @@ bench/growth.stet grows eight noisy frames by 3 x 3 x 3, from 1.7 million cells 
 Some calls give the right answer, but slowly:
 - **A cloud that was crafted to collide.** The hash has no secret seed, so the time grows with the square of the number of cells. A grid of 200,000 such cells takes 26 s, where dust takes 20 ms. Limit the size of a cloud that comes from a stranger.
 - **A wide window on thin dust,** since each coarse block goes through all of the offsets. For a million cells, the lists for `Window.block` take 0.25 s at a stride of 8, and 14 s at 32. Pool in several smaller steps.
-- **A reached or spread grid with a wide window,** since every offset is tried on every row. One frame takes 1.4 s at 15 x 15 x 15. If rows times offsets comes to 2^32 or more, one thread first counts the cells, which takes about a minute for each 2^32.
+- **A reached or spread grid with a wide window,** since every offset is tried on every row. One frame takes 1.4 s at 15 x 15 x 15. If rows times offsets comes to 2^32 or more, one thread first counts the cells, and the call takes about a minute for each 2^32. One frame at 29 x 29 x 29 takes 60 s and 3.5 GB.
 - **A few outputs with a stride.** Unless the stride is 1, `between` goes through all of the inputs, however few outputs there are. That's 50 ms for a million cells of dust and a 3 x 3 x 3 window.
 
 ## What's proved

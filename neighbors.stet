@@ -151,8 +151,8 @@ fn map_of(
 }
 
 // Returns the map that leads from this one's outputs back to its inputs. A filter on it is the
-// transposed filter, so it takes the features of this one's outputs. The lists are only copied if
-// the caller goes on using this map.
+// transposed filter, so it takes the features of this one's outputs. The lists are copied, unless
+// this is the caller's last use of a map that it owns.
 pub fn NeighborMap.turned(take self) -> NeighborMap {
   claim result.input_size == @output_size and result.output_size == @input_size
   claim result.probes == 0 and result.offset_count() == @offset_count()

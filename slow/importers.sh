@@ -41,8 +41,8 @@ check readme '[0] feeds [1]' '[12, 120, 30]' '[1, 120, 3]' < "$folder/example"
 
 example 2 > "$folder/example"
 check down_and_up '[-1, -2, 0, 3, 2]' '[100, 1, 20, 300, 3]' '[102, 30, 405]' \
-  '[-3, -2, -1, -5, -4, 0, 1, 5, 6, 7, 3, 4]' '[102, 10, 301, 200, 20, 30, 3, 405, 40, 4, 500, 50]' \
-  < "$folder/example"
+  '[-3, -2, -1, -5, -4, 0, 1, 5, 6, 7, 3, 4]' \
+  '[102, 10, 301, 200, 20, 30, 3, 405, 40, 4, 500, 50]' < "$folder/example"
 
 check grids '2 1 1 true' << 'END'
 import local/voxels { Cell, Grid, Stride }

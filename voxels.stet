@@ -7,6 +7,7 @@ import ./cells
 import ./filters
 import ./grid
 import ./neighbors
+import ./pooling
 import ./windows
 
 pub const min_coordinate = cells.min_coordinate
@@ -29,4 +30,5 @@ pub type NeighborMap = neighbors.NeighborMap
 
 pub type Channels = filters.Channels
 pub type Filter = filters.Filter
+pub type MaxFilter = pooling.MaxFilter
 pub type Mismatch = filters.Mismatch

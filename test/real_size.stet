@@ -1,7 +1,7 @@
-// Checks the lists and a filter at a real size. Ordinary tests run parallel loops in order, so this
+// Checks the lists and filters at a real size. Ordinary tests run parallel loops in order, so this
 // is also what tries them on several threads.
 import random
-import voxels { Cell, Filter, Grid, NeighborMap, Offset, Stride, Window, max_scan }
+import voxels { Cell, Filter, Grid, MaxFilter, NeighborMap, Offset, Stride, Window, max_scan }
 import ../bench/room
 import ../demo/sensor
 
@@ -80,6 +80,20 @@ fn check(points: [Cell]) {
       window,
       stride,
     )
+
+    block = Window.block(Stride(stride))
+    check_maximums(
+      NeighborMap.between(fine, coarse, block, Stride(stride)),
+      fine,
+      coarse,
+      block,
+      stride,
+    )
+  }
+
+  // Many cells of a surface have a full window if it's this small.
+  for shape in [Window.box(2, 1, 1), window] {
+    check_maximums(NeighborMap.within(fine, shape), fine, fine, shape, 1)
   }
 
   for stride in [1, 2] { check_growth(fine, window, stride) }
@@ -170,5 +184,29 @@ fn check_filter(map: NeighborMap, inputs: Grid, outputs: Grid, window: Window, s
   filter = Filter { input_channels: from, output_channels: to, weights }
   if filter.apply(map, features) != expected {
     fail Wrong { what: "the sums differ at stride {stride}" }
+  }
+}
+
+// Compares a max filter's result with one that looks up each cell of a window.
+fn check_maximums(map: NeighborMap, inputs: Grid, outputs: Grid, window: Window, stride: Int) {
+  for channels in [1, 37] {
+    features = List.filled_by(inputs.size() * channels, i => i16.wrap(i * 104_729 + 1))
+    empty = List.filled(channels, i16(0))
+
+    var expected = List.filled(outputs.size() * channels, i16.min_value())
+    for output, cell in outputs.cells() {
+      for offset in window.offsets {
+        input = inputs.row_of(input_of(cell, offset, stride))
+        values = if input is some(row) { features.chunk(row, channels) } else { empty[..] }
+        for channel, edit maximum in expected.chunk(output, channels) {
+          maximum = max(maximum, values[channel])
+        }
+      }
+    }
+
+    filter = MaxFilter { channels }
+    if filter.apply(map, features) != expected {
+      fail Wrong { what: "the maximums differ at stride {stride}" }
+    }
   }
 }

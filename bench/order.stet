@@ -1,7 +1,7 @@
 // Prints checksums that depend on the order of each offset's pairs, and of a new grid's rows.
 // test/threads.sh compares them on different numbers of threads.
 import random
-import voxels { Cell, Filter, Grid, NeighborMap, Stride, Window }
+import voxels { Cell, Filter, Grid, MaxFilter, NeighborMap, Stride, Window }
 import ./room
 
 fn main() {
@@ -41,7 +41,7 @@ fn row_checksum(grid: Grid) -> u64 {
   total
 }
 
-// It covers the lists, the count of probes and a filter's sums.
+// It covers the lists, the count of probes and both filters' results.
 fn checksum(map: NeighborMap) -> u64 {
   var total = u64(map.probes)
   for k in 0..map.offset_count() {
@@ -52,6 +52,7 @@ fn checksum(map: NeighborMap) -> u64 {
   filter = Filter { weights: List.filled_by(map.offset_count(), i => i16.wrap(i * 7919 + 1)) }
   features = List.filled_by(map.input_size, i => i16.wrap(i * 104_729 + 1))
   for sum in filter.apply(map, features) { total = mixed(total, sum) }
+  for maximum in MaxFilter {}.apply(map, features) { total = mixed(total, maximum) }
   total
 }
 

@@ -172,3 +172,18 @@ test "a window is seen to be full, or not, however many offsets it has" {
   map = NeighborMap.within(Grid(on_line([0, 1])), along_x(List.filled(count, 0) + [1]))
   expect MaxFilter {}.apply(map, [-2, -1]) == [-1, 0]
 }
+
+test "several bands of rows give a full grid's maximums, whatever order the cells came in" {
+  var rng = random.new(1), cells = solid_cube(-8, 16)
+  if each(false, true) { rng.shuffle(edit cells) }
+  (grid, window, features) = (Grid(cells), Window.box(3, 1, 2), Features { seed: 1, channels: 3 })
+  expect features.pooled(NeighborMap.within(grid, window), grid)
+    == features.full_maximums(grid, grid, window, Stride(1))
+}
+
+test "a row can have more channels than a band is meant for, and a band can have no pairs" {
+  channels = (1 << 17) + 1
+  map = NeighborMap.between(Grid(on_line([0])), Grid(on_line([5, 0, 6])), along_x([0]))
+  (features, zeros) = (List.filled_by(channels, i => i16.wrap(i)), List.filled(channels, i16(0)))
+  expect MaxFilter { channels }.apply(map, features) == zeros + features + zeros
+}

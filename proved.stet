@@ -4,6 +4,7 @@ import ./cells { Cell, Offset, Stride, feeds }
 import ./filters { Filter }
 import ./grid { Grid, are_lists_of }
 import ./neighbors { NeighborMap, sources_are_listed }
+import ./pooling { MaxFilter }
 import ./vectors { Pair, times_listed }
 import ./windows { Window }
 
@@ -11,9 +12,12 @@ import ./windows { Window }
 spec data FullGrid { cells: List<Cell>, features: List<i16>, channels: Int }
 
 spec fn FullGrid.at(self, scan: Int, x: Int, y: Int, z: Int, channel: Int) -> Int {
-  row = @cells.find_where(cell => cell.scan == scan and cell.x == x and cell.y == y and cell.z == z)
-    else return 0
+  row = find_cell(@cells, scan, x, y, z) else return 0
   @features.get(row * @channels + channel) else 0
+}
+
+spec fn find_cell(cells: [Cell], scan: Int, x: Int, y: Int, z: Int) -> Int? {
+  cells.find_where(cell => cell.scan == scan and cell.x == x and cell.y == y and cell.z == z)
 }
 
 // The textbook filter, which knows nothing of lists or of which cells are empty.
@@ -129,6 +133,45 @@ spec fn are_transposed(
   }
 }
 
+// One channel of the cell that an output reads at an offset, whether or not it's empty.
+spec fn FullGrid.read_by(self, cell: Cell, offset: Offset, stride: Stride, channel: Int) -> Int {
+  (x, y, z) =
+    (cell.x * stride.x + offset.x, cell.y * stride.y + offset.y, cell.z * stride.z + offset.z)
+  @at(cell.scan, x, y, z, channel)
+}
+
+// The textbook max filter gives the largest value in a window, or zero if it has no offsets.
+spec fn FullGrid.pools_to(
+  self,
+  window: Window,
+  stride: Stride,
+  cell: Cell,
+  channel: Int,
+  value: Int,
+) -> Bool {
+  if window.offsets.size == 0 { return value == 0 }
+  (every offset in window.offsets { @read_by(cell, offset, stride, channel) <= value })
+    and any offset in window.offsets { @read_by(cell, offset, stride, channel) == value }
+}
+
+spec fn are_full_maximums(
+  maximums: [i16],
+  filter: MaxFilter,
+  features: [i16],
+  inputs: Grid,
+  outputs: Grid,
+  window: Window,
+  stride: Stride,
+) -> Bool {
+  full = FullGrid { cells: inputs.by_row, features, channels: filter.channels }
+  maximums.size == outputs.by_row.size * filter.channels and every row, cell in outputs.by_row {
+    every channel in 0..filter.channels {
+      maximums.get(row * filter.channels + channel) is some(maximum)
+        and full.pools_to(window, stride, cell, channel, maximum)
+    }
+  }
+}
+
 // At every output cell, a filter gives what it would give on a full grid.
 pub proof fn filters_match_full_grids(
   filter: Filter,
@@ -201,6 +244,153 @@ pub proof fn turned_symmetry_matches_too(
       and filter.apply(turned, features) returns sums {
     turned_sums_match(sums, filter, features, turned, grid, grid, window, Stride(1))
   }
+}
+
+// At every output cell, a max filter gives what it would give on a full grid.
+pub proof fn maximums_match_full_grids(
+  filter: MaxFilter,
+  features: [i16],
+  inputs: Grid,
+  outputs: Grid,
+  window: Window,
+  stride: Stride,
+) {
+  claim if NeighborMap.between(inputs, outputs, window, stride) returns map
+      and filter.apply(map, features) returns maximums {
+    are_full_maximums(maximums, filter, features, inputs, outputs, window, stride)
+  }
+
+  if NeighborMap.between(inputs, outputs, window, stride) returns map
+      and filter.apply(map, features) returns maximums {
+    maximums_match(maximums, filter, features, map, inputs, outputs, window, stride)
+  }
+}
+
+// So it does within a grid.
+pub proof fn maximums_within_match_too(
+  filter: MaxFilter,
+  features: [i16],
+  grid: Grid,
+  window: Window,
+) {
+  claim if NeighborMap.within(grid, window) returns map
+      and filter.apply(map, features) returns maximums {
+    are_full_maximums(maximums, filter, features, grid, grid, window, Stride(1))
+  }
+
+  if NeighborMap.within(grid, window) returns map and filter.apply(map, features) returns maximums {
+    maximums_match(maximums, filter, features, map, grid, grid, window, Stride(1))
+  }
+}
+
+// No output is smaller than an input that the lists pair it with. That's for any map, turned or
+// not.
+pub proof fn no_input_is_above_its_output(
+  filter: MaxFilter,
+  features: [i16],
+  map: NeighborMap,
+  k: Int,
+  pair: Int,
+  channel: Int,
+) {
+  require 0 <= k < map.offset_count(),
+    0 <= pair < map.gather(k).size,
+    0 <= channel < filter.channels
+
+  spec (input, output) = (Int(map.gather(k)[pair]), Int(map.scatter(k)[pair]))
+  claim if filter.apply(map, features) returns maximums {
+    maximums[output * filter.channels + channel] >= features[input * filter.channels + channel]
+  }
+
+  sources_are_listed(map, k)
+}
+
+// A channel's results stay the same, whatever is in the other channels.
+pub proof fn channels_are_pooled_apart(
+  filter: MaxFilter,
+  features: [i16],
+  others: [i16],
+  map: NeighborMap,
+  channel: Int,
+) {
+  require 0 <= channel < filter.channels
+  require every row in 0..map.input_size {
+    features.get(row * filter.channels + channel) == others.get(row * filter.channels + channel)
+  }
+
+  claim if filter.apply(map, features) returns first and filter.apply(map, others) returns second {
+    every row in 0..map.output_size {
+      first[row * filter.channels + channel] == second[row * filter.channels + channel]
+    }
+  }
+
+  prove every k in 0..map.offset_count() {
+    every row in 0..map.output_size {
+      filter.feature(features, map.source(k, row), channel)
+        == filter.feature(others, map.source(k, row), channel)
+    }
+  } by {
+    sources_are_listed(map, k)
+  }
+}
+
+// Windows with the same offsets give the same maximums, in any order and with any repeats.
+pub proof fn order_and_repeats_are_ignored(
+  filter: MaxFilter,
+  features: [i16],
+  inputs: Grid,
+  outputs: Grid,
+  window: Window,
+  other: Window,
+  stride: Stride,
+) {
+  require have_same_offsets(window, other)
+  claim if NeighborMap.between(inputs, outputs, window, stride) returns map
+      and NeighborMap.between(inputs, outputs, other, stride) returns other_map
+      and filter.apply(map, features) returns first
+      and filter.apply(other_map, features) returns second {
+    first == second
+  }
+
+  if NeighborMap.between(inputs, outputs, window, stride) returns map
+      and NeighborMap.between(inputs, outputs, other, stride) returns other_map
+      and filter.apply(map, features) returns first
+      and filter.apply(other_map, features) returns second {
+    maximums_match(first, filter, features, map, inputs, outputs, window, stride)
+    maximums_match(second, filter, features, other_map, inputs, outputs, other, stride)
+    same_maximums(first, second, filter, features, inputs, outputs, window, other, stride)
+  }
+}
+
+// So they do within a grid.
+pub proof fn order_and_repeats_are_ignored_within(
+  filter: MaxFilter,
+  features: [i16],
+  grid: Grid,
+  window: Window,
+  other: Window,
+) {
+  require have_same_offsets(window, other)
+  claim if NeighborMap.within(grid, window) returns map
+      and NeighborMap.within(grid, other) returns other_map
+      and filter.apply(map, features) returns first
+      and filter.apply(other_map, features) returns second {
+    first == second
+  }
+
+  if NeighborMap.within(grid, window) returns map
+      and NeighborMap.within(grid, other) returns other_map
+      and filter.apply(map, features) returns first
+      and filter.apply(other_map, features) returns second {
+    maximums_match(first, filter, features, map, grid, grid, window, Stride(1))
+    maximums_match(second, filter, features, other_map, grid, grid, other, Stride(1))
+    same_maximums(first, second, filter, features, grid, grid, window, other, Stride(1))
+  }
+}
+
+spec fn have_same_offsets(a: Window, b: Window) -> Bool {
+  (every offset in a.offsets { b.offsets.has(offset) })
+    and every offset in b.offsets { a.offsets.has(offset) }
 }
 
 // Outside a reached grid, the full grid's filter gives zero.
@@ -376,6 +566,34 @@ proof fn shares_match(
   claim filter.share(k, features, map.source(k, row), channel)
     == full.tap(filter, k, offset, stride, cell, channel)
 
+  source_feeds(map, inputs, outputs, k, offset, stride, row)
+  (x, y, z) =
+    (cell.x * stride.x + offset.x, cell.y * stride.y + offset.y, cell.z * stride.z + offset.z)
+  prove every i in 0..filter.input_channels {
+    full.at(cell.scan, x, y, z, i) == filter.feature(features, map.source(k, row), i)
+  }
+}
+
+// An output's source is the one input cell that feeds it at that offset.
+proof fn source_feeds(
+  map: NeighborMap,
+  inputs: Grid,
+  outputs: Grid,
+  k: Int,
+  offset: Offset,
+  stride: Stride,
+  row: Int,
+) {
+  require 0 <= k < map.offset_count(),
+    0 <= row < outputs.by_row.size,
+    map.output_size == outputs.by_row.size
+  require are_lists_of(map.gather(k), map.scatter(k), inputs, outputs, offset, stride)
+
+  spec cell = outputs.by_row[row]
+  spec (x, y, z) =
+    (cell.x * stride.x + offset.x, cell.y * stride.y + offset.y, cell.z * stride.z + offset.z)
+  claim map.source(k, row) == find_cell(inputs.by_row, cell.scan, x, y, z)
+
   sources_are_listed(map, k)
   prove every input, each in inputs.by_row {
     feeds(each, cell, offset, stride) == (map.source(k, row) == input)
@@ -392,11 +610,62 @@ proof fn shares_match(
       right: row,
     }) > 0 and 0 <= input < inputs.by_row.size
   }
+}
 
-  (x, y, z) =
-    (cell.x * stride.x + offset.x, cell.y * stride.y + offset.y, cell.z * stride.z + offset.z)
-  prove every i in 0..filter.input_channels {
-    full.at(cell.scan, x, y, z, i) == filter.feature(features, map.source(k, row), i)
+proof fn maximums_match(
+  maximums: [i16],
+  filter: MaxFilter,
+  features: [i16],
+  map: NeighborMap,
+  inputs: Grid,
+  outputs: Grid,
+  window: Window,
+  stride: Stride,
+) {
+  require map.has_pairs_of(inputs, outputs, window, stride),
+    maximums.size == map.output_size * filter.channels,
+    filter.has_maximums(map, features, maximums, map.output_size)
+  claim are_full_maximums(maximums, filter, features, inputs, outputs, window, stride)
+
+  full = FullGrid { cells: inputs.by_row, features, channels: filter.channels }
+  prove every row, cell in outputs.by_row {
+    every channel in 0..filter.channels {
+      maximums.get(row * filter.channels + channel) is some(maximum)
+        and full.pools_to(window, stride, cell, channel, maximum)
+    }
+  } by {
+    prove 0 <= row * filter.channels + channel < maximums.size
+    prove every k, offset in window.offsets {
+      filter.feature(features, map.source(k, row), channel)
+        == full.read_by(cell, offset, stride, channel)
+    } by {
+      source_feeds(map, inputs, outputs, k, offset, stride, row)
+    }
+  }
+}
+
+proof fn same_maximums(
+  first: [i16],
+  second: [i16],
+  filter: MaxFilter,
+  features: [i16],
+  inputs: Grid,
+  outputs: Grid,
+  window: Window,
+  other: Window,
+  stride: Stride,
+) {
+  require have_same_offsets(window, other),
+    are_full_maximums(first, filter, features, inputs, outputs, window, stride),
+    are_full_maximums(second, filter, features, inputs, outputs, other, stride)
+  claim first == second
+
+  full = FullGrid { cells: inputs.by_row, features, channels: filter.channels }
+  prove every at in 0..first.size { first[at] == second[at] } by {
+    (row, channel) = (at / filter.channels, at % filter.channels)
+    prove 0 <= row < outputs.by_row.size and at == row * filter.channels + channel
+    prove full.pools_to(window, stride, outputs.by_row[row], channel, first[at])
+    prove full.pools_to(other, stride, outputs.by_row[row], channel, second[at])
   }
 }
 

@@ -3,8 +3,8 @@
 part proofs/pooling
 
 import parallel
-import ./bands { Bands, Batch, offsets_in_order, offsets_rise, staying_done }
-import ./filters { Channels, Mismatch, band_size }
+import ./bands { Bands, Batch, offsets_in_order }
+import ./filters { Channels, Mismatch }
 import ./neighbors { NeighborMap }
 import ./vectors { Pair, are_distinct, item }
 
@@ -31,11 +31,11 @@ pub fn MaxFilter.apply(self, map: NeighborMap, features: [i16]) -> List<i16> fai
   // Each thread takes a band of output rows at a time.
   bands = Bands(map, (band_maximums / @channels).clamp(1, max(map.output_size / 16, 256)))
   parallel.each_index(map.output_size.ceil_div(bands.height), band => {
+    // The earlier bands' rows are finished.
     invariant @has_maximums(map, features, maximums, min(band * bands.height, map.output_size))
 
     spec before = maximums
     pass = Pass { map, bands, features, band, channels: @channels }
-    proof band_size(bands.height, band, map.output_size, @channels)
     pass.run(edit maximums.chunk_up_to(band, bands.height * @channels))
     proof one_more_band(self, pass, before, maximums)
   })
@@ -94,7 +94,7 @@ type Pass {
 
 simd fn Pass.run(self, edit maximums: [i16]) {
   proved require @rows() > 0 and maximums.size == @rows() * @channels
-  claim @has_results(maximums, @rows())
+  claim @has_results(maximums)
 
   maximums.fill(i16.min_value())
   var counts = List.filled(maximums.size / @channels, 0)
@@ -133,6 +133,7 @@ inline fn Pass.take_empty_cells(self, counts: [Int], edit maximums: [i16]) {
   claim @has_taken_zeros(counts, counts.size, old maximums, maximums)
 
   for row, count in counts {
+    // Only the earlier rows have changed.
     invariant @has_taken_zeros(counts, row, old maximums, maximums)
 
     if count < @map.offset_count() { raise_to_zero(edit maximums.chunk(row, @channels)) }

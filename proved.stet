@@ -329,8 +329,6 @@ pub proof fn channels_are_pooled_apart(
       filter.feature(features, map.source(k, row), channel)
         == filter.feature(others, map.source(k, row), channel)
     }
-  } by {
-    sources_are_listed(map, k)
   }
 }
 
@@ -634,7 +632,6 @@ proof fn maximums_match(
         and full.pools_to(window, stride, cell, channel, maximum)
     }
   } by {
-    prove 0 <= row * filter.channels + channel < maximums.size
     prove every k, offset in window.offsets {
       filter.feature(features, map.source(k, row), channel)
         == full.read_by(cell, offset, stride, channel)
@@ -663,7 +660,6 @@ proof fn same_maximums(
   full = FullGrid { cells: inputs.by_row, features, channels: filter.channels }
   prove every at in 0..first.size { first[at] == second[at] } by {
     (row, channel) = (at / filter.channels, at % filter.channels)
-    prove 0 <= row < outputs.by_row.size and at == row * filter.channels + channel
     prove full.pools_to(window, stride, outputs.by_row[row], channel, first[at])
     prove full.pools_to(other, stride, outputs.by_row[row], channel, second[at])
   }

@@ -295,7 +295,7 @@ spec fn Filter.has_sums(self, map: NeighborMap, features: [i16], sums: [Int], ro
   }
 }
 
-pub proof fn band_size(height: Int, band: Int, rows: Int, channels: Int) {
+proof fn band_size(height: Int, band: Int, rows: Int, channels: Int) {
   require height > 0, channels > 0, 0 <= band < rows.ceil_div(height)
   claim band * height < rows
   claim min(height * channels, rows * channels - band * (height * channels))

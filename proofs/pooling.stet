@@ -90,23 +90,11 @@ spec fn Pass.is_largest(self, row: Int, channel: Int, count: Int, value: Int) ->
     and (count <= 0 or any k in 0..count { @feature(k, row, channel) == value })
 }
 
-spec fn Pass.has_results(self, maximums: [i16], rows: Int) -> Bool {
-  every row in 0..rows {
+spec fn Pass.has_results(self, maximums: [i16]) -> Bool {
+  every row in 0..@rows() {
     every channel in 0..@channels {
       @is_largest(row, channel, @map.offset_count(), @value(maximums, row, channel))
     }
-  }
-}
-
-proof fn nothing_done(pass: Pass, row: Int, count: Int) {
-  require 0 <= row < pass.rows(), count <= pass.map.offset_count()
-  decreases count
-  claim pass.pairs(0, row, count) == 0
-  claim every channel in 0..pass.channels { pass.largest(0, row, channel, count) == -32_768 }
-
-  if count > 0 {
-    nothing_done(pass, row, count - 1)
-    offsets_in_order(pass.bands, pass.map, pass.band, 0, count - 1, row)
   }
 }
 
@@ -120,8 +108,6 @@ proof fn starting(pass: Pass, maximums: [i16], counts: [Int]) {
       and every channel in 0..pass.channels {
         pass.value(maximums, row, channel) == pass.largest(0, row, channel, pass.map.offset_count())
       }
-  } by {
-    nothing_done(pass, row, pass.map.offset_count())
   }
 }
 
@@ -141,10 +127,7 @@ proof fn one_more_input(pass: Pass, from: Int, to: Int, k: Int, row: Int, count:
 
   if count > 0 {
     one_more_input(pass, from, to, k, row, count - 1)
-    offsets_rise(pass.bands, pass.map, pass.band, from)
-    offsets_in_order(pass.bands, pass.map, pass.band, from, count - 1, row)
     offsets_in_order(pass.bands, pass.map, pass.band, to, count - 1, row)
-    staying_done(pass.bands, pass.map, pass.band, from, to, count - 1, row)
   }
 }
 
@@ -165,7 +148,6 @@ proof fn one_more_batch(
   claim pass.holds(after, counts, to)
 
   k = pass.bands.offset(pass.band, from) else 0
-  offsets_rise(pass.bands, pass.map, pass.band, from)
   prove every row in 0..pass.rows() {
     counts[row] == pass.pairs(to, row, pass.map.offset_count())
       and every channel in 0..pass.channels {
@@ -173,7 +155,6 @@ proof fn one_more_batch(
       }
   } by {
     one_more_input(pass, from, to, k, row, pass.map.offset_count())
-    offsets_in_order(pass.bands, pass.map, pass.band, to, k, row)
     if pass.is_done(to, k, row) and not pass.is_done(from, k, row) {
       prove batch.times(Pair { left: pass.source(k, row) else 0, right: row }) > 0
     } else {
@@ -203,7 +184,7 @@ proof fn all_done(pass: Pass, at: Int, row: Int, channel: Int, count: Int) {
 proof fn ending(pass: Pass, at: Int, before: [i16], counts: [Int], after: [i16]) {
   require at >= 0, pass.bands.offset(pass.band, at) is none
   require pass.holds(before, counts, at), pass.has_taken_zeros(counts, counts.size, before, after)
-  claim pass.has_results(after, pass.rows())
+  claim pass.has_results(after)
 
   prove every row in 0..pass.rows() {
     every channel in 0..pass.channels {
@@ -221,7 +202,7 @@ proof fn one_more_band(filter: MaxFilter, pass: Pass, before: [i16], after: [i16
   require pass.channels == filter.channels, pass.map.offset_count() > 0
   require filter.has_maximums(pass.map, pass.features, before, first_row)
   require 0 <= low <= high <= after.size,
-    pass.has_results(after[low..high], pass.rows()),
+    pass.has_results(after[low..high]),
     every at in 0..low { after.get(at) == before.get(at) }
 
   claim filter.has_maximums(pass.map, pass.features, after, first_row + pass.rows())
@@ -231,11 +212,7 @@ proof fn one_more_band(filter: MaxFilter, pass: Pass, before: [i16], after: [i16
       filter.is_maximum(pass.map, pass.features, row, channel, pass.value(after, row, channel))
     }
   } by {
-    if row < first_row {
-      prove pass.value(after, row, channel) == pass.value(before, row, channel)
-    } else {
-      prove pass.value(after, row, channel)
-        == pass.value(after[low..high], row - first_row, channel)
+    if row >= first_row {
       prove pass.is_largest(
         row - first_row,
         channel,

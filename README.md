@@ -1,5 +1,5 @@
 # voxels
-Gather and scatter lists for running small filters over sparse point clouds. The package hashes the occupied cells of a 3D grid, and for each offset of a filter it lists which input cell feeds which output cell. It also builds coarser and finer grids, turns the lists around for the way back up, and applies integer filters by those lists, so that you have exact results to check an accelerator against.
+Gather and scatter lists for running small filters over sparse point clouds. The package hashes the occupied cells of a 3D grid, and for each offset of a filter it lists which input cell feeds which output cell. It also builds coarser and finer grids, turns the lists around for the way back up, and applies integer filters by those lists, which sum or take maximums, so that you have exact results to check an accelerator against.
 
 Add it to your program with `stet add PATH_TO_THIS_FOLDER local/voxels`. Your first `stet release` then takes over a minute, since it proves the package's claims that your calls rely on. Commit the proofs/found/ that it writes.
 
@@ -59,6 +59,30 @@ fn main() {
 }
 ```
 
+## Pooling
+A `MaxFilter` gives each channel's largest value in an output cell's window. It has no weights, and takes its window and stride from the map. Its results have 16 bits, so they can go straight into the next filter.
+
+```stet
+import local/voxels { Cell, Filter, Grid, MaxFilter, NeighborMap, Stride, Window }
+
+fn main() {
+  // Pool 2 x 2 x 2 blocks, onto coarse cells at x = -1 and 0. Each cell has two channels.
+  fine = Grid([-2, -1, 0, 1].map(x => Cell { x, y: 0, z: 0 }))
+  coarse = fine.coarsened(Stride(2))
+  down = NeighborMap.between(fine, coarse, Window.block(Stride(2)), Stride(2))
+  pooled = MaxFilter { channels: 2 }.apply(down, [5, 20, 7, 10, 9, -4, 3, -6])
+
+  // The last is 0 and not -4, since six of that block's eight cells are empty.
+  Console.print("{pooled}")  // [7, 20, 9, 0]
+
+  mix = Filter { input_channels: 2, weights: [100, 1] }
+  Console.print("{mix.apply(NeighborMap.within(coarse, Window.cube(1)), pooled)}")  // [720, 900]
+}
+```
+
+- **An empty cell counts as zero,** as it does on a full grid. So a result is only negative if every cell of its window is occupied. A window with no offsets gives zeros.
+- **Turned lists follow the same rule.** At each offset, an output takes the input that it's paired with, or zero if there's none, and gives the largest of those.
+
 ## The calls
 | Call | What it does |
 |-|-|
@@ -73,9 +97,10 @@ fn main() {
 | `NeighborMap.within(grid, window)` | Lists the pairs within one grid. Opposite offsets share one search and one pair of lists. |
 | `NeighborMap.between(inputs, outputs, window, stride)` | Lists the pairs between any two grids. An output reads the input at `output * stride + offset`. |
 | `map.gather(k)`, `map.scatter(k)` | The input rows and the matching output rows for `window.offsets[k]`, as u32s. No row is in a list twice. |
-| `map.turned()` | Swaps each offset's lists, and the input and output sizes, with no search. A filter on it is the transposed filter, whose input channels are the coarse cells'. It copies the lists, unless this is the last use of a map that you own. |
+| `map.turned()` | Swaps each offset's lists, and the input and output sizes, with no search. A summing filter on it is the transposed filter, whose input channels are the coarse cells'. It copies the lists, unless this is the last use of a map that you own. |
 | `Filter { input_channels, output_channels, weights }` | Holds i16 weights by offset, then input channel, then output channel. |
 | `filter.apply(map, features)` | Takes i16 features by row and then channel, and returns exact 64-bit sums. It fails with `Mismatch` if there are too many or too few features or weights. |
+| `MaxFilter { channels }.apply(map, features)` | Takes i16 features by row and then channel, and returns i16 maximums in the same way. There can be 1 to 2^32 channels, and there's one by default. It fails with `Mismatch` if there are too many or too few features. |
 
 Coordinates run from -131,072 to 131,071, and scans from 0 to 65,535. A grid is made from at most 2^32 - 1 cells.
 
@@ -86,6 +111,7 @@ The rows of a reached or spread grid are in the order that their cells first com
 - **Reached and spread grids.** A thread lists the cells for a few hundred thousand pairs of a row and an offset at a time, and drops their repeats. Those segments are then merged in the same way.
 - **Lists.** The cells in and around a block are laid out in a small full grid, from which eight cells at a time read their neighbors. Each thread takes some of the offsets.
 - **Filters.** Sums are worked out with 16-bit dot products, once modulo 2^32 and once roughly, and the two together give the exact sum. If no feature times a weight can pass 2^22, as with 8-bit weights, the rough one isn't needed. Each thread takes a band of output rows.
+- **Max filters.** These use the same bands, and count each row's pairs. A row with fewer pairs than offsets has an empty cell, so it's raised to zero.
 
 `row_of` is quickest when points are looked up in the order that the grid was made from. It only reads, so you can call it from a parallel loop.
 
@@ -115,6 +141,8 @@ bench/main.stet times other kinds of cloud. The plain Map uses one core.
 
 bench/growth.stet grows eight noisy frames by 3 x 3 x 3, from 1.7 million cells to 8.2 million. `reached` or `spread` takes 0.14 s and 200 MB, where listing every cell for `Grid(cells)` takes 0.3 s or more and 1.9 GB.
 
+bench/pooling.stet takes maximums on those eight frames. With 16 channels, 2 x 2 x 2 blocks take 8 ms, and a 3 x 3 x 3 window within the grid takes 25 ms. With 64 channels they take 15 ms and 55 ms.
+
 Some calls give the right answer, but slowly:
 - **A cloud that was crafted to collide.** The hash has no secret seed, so the time grows with the square of the number of cells. A grid of 200,000 such cells takes 26 s, where dust takes 20 ms. Limit the size of a cloud that comes from a stranger.
 - **A wide window on thin dust,** since each coarse block goes through all of the offsets. For a million cells, the lists for `Window.block` take 0.25 s at a stride of 8, and 14 s at 32. Pool in several smaller steps.
@@ -129,8 +157,9 @@ These hold for every input, of the tuned code that you call. The claims are on t
 - **Nothing is lost or wasted.** Outside a reached grid the full grid's filter gives zero, and outside a spread grid its transposed filter does. Every cell of either is in at least one pair with the given grid.
 - **Windows.** `cube`, `box`, `block` and `dilated` give the offsets that the table above describes, in that order.
 - **Lists.** For both `within` and `between`, an offset's lists have every pair of cells that are that far apart in one scan, once, and no other pair. So scans never mix, nothing wraps around an edge, and no row is in a list twice. `pair_count` is the number of those pairs.
-- **Filters.** A filter fails exactly when its weights or features don't fit the map, and a `Mismatch` names one that doesn't fit and how many there were. Otherwise every sum is exactly what the same filter gives on a full grid whose empty cells are zero. That includes getting it back from a sum modulo 2^32 and an estimate.
+- **Summing filters.** A filter fails exactly when its weights or features don't fit the map, and a `Mismatch` names one that doesn't fit and how many there were. Otherwise every sum is exactly what the same filter gives on a full grid whose empty cells are zero. That includes getting it back from a sum modulo 2^32 and an estimate.
 - **Turned lists.** Turning swaps each offset's lists, in their order, and the two sizes, and reports no probes. On a turned map from `within` or `between`, every sum is exactly what the transposed filter gives on a full grid.
+- **Max filters.** One fails exactly when its features don't fit the map, with a `Mismatch` that says how many there were. Otherwise, on a map from `within` or `between`, every result is exactly what it gives on a full grid whose empty cells are zero, and the order of the window's offsets and any repeats make no difference. On any map, turned or not, a result is the largest of its row's inputs at each offset, with zero where there's no pair or no offset. So it's never smaller than an input that it's paired with, and no other channel affects it.
 
 ## Where the proofs stop
 - **They're about calls that return.** It isn't proved that a call ends, or that it doesn't panic. Indexes and overflow are checked at run time wherever they aren't proved safe, so a slip there would be a panic and not a wrong answer.
@@ -142,8 +171,9 @@ It's tests that show that valid calls return without a panic. They check the ans
 - Grids and lists are compared with plain versions, on generated clouds around zero and at the edges of the range, in several scans, and on boxes that fill whole blocks.
 - Reached and spread grids, and their refusals, are compared with plain versions on such clouds, with lopsided windows and the largest strides and offsets.
 - Filters are compared with a textbook filter on a full grid, and with its transpose, with strides, dilation and many channels. Long sums of the largest features and weights are checked too.
-- test/real_size.stet compares grids and filters, going down and back up, with plain versions, using several threads. It takes depth frames with and without noise, a shuffled one, dust, and all 65,536 scans. It also makes a grid of five million cells, and tries a window of a million offsets.
+- Max filters are compared with a textbook one too, on mostly negative features, with up to 70 channels and windows of any shape.
+- test/real_size.stet compares grids and both kinds of filter, going down and back up, with plain versions, using several threads. It takes depth frames with and without noise, a shuffled one, dust, and all 65,536 scans. It also makes a grid of five million cells, and tries a window of a million offsets.
 - test/threads.sh checks that the pairs, and the rows of reached and spread grids, come in the same order on 1, 2, 3, 4, 7 and 16 threads.
-- slow/importers.sh releases six programs that import the package, including the examples above. It takes several minutes, so `stet test --scripts` doesn't run it.
+- slow/importers.sh releases eight programs that import the package, including the examples above. It takes several minutes, so `stet test --scripts` doesn't run it.
 - slow/many_cells.stet has a spread grid of 2^32 cells refused, and makes a reached grid from that many repeats. It takes two minutes, and is also run by hand.
 - Examples check `probes`, and the messages for a mismatch and for a cell that's out of range.

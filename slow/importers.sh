@@ -44,6 +44,9 @@ check down_and_up '[-1, -2, 0, 3, 2]' '[100, 1, 20, 300, 3]' '[102, 30, 405]' \
   '[-3, -2, -1, -5, -4, 0, 1, 5, 6, 7, 3, 4]' \
   '[102, 10, 301, 200, 20, 30, 3, 405, 40, 4, 500, 50]' < "$folder/example"
 
+example 3 > "$folder/example"
+check pooling '[7, 20, 9, 0]' '[720, 900]' < "$folder/example"
+
 check grids '2 1 1 true' << 'END'
 import local/voxels { Cell, Grid, Stride }
 
@@ -111,6 +114,19 @@ fn main() {
   grid = Grid([Cell { x: 0, y: 0, z: 0 }])
   Console.print("{decoded(grid, [7])} {grown(grid, Window.cube(3)).size()}")
 }
+END
+
+check pooling_claims '[7, 0]' << 'END'
+import local/voxels { Cell, Grid, MaxFilter, NeighborMap, Window }
+
+fn pooled(grid: Grid, features: [i16]) -> List<i16> {
+  claim fails == (features.size != 2 * grid.size())
+  claim if succeeds { result.size == features.size }
+
+  MaxFilter { channels: 2 }.apply(NeighborMap.within(grid, Window.cube(3)), features)
+}
+
+fn main() { Console.print("{pooled(Grid([Cell { x: 0, y: 0, z: 0 }]), [7, -7])}") }
 END
 
 exit $status

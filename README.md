@@ -150,21 +150,24 @@ Some calls give the right answer, but slowly:
 - **A few outputs with a stride.** Unless the stride is 1, `between` goes through all of the inputs, however few outputs there are. That's 50 ms for a million cells of dust and a 3 x 3 x 3 window.
 
 ## What's proved
-These hold for every input, of the tuned code that you call. The claims are on the public functions and in proved.stet, and proofs/ has the reasoning.
-- **Grids.** Making a grid fails exactly when a cell is out of range or there are too many. A refusal gives a true reason, and one for range names the first such cell. Otherwise its rows are the given cells, each once, in the order that they first come up. `size`, `cell`, `cells` and `row_of` agree with that, so no other cell has a row.
-- **Coarsening.** A cell's coarse cell is the one whose block covers it, on either side of zero and in the same scan. At every stride, including 2, a coarse grid's rows are just the coarse cells of the fine grid's, in the order that they first come up.
-- **Reached and spread grids.** Their rows are just the cells that the table above describes, each once, in the order that they first come up. A call fails exactly when one of those is out of range or there are too many. A refusal gives a true reason, and one for range names the first such cell and its row.
-- **Nothing is lost or wasted.** Outside a reached grid the full grid's filter gives zero, and outside a spread grid its transposed filter does. Every cell of either is in at least one pair with the given grid.
-- **Windows.** `cube`, `box`, `block` and `dilated` give the offsets that the table above describes, in that order.
-- **Lists.** For both `within` and `between`, an offset's lists have every pair of cells that are that far apart in one scan, once, and no other pair. So scans never mix, nothing wraps around an edge, and no row is in a list twice. `pair_count` is the number of those pairs.
-- **Summing filters.** A filter fails exactly when its weights or features don't fit the map, and a `Mismatch` names one that doesn't fit and how many there were. Otherwise every sum is exactly what the same filter gives on a full grid whose empty cells are zero. That includes getting it back from a sum modulo 2^32 and an estimate.
-- **Turned lists.** Turning swaps each offset's lists, in their order, and the two sizes, and reports no probes. On a turned map from `within` or `between`, every sum is exactly what the transposed filter gives on a full grid.
-- **Max filters.** One fails exactly when its features don't fit the map, with a `Mismatch` that says how many there were. Otherwise, on a map from `within` or `between`, every result is exactly what it gives on a full grid whose empty cells are zero, and the order of the window's offsets and any repeats make no difference. On any map, turned or not, a result is the largest of its row's inputs at each offset, with zero where there's no pair or no offset. So it's never smaller than an input that it's paired with, and no other channel affects it.
+These hold for every call that returns, on any input, and they're about the tuned code that you call. A "full grid" has zeros in its empty cells. The claims are on the public functions and in proved.stet, and proofs/ has the reasoning.
+- **Grids.** A grid's rows are the given cells, each once, in the order that they first come up. `size`, `cell`, `cells` and `row_of` all agree with that, so no other cell has a row.
+- **Coarsening.** At any stride, a cell goes to the coarse cell whose block covers it, in the same scan, on either side of zero. A coarse grid has just those cells, each once, in the order that they first come up.
+- **Reached and spread grids.** A reached grid has just the outputs that read one of the given cells, and a spread grid has just the inputs that the given cells read. Each is there once, in the order that they first come up.
+- **Refusals.** Making a grid fails exactly when one of its cells would be out of range, or there are too many. `Grid(cells)` counts repeats toward that limit, and `reached` and `spread` don't. The reason that you get is true. If it's the range, you get the first cell that's outside it, and the position or row that it came from.
+- **Nothing is lost or wasted.** On a full grid, a summing filter gives zero everywhere outside the reached grid, and its transpose gives zero everywhere outside the spread grid. Every cell of either grid is in at least one pair with the given grid.
+- **Windows.** `cube`, `box` and `block` have each offset of their box once, with z varying fastest and x slowest. `dilated` multiplies each offset by its factor, and keeps their order.
+- **Lists.** For both `within` and `between`, an offset's lists pair each output with the input at `output * stride + offset` in the same scan, if there is one. They have each such pair once, and no other. So scans never mix, nothing wraps around an edge, and no row is in a list twice. `pair_count` is the number of pairs.
+- **Summing filters.** On a map from `within` or `between`, every sum is exactly what the same filter gives on a full grid.
+- **Turned lists.** Turning swaps each offset's two lists and the two sizes, keeps the pairs in their order, and reports no probes. If you turn a map from `within` or `between`, every sum on it is exactly what the transposed filter gives on a full grid.
+- **Max filters.** On a map from `within` or `between`, every result is exactly what the same filter gives on a full grid. Putting the window's offsets in another order, or repeating some, doesn't change it.
+- **Max filters on any map, turned or not.** At each offset, an output reads the input that it's paired with, or zero if there's none. Its result is the largest of those, or zero if there are no offsets. So it's never smaller than an input that it's paired with, and no other channel affects it.
+- **Mismatches.** Either filter fails exactly when it has the wrong number of features or weights for the map. The `Mismatch` says which, and how many there were.
 
 ## Where the proofs stop
-- **They're about calls that return.** It isn't proved that a call ends, or that it doesn't panic. Indexes and overflow are checked at run time wherever they aren't proved safe, so a slip there would be a panic and not a wrong answer.
-- **They take a parallel loop to have a plain loop's result,** and rely on the claims of Stet's standard library and on its compiler.
-- **They say nothing of** the order in which a search lists an offset's pairs, its `probes`, which reason you get when there are two, the wording of messages, time or memory.
+- **It isn't proved that a call returns.** It could panic, run out of memory or never end. Indexes and overflow are checked at run time wherever they aren't proved safe, so a slip there would be a panic and not a wrong answer.
+- **The proofs trust Stet:** its compiler, the claims of its standard library, and that a loop gives the same result on several threads as on one.
+- **They don't cover** the order in which a search lists an offset's pairs, its `probes`, which reason you get when two things are wrong, the wording of messages, time or memory.
 
 ## What's only tested
 It's tests that show that valid calls return without a panic. They check the answers too, on the built code and its threads.

@@ -63,6 +63,12 @@ test "a reached grid has every output that reads a cell, in the order that they 
   expect line_filter().apply(down, [1, 2, 3]) == [100, 1, 20, 300, 3]
 }
 
+test "rows follow the given cells' order, and not their coordinates" {
+  grid = Grid(on_line([5, 0, 6, 1]))
+  expect grid.reached(line_window()).cells() == on_line([6, 5, 4, 1, 0, -1, 7, 2])
+  expect grid.spread(line_window()).cells() == on_line([4, 5, 6, -1, 0, 1, 7, 2])
+}
+
 test "with no stride, each scan grows by itself" {
   grid = Grid([at(0, 0, 0), Cell { scan: 1, x: 1, y: 0, z: 0 }])
   grown = grid.reached(line_window())

@@ -1,7 +1,8 @@
 // A caller needs thousands of cells to get a second segment, so these cut small lists into several.
-import ./tests/clouds { Cloud, SmallStride, at }
+import ./tests/clouds { Cloud, Shape, SmallStride, at }
 
 type SegmentSize = Int where 1 <= it <= 40
+type Copies = Int where 1 <= it <= 30
 
 fn grid_of(cells: [Cell], size: SegmentSize) -> Grid { merged(surveys_of(cells, size)) }
 
@@ -54,6 +55,26 @@ test "a segment of steps may start and end anywhere in a row" (cloud: Cloud, siz
 
   up = Growth { ..down, way: :up }
   expect merged(up.surveys(size)).cells() == grid.spread(window, stride).cells()
+}
+
+// A Cloud is in a random order, and more copies of a window make more steps but no more cells.
+test "what's kept for merging grows with the answer, and not with the steps" (
+  cloud: Cloud,
+  shape: Shape,
+  copies: Copies,
+  by: SmallStride,
+  size: SegmentSize,
+) {
+  // Coarsening keeps the cloud far enough from the edges.
+  grid = Grid(cloud.cells()).coarsened(Stride(6))
+  offsets = List.filled(copies, shape.window().offsets).flatten()
+  for way in Way.all {
+    surveys = Growth { grid, offsets, stride: by.stride(), way }.surveys(size)
+    (most, spare_segments) = (12 * merged(surveys).size(), 32)
+    expect surveys.size <= most + spare_segments
+    expect surveys.sum(survey => survey.segment.keys.size) <= most + spare_segments * size
+    expect surveys.sum(survey => survey.segment.spots.size) <= most + spare_segments * size
+  }
 }
 
 test "the first step that's out of range is refused, whichever segment it's in" {

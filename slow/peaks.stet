@@ -3,6 +3,7 @@
 import random
 import unix
 import voxels { Cell, Grid, OutOfRange, Stride, Window }
+import ../bench/room
 
 const megabyte = 1_000_000
 
@@ -47,8 +48,45 @@ fn main() {
 
       expect_peak(1500 * megabyte)
     }
-    else => fail Wrong { what: "there's no case {case}" }
+    else => check_drawn(way, case.to_int() else fail Wrong { what: "there's no case {case}" })
   }
+}
+
+// Draws a cloud, an order and a window that take up to a billion steps, and limits the memory by
+// the sizes of the two grids.
+fn check_drawn(way: Way, seed: Size) {
+  var rng = random.new(seed)
+  (side, stride) = (rng.between(7, 13), Stride(rng.between(1, 2)))
+  count = 1_000_000_000 / side.pow(3)
+  (sorted, dilation) = match seed % 4 {
+    0 => (copy cube(150).first_items(count), rng.between(1, 3))
+    1 => (List.filled_by(count.ceil_div(300_000), scan => room.frame(scan)).flatten(), 1)
+    2 => (cube(150).filter(_ => rng.below(150.pow(3)) < count), 1)
+
+    // Each of these cells has a block to itself, and so does each of the answer's. That's slow,
+    // so there are fewer.
+    else => (cube(150).first_items(count / 8).map(cell => scaled(cell, 32)), 32)
+  }
+
+  points = match seed % 3 {
+    0 => shuffled(sorted, edit rng)
+    1 => sorted.chunks(100_000).list().flat_map(piece => shuffled(copy piece, edit rng))
+    else => sorted.sorted_by(cell => (cell.x % 4, cell.y % 4, cell.z % 4))
+  }
+
+  window = Window.cube(side).dilated(dilation)
+  grown = way.grown(points, window, stride)
+  blocks = grown.coarsened(Stride(16)).size()
+  expect_peak(1500 * megabyte + 100 * (points.size + grown.size()) + 1000 * blocks)
+
+  in_order = way.grown(sorted, window, stride)
+  if in_order.size() != grown.size() or in_order.cells().any(cell => grown.row_of(cell) is none) {
+    fail Wrong { what: "the order changed its cells" }
+  }
+}
+
+fn scaled(cell: Cell, factor: Int) -> Cell {
+  Cell { x: cell.x * factor, y: cell.y * factor, z: cell.z * factor }
 }
 
 fn Way.grown(self, points: [Cell], window: Window, stride: Stride) -> Grid {

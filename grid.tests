@@ -57,6 +57,15 @@ test "a segment of steps may start and end anywhere in a row" (cloud: Cloud, siz
   expect merged(up.surveys(size)).cells() == grid.spread(window, stride).cells()
 }
 
+test "sifting the rounds doesn't change the rows" (cloud: Cloud, shape: Shape, size: SegmentSize) {
+  grid = Grid(cloud.cells().filter(cell => max(cell.x.abs(), max(cell.y.abs(), cell.z.abs())) < 99))
+  for way in Way.all {
+    growth = Growth { grid, offsets: shape.window().offsets, stride: Stride(1), way }
+    expect merged(growth.surveys(size)).cells()
+      == Set.of(growth.cells(0, growth.step_count())).keys()
+  }
+}
+
 // A Cloud is in a random order, and more copies of a window make more steps but no more cells.
 test "what's kept for merging grows with the answer, and not with the steps" (
   cloud: Cloud,
@@ -83,6 +92,14 @@ test "the first step that's out of range is refused, whichever segment it's in" 
   expect Growth { grid, offsets: window.offsets, stride: Stride(1), way: :down }.surveys(
     each(1..=20)
   ) fails :out_of_range(OutOfRange { position: 2, cell: Cell { y: 131_073, .. } })
+}
+
+test "so is the first in a later round" {
+  grid = Grid(List.filled_by(100, x => at(x, 0, 0)) + [at(0, 131_071, 0), at(0, -131_072, 0)])
+  window = Window.box(5, 5, 1)
+  expect Growth { grid, offsets: window.offsets, stride: Stride(1), way: :up }.surveys(
+    each(1..=20)
+  ) fails :out_of_range(OutOfRange { position: 100, cell: Cell { x: -2, y: 131_072, .. } })
 }
 
 test "too many cells are refused, and repeats don't count" (cloud: Cloud, by: SmallStride) {

@@ -2,7 +2,8 @@
 //
 // Each *step* tries one offset on one row, and they're numbered by row and then by offset. The
 // cells of all the steps would take far more memory than the grid that they make, so a thread lists
-// just one segment's at a time.
+// just one segment's at a time. Unless nearby rows have nearby cells, so would the surveys of all
+// the segments. So those are made a *round* at a time, and sifted before they're kept.
 
 part of grid
 
@@ -11,11 +12,16 @@ import ./cells { Offset }
 import ./flags { setting }
 import ./keys { Place }
 import ./repeats { one_more_item }
+import ./sieve { Sieve }
 import ./windows { Window }
 
 // How many steps make one segment. Nearby rows lead to the same cells, so in shorter segments more
 // of the cells would be guests.
 const segment_steps = 400_000
+
+// How many segments make one round. Two rounds are in memory at once, and in shorter ones the
+// threads would wait for each other more.
+const round_size = 32
 
 // Returns the grid of all the output cells that read one of this grid's: those that have it at
 // `cell * stride + offset`, for some offset. They're in the order that they first come up, by row
@@ -137,13 +143,29 @@ fn Growth.surveys(self, size: Size) -> List<Survey> fails Refused {
   claim if succeeds { merged_cells(result) == @rows() }
   claim if fails { fails :out_of_range(first) and @is_first(first, 0) }
 
-  surveys = parallel.filled_by(@step_count().ceil_div(size), number => {
-    @survey(number * size, min(number * size + size, @step_count()))
-  })
+  var sieve = Sieve(), kept = List<Survey>(), latest = @round(0, size)
+  for number in 1..@step_count().ceil_div(size).ceil_div(round_size) {
+    // Much of sifting is work for one thread, so the others go on to the next round.
+    (sifted, next) = parallel.both_complete(
+      () => sieve.sift(replace(edit latest, [])),
+      () => @round(number * round_size, size),
+    )
 
-  prove @is_in_range(0, min(surveys.size * size, @steps()))
-  proof grown_apart(self, size, surveys)
-  surveys
+    kept.append(sifted)
+    latest = next
+  }
+
+  // Merging drops repeats too, so the last round needn't be sifted.
+  kept.append(latest)
+  kept
+}
+
+// Surveys a round of segments, from number `first` on.
+fn Growth.round(self, first: Size, size: Size) -> List<Survey> fails Refused {
+  parallel.filled_by(min(round_size, @step_count().ceil_div(size) - first), i => {
+    from = (first + i) * size
+    @survey(from, min(from + size, @step_count()))
+  })
 }
 
 fn Growth.survey(self, from: Size, to: Size) -> Survey fails Refused {

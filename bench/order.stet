@@ -28,10 +28,13 @@ fn print_checksums(name: Str, points: [Cell]) {
     }
   }
 
-  for stride in [Stride(1), Stride(2)] {
-    (reached, spread) = (fine.reached(Window.cube(3), stride), fine.spread(Window.cube(3), stride))
-    Console.print("{name} reached at stride {stride.x}: {row_checksum(reached)}")
-    Console.print("{name} spread at stride {stride.x}: {row_checksum(spread)}")
+  // The wider window takes several rounds of segments.
+  for window in [Window.cube(3), Window.box(7, 5, 5)] {
+    for stride in [Stride(1), Stride(2)] {
+      (reached, spread) = (fine.reached(window, stride), fine.spread(window, stride))
+      Console.print("{name} reached at stride {stride.x}: {row_checksum(reached)}")
+      Console.print("{name} spread at stride {stride.x}: {row_checksum(spread)}")
+    }
   }
 }
 

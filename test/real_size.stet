@@ -23,6 +23,9 @@ fn main() {
   rng.shuffle(edit noisy)
   check(noisy)
 
+  // This takes several rounds of segments, and has too many repeats to keep them all.
+  check_growth(Grid(noisy), Window.box(7, 5, 5), 1)
+
   // Some blocks of this dust get a tile, and some have too few cells.
   check(List.filled_by(100_000, _ => Cell {
     x: rng.between(-200, 200),

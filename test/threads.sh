@@ -8,7 +8,7 @@ trap 'rm -rf "$folder"' EXIT
 stet build bench/order.stet -o "$folder/order"
 
 STET_CORES=1 "$folder/order" > "$folder/expected"
-test "$(wc -l < "$folder/expected")" -eq 48
+test "$(wc -l < "$folder/expected")" -eq 60
 for cores in 2 3 4 7 16; do
   echo "$cores threads"
   STET_CORES=$cores "$folder/order" > "$folder/found"

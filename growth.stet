@@ -2,8 +2,8 @@
 //
 // Each *step* tries one offset on one row, and they're numbered by row and then by offset. The
 // cells of all the steps would take far more memory than the grid that they make, so a thread lists
-// just one segment's at a time. Unless nearby rows have nearby cells, so would the surveys of all
-// the segments. So those are made a *round* at a time, and sifted before they're kept.
+// just a batch's at a time. Unless nearby rows have nearby cells, so would the surveys of all the
+// segments. So those are made a *round* at a time, and sifted before they're kept.
 
 part of grid
 
@@ -18,6 +18,9 @@ import ./windows { Window }
 // How many steps make one segment. Nearby rows lead to the same cells, so in shorter segments more
 // of the cells would be guests.
 const segment_steps = 400_000
+
+// How many steps have their cells listed at once. This many fit in a core's cache.
+const batch_steps = 16_384
 
 // How many segments make one round. Two rounds are in memory at once, and in shorter ones the
 // threads would wait for each other more.
@@ -178,8 +181,19 @@ fn Growth.survey(self, from: Size, to: Size) -> Survey fails Refused {
 
   claim if fails and @is_in_range(0, from) { fails :out_of_range(first) and @is_first(first, 0) }
 
-  proof targets_in_range(self, from, to)
-  survey = survey_cells(@cells(from, to)) else fail @refusal(from, to)
+  var surveyor = Surveyor(to - from), step = from
+  while step < to {
+    invariant from <= step <= to and surveyor.cells() == @targets(from, step)
+    invariant @is_in_range(from, step)
+
+    end = min(step + batch_steps, to)
+    proof targets_in_range(self, step, end)
+    proof targets_join(self, from, step, end)
+    if not surveyor.add_cells(@cells(step, end)) { fail @refusal(from, to) }
+    step = end
+  }
+
+  survey = surveyor.finish()
   copy survey  // This leaves behind the room that it had for repeats.
 }
 

@@ -84,17 +84,25 @@ pub proof fn masks_have_cells(survey: Survey, number: Int, slab: Int, flag: Int)
 }
 
 // Returns none if any cell is out of range.
-pub simd fn survey_cells(cells: [Cell]) -> Survey? {
+pub fn survey_cells(cells: [Cell]) -> Survey? {
   require cells.size <= max_segment_size
   claim (result is none) == cells.any(cell => not cell.is_in_range())
   claim if result is some(survey) { survey.segment.cells() == without_repeats(cells) }
 
   var surveyor = Surveyor(cells.size)
+  if surveyor.add_cells(cells) { surveyor.finish() } else { none }
+}
+
+// Returns false if any cell is out of range, and then the surveyor is of no more use.
+pub simd fn Surveyor.add_cells(edit self, cells: [Cell]) -> Bool {
+  claim result == cells.all(cell => cell.is_in_range())
+  claim if result { @cells() == (old self).cells() + cells }
+
   var keys = [u64(0); batch_size], spots = [u32(0); batch_size]
   var done = 0
   while done < cells.size {
     invariant 0 <= done <= cells.size and every i in 0..done { cells[i].is_in_range() }
-    invariant are_spots_of(surveyor.given, surveyor.table.keys, cells[..done])
+    invariant are_spots_of(@given, @table.keys, (old self).cells() + cells[..done])
 
     batch = cells[done..min(done + batch_size, cells.size)]
     var excesses: u64 = 0
@@ -109,22 +117,21 @@ pub simd fn survey_cells(cells: [Cell]) -> Survey? {
       spots[i] = u32(bit_of(batch[i]))
     }
 
-    if excesses != 0 { return none }
+    if excesses != 0 { return false }
     done += batch.size
     for i in 0..batch.size {
-      invariant every j in 0..i { is_spot_of(spots[j], surveyor.table.keys, batch[j]) }
+      invariant every j in 0..i { is_spot_of(spots[j], @table.keys, batch[j]) }
       invariant every j in i..batch.size { spots[j] == bit_in(batch[j]) }
 
       cells.prefetch(done + i)  // The next batch arrives while this one is looked up.
-      spots[i] |= surveyor.number(keys[i]) << 12
+      spots[i] |= @number(keys[i]) << 12
     }
 
-    surveyor.make_room()
-    surveyor.add(spots[..batch.size])
+    @make_room()
+    @add(spots[..batch.size])
   }
 
-  proof kept_spots(surveyor.given, surveyor.table.keys, cells)
-  surveyor.finish()
+  true
 }
 
 // Surveys the coarse cells that cover a segment's.
@@ -176,7 +183,7 @@ pub simd fn Segment.survey_coarse(self, stride: Stride) -> Survey {
     done += batch.size
   }
 
-  proof kept_spots(surveyor.given, keys, coarse)
+  prove surveyor.cells() == coarse
   surveyor.finish()
 }
 
@@ -188,7 +195,7 @@ pub inline fn coarse_place(cell: Cell, stride: Stride) -> Place {
 }
 
 // A survey that's still being given cells.
-type Surveyor {
+pub type Surveyor {
   table: Table,
   masks: List<u64> = [],  // All 64 slabs of each block.
   spots: List<Spot>,      // This has room for every cell, and the first `count` are distinct.
@@ -199,8 +206,11 @@ type Surveyor {
   claim @masks.size <= 64 * @table.keys.size and marks(@masks, @given)
   claim @count <= @spots.size and @spots[..@count] == without_repeats(@given)
 
-fn Surveyor.new(size: Size) -> Surveyor {
-  claim result.given.is_empty()
+pub spec fn Surveyor.cells(self) -> [Cell] { @given.map(spot => spot_cell(@table.keys, spot)) }
+
+// It can be given up to `size` cells in all.
+pub fn Surveyor.new(size: Size) -> Surveyor {
+  claim result.cells().is_empty()
 
   Surveyor { table: Table(size / 32), spots: List.filled(size, 0) }
 }
@@ -258,8 +268,8 @@ inline fn keep_new(
   count
 }
 
-inline fn Surveyor.finish(take self) -> Survey {
-  claim result.segment.keys == @table.keys and result.segment.spots == without_repeats(@given)
+pub inline fn Surveyor.finish(take self) -> Survey {
+  claim result.segment.cells() == without_repeats(@cells())
 
   var occupied = List<u64>(), masks = List<u64>()
   for number in 0..@table.keys.size {
@@ -271,6 +281,7 @@ inline fn Surveyor.finish(take self) -> Survey {
     proof packing(earlier_occupied, earlier_masks, occupied[number], masks, @masks)
   }
 
+  proof kept_spots(@given, @table.keys, @cells())
   proof packed_marks(occupied, masks, @masks, @given)
   @spots.truncate(@count)
   Survey { segment: Segment { keys: @table.keys, spots: @spots }, occupied, masks }

@@ -61,7 +61,7 @@ test "a refusal names the cell" {
     "{e}"
   }
 
-  expect message == "cell 0, at (1, -2, 3) in scan 65536, is out of range"
+  expect message == "(1, -2, 3) in scan 65536 is out of range, and comes from given cell 0"
 }
 
 test "a lookup that's out of range doesn't wrap around" {

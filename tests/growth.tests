@@ -126,6 +126,11 @@ test "a reached cell that's out of range is refused, with the row that led to it
   expect grid.reached(line_window(), Stride(2)).cells() == on_line([0, 65_536, 65_535])
 }
 
+test "a refusal's message doesn't say that the given cell is out of range" {
+  message = "{Grid(on_line([0, 131_071])).reached(line_window()).size()} cells" catch e { "{e}" }
+  expect message == "(131072, 0, 0) in scan 0 is out of range, and comes from given cell 1"
+}
+
 test "a spread grid has every cell that the coarse cells add to" {
   coarse = Grid(on_line([-1, 0]))
   fine = coarse.spread(line_window(), Stride(2))

@@ -1,6 +1,6 @@
 import voxels {
-  Cell, Filter, Grid, NeighborMap, Offset, OutOfRange, Stride, Window, max_coordinate, max_distance,
-  min_coordinate,
+  Cell, Filter, Grid, NeighborMap, Offset, OutOfRange, Refused, Stride, Window, max_coordinate,
+  max_distance, min_coordinate,
 }
 import ./clouds { Cloud, Shape, SmallStride, at, on_line, solid_cube }
 
@@ -129,6 +129,33 @@ test "a reached cell that's out of range is refused, with the row that led to it
 test "a refusal's message doesn't say that the given cell is out of range" {
   message = "{Grid(on_line([0, 131_071])).reached(line_window()).size()} cells" catch e { "{e}" }
   expect message == "(131072, 0, 0) in scan 0 is out of range, and comes from given cell 1"
+}
+
+// Checks a call's message against the cell and the row that a plain version refused.
+fn expect_message(plain: Outcome, make: fn() -> Grid fails Refused) {
+  message = "{make().size()} cells" catch e { "{e}" }
+  expect message == match plain {
+    :cells(cells) => "{cells.size} cells"
+    :refused(row, Cell { scan, x, y, z }) =>
+      "({x}, {y}, {z}) in scan {scan} is out of range, and comes from given cell {row}"
+  }
+}
+
+test "every refusal's message has the cell that's out of range, and the one that it came from" (
+  cloud: Cloud,
+  shape: Shape,
+  by: SmallStride,
+  other: Cell,
+) {
+  (grid, window) = (Grid(cloud.cells()), shape.window())
+  for stride in [by.stride(), Stride(1)] {
+    expect_message(plain_reached(grid, window, stride), () => grid.reached(window, stride))
+    expect_message(plain_spread(grid, window, stride), () => grid.spread(window, stride))
+  }
+
+  if not other.is_in_range() {
+    expect_message(:refused(cloud.cells().size, other), () => Grid(cloud.cells() + [other]))
+  }
 }
 
 test "a spread grid has every cell that the coarse cells add to" {

@@ -34,7 +34,8 @@ SPEC.md is a short brief, so these others were decided here.
 - A coarse grid's rows are in the order that its cells first come up among the fine grid's rows.
 - A reached grid has a cell exactly when `cell * stride + offset` is occupied, in the same scan, for some offset. A spread grid has every `cell * stride + offset` of the given grid's cells, in their scans.
 - The rows of both are in the order that their cells first come up, going through the given grid's rows, and for each row through the offsets. An empty grid or window gives an empty grid.
-- Both are refused if a cell that belongs is out of range. The refusal has the first such cell in that order, and its `position` is the given grid's row that led to it. That row is also the number after "cell" in its message. If there are too many cells as well, the reason is whichever comes up first.
+- Both are refused if a cell that belongs is out of range. The refusal has the first such cell in that order, and its `position` is the given grid's row that led to it. If there are too many cells as well, the reason is whichever comes up first.
+- Every refusal for the range reads "(X, Y, Z) in scan S is out of range, and comes from given cell N", where N is its `position`.
 - Turning a map swaps each offset's two lists, and the input and output sizes. The offsets keep their numbers and the pairs their order. It reports no probes, can't fail, and leaves the original usable.
 - A max filter gives zero at an output whose whole window is empty, and at every output if the window has no offsets. Its features have to fit the map even then, and even if there are no outputs.
 - Turned lists get no special treatment from a max filter. At each offset an output takes the input that it's paired with, or zero if there's none.

@@ -37,8 +37,8 @@ spec fn OutOfRange.is_first_in(self, cells: [Cell]) -> Bool {
 Refused is Shown {
   fn text(self) -> Text {
     match self {
-      :out_of_range(OutOfRange { position, cell }) =>
-        "cell {position}, at ({cell.x}, {cell.y}, {cell.z}) in scan {cell.scan}, is out of range"
+      :out_of_range(OutOfRange { position, cell: Cell { scan, x, y, z } }) =>
+        "({x}, {y}, {z}) in scan {scan} is out of range, and comes from given cell {position}"
       :too_many_cells => "a grid can't be made from more than {max_cells} cells"
     }
   }

@@ -16,8 +16,8 @@ import ./repeats {
   without_repeats,
 }
 import ./segments {
-  Segment, Survey, Surveyor, cells_are_distinct, masks_have_cells, max_segment_size, packed_mask,
-  spot_cell, survey_cells,
+  Segment, Survey, cells_are_distinct, masks_have_cells, max_segment_size, packed_mask, spot_cell,
+  survey_cells,
 }
 import ./table { Table }
 

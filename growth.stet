@@ -11,7 +11,8 @@ import parallel
 import ./cells { Offset }
 import ./flags { setting }
 import ./keys { Place }
-import ./repeats { one_more_item }
+import ./repeats { one_more_item, repeats_of_pairs }
+import ./segments { Surveyor, all_cells }
 import ./sieve { Sieve }
 import ./windows { Window }
 
@@ -146,29 +147,53 @@ fn Growth.surveys(self, size: Size) -> List<Survey> fails Refused {
   claim if succeeds { merged_cells(result) == @rows() }
   claim if fails { fails :out_of_range(first) and @is_first(first, 0) }
 
-  var sieve = Sieve(), kept = List<Survey>(), latest = @round(0, size)
-  for number in 1..@step_count().ceil_div(size).ceil_div(round_size) {
+  var done = min(round_size * size, @step_count())
+  var sieve = Sieve(), kept = List<Survey>(), latest = @round(0, done, size)
+  while done < @step_count() {
+    // The kept surveys stand for all that was sifted, and the latest round has the other steps.
+    invariant 0 <= done <= @steps() and @is_in_range(0, done)
+    invariant without_repeats(all_cells(kept)) == without_repeats(sieve.given)
+    invariant without_repeats(sieve.given + all_cells(latest)) == without_repeats(@targets(0, done))
+
     // Much of sifting is work for one thread, so the others go on to the next round.
+    to = min(done + round_size * size, @step_count())
+    spec given = sieve.given
     (sifted, next) = parallel.both_complete(
       () => sieve.sift(replace(edit latest, [])),
-      () => @round(number * round_size, size),
+      () => @round(done, to, size),
     )
 
+    proof more_surveys(kept, sifted, given)
+    proof targets_join(self, 0, done, to)
+    proof repeats_of_pairs(sieve.given, all_cells(next), @targets(0, done), @targets(done, to))
     kept.append(sifted)
-    latest = next
+    (latest, done) = (next, to)
   }
 
   // Merging drops repeats too, so the last round needn't be sifted.
+  proof more_surveys(kept, latest, sieve.given)
   kept.append(latest)
+  proof all_joined(kept, kept.size)
   kept
 }
 
-// Surveys a round of segments, from number `first` on.
-fn Growth.round(self, first: Size, size: Size) -> List<Survey> fails Refused {
-  parallel.filled_by(min(round_size, @step_count().ceil_div(size) - first), i => {
-    from = (first + i) * size
-    @survey(from, min(from + size, @step_count()))
+// Surveys the segments of one round's steps.
+fn Growth.round(self, from: Size, to: Size, size: Size) -> List<Survey> fails Refused {
+  require from <= to <= @step_count(), 0 < size
+  claim fails == not @is_in_range(from, to)
+  claim if succeeds {
+    without_repeats(all_cells(result)) == without_repeats(@targets(from, to))
+  }
+
+  claim if fails and @is_in_range(0, from) { fails :out_of_range(first) and @is_first(first, 0) }
+
+  surveys = parallel.filled_by((to - from).ceil_div(size), number => {
+    @survey(from + number * size, min(from + number * size + size, to))
   })
+
+  prove @is_in_range(from, min(from + surveys.size * size, to))
+  proof grown_apart(self, from, to, size, surveys)
+  surveys
 }
 
 fn Growth.survey(self, from: Size, to: Size) -> Survey fails Refused {

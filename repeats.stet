@@ -80,6 +80,16 @@ pub proof fn no_repeats<T: Exact + Equal>(items: [T]) {
   if items.size > 0 { no_repeats(items[..items.size - 1]) }
 }
 
+// Either half of a join can be swapped for one that differs only in its repeats.
+pub proof fn repeats_of_pairs<T: Exact + Equal>(a: [T], b: [T], c: [T], d: [T]) {
+  require without_repeats(a) == without_repeats(c), without_repeats(b) == without_repeats(d)
+  claim without_repeats(a + b) == without_repeats(c + d)
+
+  repeats_of_join(a, b)
+  repeats_of_join(c, d)
+  same_new_items(without_repeats(b), a, c)
+}
+
 // Each list's own repeats can be dropped first.
 pub proof fn repeats_of_parts<T: Exact + Equal>(lists: [[T]], shorter: [[T]], count: Int) {
   require 0 <= count <= lists.size, shorter.size == lists.size

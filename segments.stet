@@ -58,6 +58,10 @@ pub type Survey {
     }
   }
 
+pub spec fn all_cells(surveys: [Survey]) -> [Cell] {
+  surveys.flat_map(survey => survey.segment.cells())
+}
+
 // The mask of one slab of a survey's block.
 pub spec fn packed_mask(occupied: [u64], masks: [u64], number: Int, slab: Int) -> u64 {
   slabs = occupied.get(number) else return 0

@@ -481,6 +481,35 @@ pub proof fn nothing_is_wasted_going_up(coarse: Grid, window: Window, stride: St
   }
 }
 
+// Shuffling a cloud never changes which cells its reached or spread grid has.
+pub proof fn shuffling_keeps_grown_cells(
+  cells: [Cell],
+  shuffled: [Cell],
+  window: Window,
+  stride: Stride,
+  cell: Cell,
+) {
+  require is_permutation(cells, shuffled)
+  claim if Grid(cells) returns grid
+      and Grid(shuffled) returns other
+      and grid.reached(window, stride) returns a
+      and other.reached(window, stride) returns b {
+    a.by_row.has(cell) == b.by_row.has(cell)
+  }
+
+  claim if Grid(cells) returns grid
+      and Grid(shuffled) returns other
+      and grid.spread(window, stride) returns a
+      and other.spread(window, stride) returns b {
+    a.by_row.has(cell) == b.by_row.has(cell)
+  }
+
+  if Grid(cells) returns grid and Grid(shuffled) returns other {
+    prove every given in grid.by_row { other.by_row.has(given) }
+    prove every given in other.by_row { grid.by_row.has(given) }
+  }
+}
+
 // Every cell that was given has a row of its own, and no other cell has one.
 pub proof fn only_given_cells_have_rows(cells: [Cell], cell: Cell) {
   claim if Grid(cells) returns grid and grid.row_of(cell) returns found {

@@ -54,7 +54,7 @@ pub inline fn Cell.coarsened(self, stride: Stride) -> Cell {
 }
 
 // Most strides are powers of two, and a shift is many times quicker than a division.
-inline fn divide_down(n: Int, length: Length) -> Int {
+internal inline fn divide_down(n: Int, length: Length) -> Int {
   claim result == n.floor_div(length)
 
   if length.is_power_of_two() { n >> length.trailing_zeros() } else { n.floor_div(length) }

@@ -8,7 +8,7 @@
 part of grid
 
 import parallel
-import ./cells { Offset }
+import ./cells { Length, Offset, divide_down }
 import ./flags { setting }
 import ./keys { Place }
 import ./repeats { one_more_item, repeats_of_pairs }
@@ -275,9 +275,19 @@ inline fn Way.next(self, cell: Cell, offset: Offset, stride: Stride) -> Cell? {
 
 // Returns the output that reads a cell at an offset, or none if the stride steps over it.
 inline fn output_at(input: Cell, offset: Offset, stride: Stride) -> Cell? {
-  start = Cell { ..input, x: input.x - offset.x, y: input.y - offset.y, z: input.z - offset.z }
-  output = start.coarsened(stride)
-  if input_at(output, offset, stride) == input { output } else { none }
+  Cell {
+    scan: input.scan,
+    x: try divide_exactly(input.x - offset.x, stride.x),
+    y: try divide_exactly(input.y - offset.y, stride.y),
+    z: try divide_exactly(input.z - offset.z, stride.z),
+  }
+}
+
+inline fn divide_exactly(n: Int, length: Length) -> Int? {
+  claim result == if n % length == 0 { n / length } else { none }
+
+  quotient = divide_down(n, length)
+  if quotient * length == n { quotient } else { none }
 }
 
 // Returns the input that a cell reads at an offset.

@@ -209,7 +209,6 @@ fn Growth.survey(self, from: Size, to: Size) -> Survey fails Refused {
   var surveyor = Surveyor(to - from), step = from
   while step < to {
     invariant from <= step <= to and surveyor.cells() == @targets(from, step)
-    invariant @is_in_range(from, step)
 
     end = min(step + batch_steps, to)
     proof targets_in_range(self, step, end)

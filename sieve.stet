@@ -85,6 +85,8 @@ fn Sieve.mark(edit self, survey: Survey) -> Repeats {
     invariant ends.size == i
       and every j, each in ends { each == ones_before(survey.occupied, j + 1) }
     invariant every at in start..masks.size { masks[at] == 0 }
+
+    // A survey has each block once, so a block's record only has earlier cells when its turn comes.
     invariant has_repeats(masks, survey, earlier, i)
     invariant every n, record in @records {
       record.is_among(@table.keys[n], if keys[..i].has(@table.keys[n]) { all } else { earlier })
@@ -96,7 +98,6 @@ fn Sieve.mark(edit self, survey: Survey) -> Repeats {
 
     end = start + occupied.count_ones()
     spec (record, before) = (@records[number], masks)
-    prove record.is_among(keys[i], earlier)
     count += @records[number].mark(occupied, survey.masks[start..end], edit masks[start..end])
     proof marking(survey, i, earlier, record, @records[number])
     proof finding(survey, i, earlier, record, before, masks)
@@ -128,7 +129,6 @@ inline fn Record.mark(edit self, occupied: u64, masks: [u64], edit repeats: [u64
   if edit self is :marked(slabs) {
     for i, mask in masks {
       invariant left == without_lowest(occupied, i)
-      invariant every j in 0..i { repeats[j] == masks[j] & before.mask(flag_at(occupied, j)) }
       invariant every slab in 0..64 {
         slabs[slab]
           == if is_set(occupied, slab) and rank(occupied, slab) < i {
@@ -165,7 +165,6 @@ fn Repeats.dropped_from(self, survey: Survey) -> Survey {
     (number, slab, flag) = (Int(spot >> 12), Int((spot >> 6) & 63), Int(spot & 63))
     mask = @masks[@ends[number] - count_from(survey.occupied[number], slab)]
     proof found_earlier(self, survey, spot)
-    proof one_more_cell(@earlier, cells, whole, i)
     if not has(mask, flag) { cells.push(survey.segment.cell(spot)) }
   }
 

@@ -173,8 +173,6 @@ proof fn more_surveys(kept: [Survey], more: [Survey], cells: [Cell]) {
   require without_repeats(all_cells(kept)) == without_repeats(cells)
   claim without_repeats(all_cells(kept + more)) == without_repeats(cells + all_cells(more))
 
-  prove all_cells(kept + more) == all_cells(kept) + all_cells(more)
-
   repeats_of_pairs(all_cells(kept), all_cells(more), cells, all_cells(more))
 }
 

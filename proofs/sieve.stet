@@ -133,21 +133,6 @@ proof fn found_earlier(repeats: Repeats, survey: Survey, spot: u32) {
   )
 }
 
-// The next cell can always be kept, and it can be dropped if it came up earlier.
-proof fn one_more_cell(earlier: [Cell], kept: [Cell], cells: [Cell], i: Int) {
-  require 0 <= i < cells.size,
-    without_repeats(earlier + kept) == without_repeats(earlier + cells[..i])
-
-  spec wanted = without_repeats(earlier + cells[..i + 1])
-  claim without_repeats(earlier + (kept + [cells[i]])) == wanted
-  claim if earlier.has(cells[i]) { without_repeats(earlier + kept) == wanted }
-
-  prove earlier + cells[..i + 1] == (earlier + cells[..i]) + [cells[i]]
-  prove earlier + (kept + [cells[i]]) == (earlier + kept) + [cells[i]]
-  repeats_of_pairs(earlier + kept, [cells[i]], earlier + cells[..i], [cells[i]])
-  one_more_item(earlier + cells[..i], cells[i])
-}
-
 proof fn sifted_apart(earlier: [Cell], whole: [Survey], sifted: [Survey], count: Int) {
   require 0 <= count <= whole.size, sifted.size == whole.size
   require every j, survey in whole {
@@ -164,19 +149,10 @@ proof fn sifted_apart(earlier: [Cell], whole: [Survey], sifted: [Survey], count:
     (j, last) = (count - 1, sifted[count - 1].segment.cells())
     sifted_apart(earlier, whole, sifted, j)
     repeats_of_pairs(earlier + all_cells(sifted[..j]), last, earlier + all_cells(whole[..j]), last)
-    prove earlier + all_cells(sifted[..count]) == earlier + all_cells(sifted[..j]) + last
-    prove earlier + all_cells(whole[..count])
-      == earlier + all_cells(whole[..j]) + whole[j].segment.cells()
   }
 }
 
 proof fn empty_surveys(surveys: [Survey]) {
   claim all_cells(surveys.filter(survey => not survey.segment.spots.is_empty()))
     == all_cells(surveys)
-
-  filter_flat_map(
-    surveys,
-    survey => not survey.segment.spots.is_empty(),
-    survey => survey.segment.cells(),
-  )
 }

@@ -196,7 +196,7 @@ fn Growth.round(self, from: Size, to: Size, size: Size) -> List<Survey> fails Re
   surveys
 }
 
-fn Growth.survey(self, from: Size, to: Size) -> Survey fails Refused {
+simd fn Growth.survey(self, from: Size, to: Size) -> Survey fails Refused {
   // An importer couldn't prove this, since it tries the caller's closure on any number at all.
   require from <= to <= @step_count()
   claim fails == not @is_in_range(from, to)

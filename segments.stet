@@ -88,7 +88,7 @@ pub proof fn masks_have_cells(survey: Survey, number: Int, slab: Int, flag: Int)
 }
 
 // Returns none if any cell is out of range.
-pub fn survey_cells(cells: [Cell]) -> Survey? {
+pub simd fn survey_cells(cells: [Cell]) -> Survey? {
   require cells.size <= max_segment_size
   claim (result is none) == cells.any(cell => not cell.is_in_range())
   claim if result is some(survey) { survey.segment.cells() == without_repeats(cells) }

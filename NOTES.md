@@ -1,10 +1,9 @@
 # Notes
 
 ## Open questions
-These are for the owner.
-- **Does an empty cell count as zero in a max filter?** It's assumed so, since SPEC.md asks for the result of a full grid (rule 1). So a window with -5 and an empty cell gives 0, and only a full window can give a negative result. A unit that skips empty cells would give -5 there. The two agree wherever no feature is negative.
+None is open.
 
-The owner has settled that clouds come from our own sensors, that time matters more than the count of probes, that very wide windows needn't be quick, and that repeats don't count toward too many cells in a reached or spread grid.
+The owner has settled that clouds come from our own sensors, that time matters more than the count of probes, that very wide windows needn't be quick, that repeats don't count toward too many cells in a reached or spread grid, and that an empty cell counts as zero in a max filter, on turned lists too.
 
 SPEC.md is a short brief, so these others were decided here.
 - **Which coordinates are in range?** From -131,072 to 131,071 on each axis, in scans 0 to 65,535. That fills a 64-bit key, and covers 262 m in cells of 1 mm.
@@ -26,6 +25,9 @@ SPEC.md is a short brief, so these others were decided here.
 10. No output of my max filter is smaller than an input that the lists pair it with, in the same channel.
 11. In my max filter, one channel's features never affect another channel's results.
 12. Putting a window's offsets in another order, or repeating some, doesn't change my max filter's result.
+13. Shuffling a cloud never changes which cells its reached or spread grid has.
+14. Making either grid takes memory in proportion to the given grid, the window and the answer, beyond a fixed allowance, in any order of cells.
+15. A refusal's message gives the cell that's really out of range, and the given cell that it came from.
 
 ## Other rules
 - An offset's pairs aren't sorted by row. Their order depends only on the grids and the window, and not on the number of threads.

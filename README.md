@@ -106,9 +106,13 @@ Coordinates run from -131,072 to 131,071, and scans from 0 to 65,535. A grid is 
 
 The rows of a reached or spread grid are in the order that their cells first come up, by the given grid's rows and then by offset. If one of those cells is out of range, the call fails with `Refused`, which has the first such cell, and as its `position` the row that led to it. Only different cells count toward the limit.
 
+A window keeps every offset in memory, so `Window.cube(2000)` ends the program with "The program ran out of memory", and not with a failure, although its side is allowed. If a side comes from outside input, limit it first.
+
+A wrapper for another language is rejected at release if it passes on `Refused` or `Mismatch`. It has to catch them, and fail with a type of its own.
+
 ## How it works
 - **Grids.** The flat table has one 64-bit key for each occupied block of 16 x 16 x 16 cells, and masks say which of a block's cells are occupied. A list of points is cut into segments, which threads go through separately and which are then merged.
-- **Reached and spread grids.** A thread lists the cells for a few hundred thousand pairs of a row and an offset at a time, and drops their repeats. Those segments are then merged in the same way.
+- **Reached and spread grids.** A thread goes through a few hundred thousand pairs of a row and an offset at a time, and drops their cells' repeats. A sieve then drops most of the cells that earlier segments had, and what's left is merged in the same way.
 - **Lists.** The cells in and around a block are laid out in a small full grid, from which eight cells at a time read their neighbors. Each thread takes some of the offsets.
 - **Filters.** Sums are worked out with 16-bit dot products, once modulo 2^32 and once roughly, and the two together give the exact sum. If no feature times a weight can pass 2^22, as with 8-bit weights, the rough one isn't needed. Each thread takes a band of output rows.
 - **Max filters.** These use the same bands, and count each row's pairs. A row with fewer pairs than offsets has an empty cell, so it's raised to zero.
@@ -139,21 +143,35 @@ bench/main.stet times other kinds of cloud. The plain Map uses one core.
 | 4 of those, shuffled | 455,240 | 9 ms | 2.5 ms | 370 ms | 1.5 ms |
 | Random dust, the worst case for blocks | 999,527 | 84 ms | 46 ms | 662 ms | 72 ms |
 
-bench/growth.stet grows eight noisy frames by 3 x 3 x 3, from 1.7 million cells to 8.2 million. `reached` or `spread` takes 0.14 s and 200 MB, where listing every cell for `Grid(cells)` takes 0.3 s or more and 1.9 GB.
+bench/growth.stet grows eight noisy frames by 3 x 3 x 3, from 1.7 million cells to 8.2 million. `reached` or `spread` takes 0.1 s and 200 MB, where listing every cell for `Grid(cells)` takes 0.3 s or more and 1.9 GB.
 
 bench/pooling.stet takes maximums on those eight frames. With 16 channels, 2 x 2 x 2 blocks take 8 ms, and a 3 x 3 x 3 window within the grid takes 25 ms. With 64 channels they take 15 ms and 55 ms.
 
 Some calls give the right answer, but slowly:
 - **A cloud that was crafted to collide.** The hash has no secret seed, so the time grows with the square of the number of cells. A grid of 200,000 such cells takes 26 s, where dust takes 20 ms. Limit the size of a cloud that comes from a stranger.
 - **A wide window on thin dust,** since each coarse block goes through all of the offsets. For a million cells, the lists for `Window.block` take 0.25 s at a stride of 8, and 14 s at 32. Pool in several smaller steps.
-- **A reached or spread grid with a wide window,** since every offset is tried on every row. One frame takes 1.4 s at 15 x 15 x 15. If rows times offsets comes to 2^32 or more, one thread first counts the cells, and the call takes about a minute for each 2^32. One frame at 29 x 29 x 29 takes 60 s and 3.5 GB.
+- **A reached or spread grid with a wide window,** since every offset is tried on every row. One frame takes 1.2 s at 15 x 15 x 15. If rows times offsets comes to 2^32 or more, one thread first counts the cells, and the call takes about a minute for each 2^32. One frame at 29 x 29 x 29 takes 60 s and 0.4 GB.
 - **A few outputs with a stride.** Unless the stride is 1, `between` goes through all of the inputs, however few outputs there are. That's 50 ms for a million cells of dust and a 3 x 3 x 3 window.
+
+## Memory for reached and spread grids
+It grows with the given grid, the window and the answer, and not with rows times offsets, whatever order the cells are in. On four cores, allow 100 bytes for each cell of either grid, 1 KB for each block of 16 x 16 x 16 that the answer has cells in, and 1.5 GB for the work in hand. That last part is usually under 300 MB, and is only needed in full when each cell of the answer has a block to itself. Each further core can then add 200 MB.
+
+These are peaks for a whole program that calls `reached` at a stride of 1, including its list of cells.
+
+| Cloud | Window's side | Cells in the answer | In order | Shuffled |
+|-|-:|-:|-:|-:|
+| One noisy frame | 15 | 4,399,516 | 0.2 GB | 0.2 GB |
+| One noisy frame | 29 | 8,804,566 | 0.4 GB | 0.3 GB |
+| Eight noisy frames | 3 | 8,171,333 | 0.2 GB | 0.5 GB |
+| Eight noisy frames | 7 | 17,170,245 | 0.7 GB | 0.8 GB |
+| A solid cube of side 100 | 11 | 1,331,000 | 0.1 GB | 0.2 GB |
+| A solid cube of side 225 | 7 | 12,326,391 | 0.7 GB | 1.0 GB |
 
 ## What's proved
 These hold for every call that returns, on any input, and they're about the tuned code that you call. A "full grid" has zeros in its empty cells. The claims are on the public functions and in proved.stet, and proofs/ has the reasoning.
 - **Grids.** A grid's rows are the given cells, each once, in the order that they first come up. `size`, `cell`, `cells` and `row_of` all agree with that, so no other cell has a row.
 - **Coarsening.** At any stride, a cell goes to the coarse cell whose block covers it, in the same scan, on either side of zero. A coarse grid has just those cells, each once, in the order that they first come up.
-- **Reached and spread grids.** A reached grid has just the outputs that read one of the given cells, and a spread grid has just the inputs that the given cells read. Each is there once, in the order that they first come up.
+- **Reached and spread grids.** A reached grid has just the outputs that read one of the given cells, and a spread grid has just the inputs that the given cells read. Each is there once, in the order that they first come up. If a cloud and a shuffled copy of it both give a grid, the two have the same cells.
 - **Refusals.** Making a grid fails exactly when one of its cells would be out of range, or there are too many. `Grid(cells)` counts repeats toward that limit, and `reached` and `spread` don't. The reason that you get is true. If it's the range, you get the first cell that's outside it, and the position or row that it came from.
 - **Nothing is lost or wasted.** On a full grid, a summing filter gives zero everywhere outside the reached grid, and its transpose gives zero everywhere outside the spread grid. Every cell of either grid is in at least one pair with the given grid.
 - **Windows.** `cube`, `box` and `block` have each offset of their box once, with z varying fastest and x slowest. `dilated` multiplies each offset by its factor, and keeps their order.
@@ -173,10 +191,12 @@ These hold for every call that returns, on any input, and they're about the tune
 It's tests that show that valid calls return without a panic. They check the answers too, on the built code and its threads.
 - Grids and lists are compared with plain versions, on generated clouds around zero and at the edges of the range, in several scans, and on boxes that fill whole blocks.
 - Reached and spread grids, and their refusals, are compared with plain versions on such clouds, with lopsided windows and the largest strides and offsets.
+- What those two calls keep for merging is checked against the size of the answer, on generated clouds and windows.
 - Filters are compared with a textbook filter on a full grid, and with its transpose, with strides, dilation and many channels. Long sums of the largest features and weights are checked too.
 - Max filters are compared with a textbook one too, on mostly negative features, with up to 70 channels and windows of any shape.
-- test/real_size.stet compares grids and both kinds of filter, going down and back up, with plain versions, using several threads. It takes depth frames with and without noise, a shuffled one, dust, and all 65,536 scans. It also makes a grid of five million cells, and tries a window of a million offsets.
+- test/real_size.stet compares grids and both kinds of filter, going down and back up, with plain versions, using several threads. It takes depth frames with and without noise, a shuffled one, dust, and all 65,536 scans. It also makes a grid of five million cells, tries a window of a million offsets, and grows the shuffled frame by one that needs the sieve.
 - test/threads.sh checks that the pairs, and the rows of reached and spread grids, come in the same order on 1, 2, 3, 4, 7 and 16 threads.
 - slow/importers.sh releases eight programs that import the package, including the examples above. It takes several minutes, so `stet test --scripts` doesn't run it.
 - slow/many_cells.stet has a spread grid of 2^32 cells refused, and makes a reached grid from that many repeats. It takes two minutes, and is also run by hand.
-- Examples check `probes`, and the messages for a mismatch and for a cell that's out of range.
+- slow/peaks.sh measures the memory for reached and spread grids. It takes shuffled cubes of up to 11 million cells, and checks the allowance above on solids, frames, subsamples and lattices in three orders. It takes a few minutes, and is run by hand too.
+- The message for a cell that's out of range is checked on generated clouds, for grids from lists and from other grids. Examples check `probes`, and the messages for a mismatch.

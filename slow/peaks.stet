@@ -52,8 +52,8 @@ fn main() {
   }
 }
 
-// Draws a cloud, an order and a window that take up to a billion steps, and limits the memory by
-// the sizes of the two grids.
+// Draws a cloud, an order and a window that take up to a billion steps, and checks the memory
+// against README.md's allowance.
 fn check_drawn(way: Way, seed: Size) {
   var rng = random.new(seed)
   (side, stride) = (rng.between(7, 13), Stride(rng.between(1, 2)))

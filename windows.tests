@@ -20,6 +20,11 @@ test "z varies fastest, and x slowest" {
   expect triples(Window.box(2, 3, 5)) == expected
 }
 
+test "a block starts at zero, and has z varying fastest" {
+  expect triples(Window.block(Stride { x: 2, y: 1, z: 3 }))
+    == [(0, 0, 0), (0, 0, 1), (0, 0, 2), (1, 0, 0), (1, 0, 1), (1, 0, 2)]
+}
+
 test "dilation multiplies each axis" {
   expect triples(Window { offsets: [Offset { x: -1, y: 2, z: 3 }] }.dilated(5)) == [(-5, 10, 15)]
 }

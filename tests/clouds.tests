@@ -43,6 +43,8 @@ pub fn at(x: Int, y: Int, z: Int) -> Cell { Cell { x, y, z } }
 
 pub fn on_line(xs: [Int]) -> List<Cell> { xs.map(x => at(x, 0, 0)) }
 
+pub fn along_x(xs: [Int]) -> Window { Window { offsets: xs.map(x => Offset { x, y: 0, z: 0 }) } }
+
 pub type Side = Int where 1 <= it <= 5
 pub data SmallStride { x: Side, y: Side, z: Side }
 

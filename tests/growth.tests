@@ -167,6 +167,25 @@ test "a spread grid has every cell that the coarse cells add to" {
   expect line_filter().apply(up, [1, 2]) == [100, 10, 201, 20, 2]
 }
 
+test "spreading by a block fills the range to its edges, and coarsening undoes it" {
+  (cells, stride) = (on_line([65_535, -65_536, -1]), Stride { x: 2, y: 1, z: 1 })
+  fine = Grid(cells).spread(Window.block(stride), stride)
+  expect fine.cells() == on_line([131_070, 131_071, -131_072, -131_071, -2, -1])
+  expect fine.coarsened(stride).cells() == cells
+
+  beyond = Grid(on_line([0, -65_537]))
+  message = "{beyond.spread(Window.block(stride), stride).size()} cells" catch e { "{e}" }
+  expect message == "(-131074, 0, 0) in scan 0 is out of range, and comes from given cell 1"
+}
+
+test "a reached grid can itself be reached or spread" {
+  window = Window.box(2, 1, 1)
+  grid = Grid(on_line([0, 3])).reached(window)
+  expect grid.cells() == on_line([0, -1, 3, 2])
+  expect grid.reached(window).cells() == on_line([0, -1, -2, 3, 2, 1])
+  expect grid.spread(window).cells() == on_line([0, 1, -1, 3, 4, 2])
+}
+
 test "a grid that can't be spread can still lead back to the cells that it came from" {
   (fine, coarse) = (Grid(on_line([0, 131_071])), Grid(on_line([0, 65_536, 65_535])))
   expect coarse.spread(line_window(), Stride(2)) fails :out_of_range(OutOfRange {

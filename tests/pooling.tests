@@ -1,6 +1,6 @@
 import random
-import voxels { Cell, Filter, Grid, MaxFilter, NeighborMap, Offset, Stride, Window }
-import ./clouds { Cloud, Shape, SmallStride, at, on_line, solid_cube }
+import voxels { Cell, Filter, Grid, MaxFilter, NeighborMap, Stride, Window }
+import ./clouds { Cloud, Shape, SmallStride, along_x, at, on_line, solid_cube }
 
 fn onto_blocks(cells: [Cell], stride: Stride) -> NeighborMap {
   fine = Grid(cells)
@@ -8,8 +8,6 @@ fn onto_blocks(cells: [Cell], stride: Stride) -> NeighborMap {
 }
 
 fn in_twos(xs: [Int]) -> NeighborMap { onto_blocks(on_line(xs), Stride { x: 2, y: 1, z: 1 }) }
-
-fn along_x(xs: [Int]) -> Window { Window { offsets: xs.map(x => Offset { x, y: 0, z: 0 }) } }
 
 test "pooling in twos gives the larger of each two, on either side of zero" {
   map = in_twos([-2, -1, 0, 1])
@@ -24,6 +22,11 @@ test "windows can overlap, and their offsets can be in any order or repeated" {
 
   // Row 0 has three pairs if the offset 1 is repeated, but its window still isn't full.
   expect MaxFilter {}.apply(map, [-4, -1, -2, -8, -6]) == [0, -1, -1, 0, 0]
+}
+
+test "a dilated window steps over the cells between its offsets" {
+  map = NeighborMap.within(Grid(on_line([0, 2, 4, 1])), Window.box(3, 1, 1).dilated(2))
+  expect MaxFilter {}.apply(map, [-5, -3, -9, 8]) == [0, -3, 0, 8]
 }
 
 test "each channel has its own maximum" {

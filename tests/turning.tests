@@ -1,5 +1,5 @@
 import voxels { Filter, Grid, NeighborMap, Stride, Window }
-import ./clouds { Cloud, SmallStride, on_line }
+import ./clouds { Cloud, SmallStride, along_x, on_line }
 
 fn line_filter() -> Filter { Filter { weights: [100, 10, 1] } }
 
@@ -26,6 +26,14 @@ test "a map within a grid can be turned, and is still usable" {
   expect line_filter().apply(map.turned(), [1, 2]) == [210, 21]
   expect line_filter().apply(map, [1, 2]) == [12, 120]
   expect line_filter().apply(map.turned().turned(), [1, 2]) == [12, 120]
+}
+
+test "a repeated offset has its own lists and weights, whether or not the map is turned" {
+  map = NeighborMap.within(Grid(on_line([0, 1])), along_x([1, 0, 1]))
+  for k in [0, 2] { expect map.gather(k) == [1] and map.scatter(k) == [0] }
+  expect map.pair_count() == 4
+  expect line_filter().apply(map, [2, 3]) == [323, 30]
+  expect line_filter().apply(map.turned(), [2, 3]) == [20, 232]
 }
 
 test "on a turned map, the input channels are the coarse cells'" {

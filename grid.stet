@@ -1,8 +1,8 @@
 // A set of occupied cells, each with a row number.
 
-part families, growth, lookups, merging, search
-part proofs/blocks, proofs/growth, proofs/inputs, proofs/outputs, proofs/plans, proofs/repeats
-part proofs/rows
+part counting, families, growth, lookups, merging, rounds, search, steps
+part proofs/blocks, proofs/counting, proofs/inputs, proofs/outputs, proofs/plans, proofs/repeats
+part proofs/rounds, proofs/rows, proofs/steps
 
 import parallel
 import ./cells { Cell, Stride }

@@ -50,11 +50,11 @@ test "the order of the pairs doesn't depend on the segments" (cloud: Cloud, size
 test "a segment of steps may start and end anywhere in a row" (cloud: Cloud, size: SegmentSize) {
   (grid, window) = (Grid(cloud.cells()).coarsened(Stride(3)), Window.box(3, 2, 2))
   stride = Stride { x: 2, y: 1, z: 1 }
-  down = Growth { grid, offsets: window.offsets, stride, way: :down }
-  expect merged(down.surveys(size)).cells() == grid.reached(window, stride).cells()
+  reached = Growth { grid, offsets: window.offsets, stride, way: :reached }
+  expect merged(reached.surveys(size)).cells() == grid.reached(window, stride).cells()
 
-  up = Growth { ..down, way: :up }
-  expect merged(up.surveys(size)).cells() == grid.spread(window, stride).cells()
+  spread = Growth { ..reached, way: :spread }
+  expect merged(spread.surveys(size)).cells() == grid.spread(window, stride).cells()
 }
 
 test "sifting the rounds doesn't change the rows" (cloud: Cloud, shape: Shape, size: SegmentSize) {
@@ -89,7 +89,7 @@ test "what's kept for merging grows with the answer, and not with the steps" (
 test "the first step that's out of range is refused, whichever segment it's in" {
   grid = Grid([at(0, 0, 0), at(0, 5, 0), at(0, 131_071, 0), at(0, -131_072, 0)])
   window = Window.box(1, 5, 1)
-  expect Growth { grid, offsets: window.offsets, stride: Stride(1), way: :down }.surveys(
+  expect Growth { grid, offsets: window.offsets, stride: Stride(1), way: :reached }.surveys(
     each(1..=20)
   ) fails :out_of_range(OutOfRange { position: 2, cell: Cell { y: 131_073, .. } })
 }
@@ -97,15 +97,21 @@ test "the first step that's out of range is refused, whichever segment it's in" 
 test "so is the first in a later round" {
   grid = Grid(List.filled_by(100, x => at(x, 0, 0)) + [at(0, 131_071, 0), at(0, -131_072, 0)])
   window = Window.box(5, 5, 1)
-  expect Growth { grid, offsets: window.offsets, stride: Stride(1), way: :up }.surveys(
+  expect Growth { grid, offsets: window.offsets, stride: Stride(1), way: :spread }.surveys(
     each(1..=20)
   ) fails :out_of_range(OutOfRange { position: 100, cell: Cell { x: -2, y: 131_072, .. } })
 }
 
 test "too many cells are refused, and repeats don't count" (cloud: Cloud, by: SmallStride) {
   (grid, window) = (Grid(cloud.cells()).coarsened(Stride(6)), Window.box(3, 2, 2))
-  down = Growth { grid, offsets: window.offsets + window.offsets, stride: by.stride(), way: :down }
-  for growth in [down, Growth { ..down, way: :up }] {
+  reached = Growth {
+    grid,
+    offsets: window.offsets + window.offsets,
+    stride: by.stride(),
+    way: :reached,
+  }
+
+  for growth in [reached, Growth { ..reached, way: :spread }] {
     size = growth.run().size()
     growth.check_count(size)
     if size > 0 { expect growth.check_count(size - 1) fails :too_many_cells }
@@ -114,7 +120,7 @@ test "too many cells are refused, and repeats don't count" (cloud: Cloud, by: Sm
 
 test "counting refuses a cell that's out of range, unless too many have come before it" {
   (grid, window) = (Grid([at(0, 0, 0), at(131_071, 0, 0)]), Window.box(3, 1, 1))
-  growth = Growth { grid, offsets: window.offsets, stride: Stride(1), way: :up }
+  growth = Growth { grid, offsets: window.offsets, stride: Stride(1), way: :spread }
   expect growth.check_count(5) fails :out_of_range(OutOfRange {
     position: 1,
     cell: Cell { x: 131_072, .. },

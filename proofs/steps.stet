@@ -1,12 +1,12 @@
-// What a growth's steps lead to, and why its segments add up to that.
+// What a growth's steps lead to.
 
 part of grid
 
 // Whether an offset leads from one cell to the other.
 spec fn Way.links(self, from: Cell, to: Cell, offset: Offset, stride: Stride) -> Bool {
   match self {
-    :down => feeds(from, to, offset, stride)
-    :up => feeds(to, from, offset, stride)
+    :reached => feeds(from, to, offset, stride)
+    :spread => feeds(to, from, offset, stride)
   }
 }
 
@@ -19,7 +19,7 @@ spec fn Way.target(self, cell: Cell, offset: Offset, stride: Stride) -> Cell? {
   }
 
   if not cell.is_in_range() { return none }
-  if self is :up {
+  if self is :spread {
     return Cell {
       scan: cell.scan,
       x: cell.x * stride.x + offset.x,
@@ -126,61 +126,4 @@ proof fn rows_have(growth: Growth, cell: Cell) {
   prove every step in 0..growth.steps() {
     if growth.target(step) == cell { growth.leads_to(cell) }
   }
-}
-
-proof fn grown_apart(growth: Growth, from: Int, to: Int, size: Int, surveys: [Survey]) {
-  require size > 0, from <= to, surveys.size == (to - from).ceil_div(size)
-  require every j, survey in surveys {
-    survey.segment.cells()
-      == without_repeats(growth.targets(from + j * size, min(from + j * size + size, to)))
-  }
-
-  claim without_repeats(all_cells(surveys)) == without_repeats(growth.targets(from, to))
-
-  parts = range_list(0, surveys.size)
-    .map(j => growth.targets(from + j * size, min(from + j * size + size, to)))
-  parts_add_up(growth, from, to, size, parts, surveys.size)
-  repeats_of_parts(parts, survey_lists(surveys), surveys.size)
-  all_joined(surveys, surveys.size)
-}
-
-proof fn parts_add_up(growth: Growth, from: Int, to: Int, size: Int, parts: [[Cell]], count: Int) {
-  require size > 0, from <= to, 0 <= count <= parts.size, parts.size == (to - from).ceil_div(size)
-  require every j, part in parts {
-    part == growth.targets(from + j * size, min(from + j * size + size, to))
-  }
-
-  decreases count
-
-  claim joined(parts, count) == growth.targets(from, min(from + count * size, to))
-
-  if count > 0 {
-    parts_add_up(growth, from, to, size, parts, count - 1)
-    targets_join(growth, from, from + (count - 1) * size, min(from + count * size, to))
-  }
-}
-
-proof fn all_joined(surveys: [Survey], count: Int) {
-  require 0 <= count <= surveys.size
-  decreases count
-  claim joined(survey_lists(surveys), count) == all_cells(surveys[..count])
-
-  if count > 0 { all_joined(surveys, count - 1) }
-}
-
-// If the kept surveys stand for some cells, they still do with more after both.
-proof fn more_surveys(kept: [Survey], more: [Survey], cells: [Cell]) {
-  require without_repeats(all_cells(kept)) == without_repeats(cells)
-  claim without_repeats(all_cells(kept + more)) == without_repeats(cells + all_cells(more))
-
-  repeats_of_pairs(all_cells(kept), all_cells(more), cells, all_cells(more))
-}
-
-spec fn CellSet.holds(self, cell: Cell) -> Bool {
-  slab = key_of(cell) * 64 + u64(bit_in(cell) >> 6)
-  cell.is_in_range() and is_set(@masks.get(slab) else 0, bit_in(cell) & 63)
-}
-
-spec fn CellSet.is_for(self, cells: [Cell]) -> Bool {
-  @size == without_repeats(cells).size and every cell: Cell { @holds(cell) == cells.has(cell) }
 }

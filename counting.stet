@@ -58,7 +58,7 @@ type CellSet { masks: Map<u64, u64> = Map(), size: Size = 0 }
 inline fn CellSet.has(self, place: Place) -> Bool {
   claim result == @holds(cell_at(place.key, place.bit))
 
-  has(@masks.get(slab_key(place)) else 0, place.bit & 63)
+  has(@masks.get(slab_key(place)) else 0, place.flag())
 }
 
 // The cell has to be new.
@@ -68,9 +68,9 @@ inline fn CellSet.add(edit self, place: Place) {
     @holds(cell) == ((old self).holds(cell) or cell == cell_at(place.key, place.bit))
   }
 
-  proof setting(@masks.get(slab_key(place)) else 0, place.bit & 63)
-  @masks.get_or_insert(slab_key(place), 0) |= u64(1) << (place.bit & 63)
+  proof setting(@masks.get(slab_key(place)) else 0, place.flag())
+  @masks.get_or_insert(slab_key(place), 0) |= u64(1) << place.flag()
   @size += 1
 }
 
-inline fn slab_key(place: Place) -> u64 { place.key * 64 + u64(place.bit >> 6) }
+inline fn slab_key(place: Place) -> u64 { place.key * 64 + u64(place.slab()) }

@@ -16,9 +16,9 @@ import ./repeats {
   without_repeats,
 }
 import ./segments {
-  Segment, Survey, cells_are_distinct, masks_have_cells, max_segment_size, packed_mask, spot_cell,
-  survey_cells,
+  Segment, Survey, cells_are_distinct, masks_have_cells, packed_mask, spot_cell, survey_cells,
 }
+import ./spots { max_segment_size }
 import ./table { Table }
 
 // Rows have 32 bits, which halves the size of gather and scatter lists.

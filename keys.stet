@@ -25,6 +25,11 @@ pub type Flag = Int where 0 <= it < 64
 // Where a cell is kept.
 pub data Place { key: Key, bit: Bit }
 
+// Which of its block's masks has the cell, and which bit of that mask.
+pub inline fn Place.slab(self) -> Flag { @bit >> 6 }
+
+pub inline fn Place.flag(self) -> Flag { @bit & 63 }
+
 // Returns none for a cell that's out of range.
 pub inline fn place_of(cell: Cell) -> Place? {
   claim (result is not none) == cell.is_in_range()

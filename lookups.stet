@@ -146,7 +146,7 @@ inline fn Search.finish(self, lookup: Lookup, number: Int, edit pairs: [Columns]
   }
 
   block = @outputs.blocks[number]
-  at = block.position(@outputs.slabs, lookup.place.bit >> 6, lookup.place.bit & 63) else return
+  at = block.position(@outputs.slabs, lookup.place.slab(), lookup.place.flag()) else return
   pairs[lookup.k].add(lookup.input, @outputs.rows[Int(block.base) + at])
 }
 

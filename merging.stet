@@ -7,6 +7,7 @@
 part of grid
 
 import parallel
+import ./spots { Spot, spot_bit, spot_block, spot_flag, spot_slab }
 import ./vectors { lanes }
 
 // One of a segment's blocks.
@@ -449,7 +450,7 @@ simd fn Plan.fill_rows(
 
   visits = @visits[owner]
   blocks = visits.map(visit => @blocks[visit.number])
-  var spots = List<u32>(), count = 0
+  var spots = List<Spot>(), count = 0
   spots.reserve_exact(segment.spots.size)
   var bits = List.filled(rows.size + lanes, u16(0)), strays = List<Stray>()
   var at = 0
@@ -476,14 +477,14 @@ simd fn Plan.fill_rows(
     )
     spots.extend(segment.spots[at..at + placed])
     (at, count) = (at + placed, count + placed)
-    while segment.spots.get(at) is some(spot) and blocks[spot >> 12].owner != owner {
+    while segment.spots.get(at) is some(spot) and blocks[spot_block(spot)].owner != owner {
       invariant 0 <= at <= segment.spots.size and count == spots.size
       invariant spots == @new_spots(owner, replies, segment.spots[..at])
       invariant @has_placed(owner, first_row, slabs, spots, rows, bits, strays)
 
       prove segment.spots[..at + 1] == segment.spots[..at] + [spot]
-      (block, visit) = (blocks[spot >> 12], visits[spot >> 12])
-      (slab, flag) = (Int((spot >> 6) & 63), Int(spot & 63))
+      (block, visit) = (blocks[spot_block(spot)], visits[spot_block(spot)])
+      (slab, flag) = (spot_slab(spot), spot_flag(spot))
       fresh = replies[block.owner].masks[visit.reply_end - count_from(visit.occupied, slab)]
       if has(fresh, flag) {
         position = u32(slabs[block.slab_number(slab)].position(flag))
@@ -491,7 +492,7 @@ simd fn Plan.fill_rows(
           owner: block.owner,
           position,
           row: u32(first_row + count),
-          bit: u16(spot & 4095),
+          bit: u16(spot_bit(spot)),
         })
 
         spots.push(spot)
@@ -507,7 +508,7 @@ simd fn Plan.fill_rows(
 
 // Places cells up to the first that's in another segment's block, and returns how many it placed.
 inline fn place_own(
-  spots: [u32],
+  spots: [Spot],
   blocks: [Block],
   owner: u32,
   slabs: [Slab],
@@ -520,12 +521,12 @@ inline fn place_own(
     and is_placed(spots[..result], blocks, owner, slabs, first_row, old rows, old bits, rows, bits)
 
   for i, spot in spots {
-    block = blocks[spot >> 12]
+    block = blocks[spot_block(spot)]
     if block.owner != owner { return i }
-    position = slabs[block.slab_number(Int((spot >> 6) & 63))].position(Int(spot & 63))
+    position = slabs[block.slab_number(spot_slab(spot))].position(spot_flag(spot))
     prove position == place_in(blocks, slabs, spot)
     rows[position] = u32(first_row + i)
-    bits[position] = u16(spot & 4095)
+    bits[position] = u16(spot_bit(spot))
   }
 
   spots.size

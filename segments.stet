@@ -12,16 +12,13 @@ import ./keys {
   key_of, place_of,
 }
 import ./repeats { is_distinct, renaming_keeps_repeats, without_repeats }
+import ./spots {
+  Spot, halved_spot, max_segment_size, spot_at, spot_bit, spot_block, spot_flag, spot_mask_number,
+}
 import ./table { Table }
 
 // Each step is done for this many cells before the next, which keeps its loop short and simple.
 const batch_size = 256
-
-// A Spot has room for this many blocks.
-pub const max_segment_size = 1 << 20
-
-// A Place in less space: a block's number in its segment, and then the 12 bits of a Bit.
-pub type Spot = u32
 
 // Some cells, in order.
 pub data Segment { keys: List<u64>, spots: List<Spot> }
@@ -29,7 +26,7 @@ pub data Segment { keys: List<u64>, spots: List<Spot> }
 pub inline fn Segment.cell(self, spot: Spot) -> Cell {
   claim result == spot_cell(@keys, spot)
 
-  Place { key: @keys[spot >> 12], bit: Int(spot & 4095) }.cell()
+  Place { key: @keys[spot_block(spot)], bit: spot_bit(spot) }.cell()
 }
 
 pub spec fn Segment.cells(self) -> [Cell] { @spots.map(spot => spot_cell(@keys, spot)) }
@@ -102,7 +99,7 @@ pub simd fn Surveyor.add_cells(edit self, cells: [Cell]) -> Bool {
   claim result == cells.all(cell => cell.is_in_range())
   claim if result { @cells() == (old self).cells() + cells }
 
-  var keys = [u64(0); batch_size], spots = [u32(0); batch_size]
+  var keys = [u64(0); batch_size], spots: [Spot; batch_size] = [0; batch_size]
   var done = 0
   while done < cells.size {
     invariant 0 <= done <= cells.size and every i in 0..done { cells[i].is_in_range() }
@@ -128,7 +125,7 @@ pub simd fn Surveyor.add_cells(edit self, cells: [Cell]) -> Bool {
       invariant every j in i..batch.size { spots[j] == bit_in(batch[j]) }
 
       cells.prefetch(done + i)  // The next batch arrives while this one is looked up.
-      spots[i] |= @number(keys[i]) << 12
+      spots[i] = spot_at(@number(keys[i]), spots[i])
     }
 
     @make_room()
@@ -155,31 +152,32 @@ pub simd fn Segment.survey_coarse(self, stride: Stride) -> Survey {
     }
 
     place = coarse_place(corner_of(key), stride)
-    corners.push((surveyor.number(place.key) << 12) | u32(place.bit))
+    corners.push(spot_at(surveyor.number(place.key), u32(place.bit)))
   }
 
   surveyor.make_room()
   spec keys = surveyor.table.keys
-  var spots = [u32(0); batch_size]
+  var spots: [Spot; batch_size] = [0; batch_size]
   var done = 0
   while done < @spots.size {
     invariant 0 <= done <= @spots.size and surveyor.table.keys == keys
 
     batch = @spots[done..min(done + batch_size, @spots.size)]
     if stride == Stride(2) {
-      // This halves each of a bit's three fields, and the corner says which half of the block.
       for i, spot in batch {
         invariant every j in 0..i { is_spot_of(spots[j], keys, coarse[done + j]) }
 
-        spots[i] = corners[spot >> 12] | ((spot >> 1) & 0x777)
-        proof halving(corners[spot >> 12], keys, @keys[spot >> 12], spot)
+        corner = corners[spot_block(spot)]
+        spots[i] = halved_spot(spot, corner)
+        proof halving(corner, keys, @keys[spot_block(spot)], spot)
       }
     } else {
       for i, spot in batch {
         invariant every j in 0..i { is_spot_of(spots[j], keys, coarse[done + j]) }
 
-        spots[i] = (corners[spot >> 12] & ~u32(4095)) | u32(bit_of(@cell(spot).coarsened(stride)))
-        proof coarsening(corners[spot >> 12], keys, @keys[spot >> 12], spot & 4095, stride)
+        corner = corners[spot_block(spot)]
+        spots[i] = spot_at(spot_block(corner), u32(bit_of(@cell(spot).coarsened(stride))))
+        proof coarsening(corner, keys, @keys[spot_block(spot)], spot_bit(spot), stride)
       }
     }
 
@@ -261,10 +259,10 @@ inline fn keep_new(
       and 0 <= count <= i
       and without_repeats(given + spots[..i]) == without_repeats(given) + kept[..count]
 
-    before = masks[spot >> 6]
-    after = before | (u64(1) << (spot & 63))
+    before = masks[spot_mask_number(spot)]
+    after = before | (u64(1) << spot_flag(spot))
     proof marking(masks, given + spots[..i], spot)
-    masks[spot >> 6] = after
+    masks[spot_mask_number(spot)] = after
     kept[count] = spot
     count += Int(after != before)
   }

@@ -12,6 +12,7 @@ import ./flags {
 import ./keys { cell_at }
 import ./repeats { no_repeats, one_more_item, repeats_of_pairs, without_repeats }
 import ./segments { Survey, all_cells, masks_have_cells, packed_mask, survey_cells }
+import ./spots { Spot, spot_block, spot_flag, spot_slab }
 import ./table { Table }
 
 // About how many words it takes to keep and merge one of a survey's blocks, besides its masks.
@@ -162,10 +163,10 @@ fn Repeats.dropped_from(self, survey: Survey) -> Survey {
   for i, spot in survey.segment.spots {
     invariant without_repeats(@earlier + cells) == without_repeats(@earlier + whole[..i])
 
-    (number, slab, flag) = (Int(spot >> 12), Int((spot >> 6) & 63), Int(spot & 63))
-    mask = @masks[@ends[number] - count_from(survey.occupied[number], slab)]
+    number = spot_block(spot)
+    mask = @masks[@ends[number] - count_from(survey.occupied[number], spot_slab(spot))]
     proof found_earlier(self, survey, spot)
-    if not has(mask, flag) { cells.push(survey.segment.cell(spot)) }
+    if not has(mask, spot_flag(spot)) { cells.push(survey.segment.cell(spot)) }
   }
 
   proof no_repeats(without_repeats(cells))

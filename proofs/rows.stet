@@ -105,7 +105,7 @@ proof fn visits_have(plan: Plan, surveys: [Survey], segment: Int, number: Int, b
   }
 }
 
-proof fn spot_names(plan: Plan, surveys: [Survey], segment: Int, spot: u32) {
+proof fn spot_names(plan: Plan, surveys: [Survey], segment: Int, spot: Spot) {
   require plan.is_for(surveys),
     0 <= segment < surveys.size,
     surveys[segment].segment.spots.has(spot)
@@ -395,33 +395,33 @@ proof fn own_place(
 
 // What one segment's thread does.
 
-spec fn Plan.visit(self, owner: Int, spot: u32) -> Visit {
+spec fn Plan.visit(self, owner: Int, spot: Spot) -> Visit {
   nobody = Visit { segment: 0, number: 0, occupied: 0, first_mask: 0, reply_end: 0 }
   visits = @visits.get(owner) else return nobody
   visits.get(spot >> 12) else nobody
 }
 
-spec fn Plan.block(self, owner: Int, spot: u32) -> Block {
+spec fn Plan.block(self, owner: Int, spot: Spot) -> Block {
   @blocks.get(@visit(owner, spot).number) else Block { owner: 0 }
 }
 
-spec fn Plan.place(self, owner: Int, slabs: [Slab], spot: u32) -> Int {
+spec fn Plan.place(self, owner: Int, slabs: [Slab], spot: Spot) -> Int {
   @block(owner, spot).place(slabs, spot & 4095)
 }
 
-spec fn Plan.is_new(self, owner: Int, replies: [Replies], spot: u32) -> Bool {
+spec fn Plan.is_new(self, owner: Int, replies: [Replies], spot: Spot) -> Bool {
   host = @block(owner, spot).owner
   host == owner
     or (replies.get(host) is some(reply)
       and is_set(reply.masks.get(@visit(owner, spot).reply_at((spot >> 6) & 63)) else 0, spot & 63))
 }
 
-spec fn Plan.new_spots(self, owner: Int, replies: [Replies], spots: [u32]) -> [u32] {
+spec fn Plan.new_spots(self, owner: Int, replies: [Replies], spots: [Spot]) -> [Spot] {
   spots.filter(spot => @is_new(owner, replies, spot))
 }
 
 // Whether each of a segment's own cells has a different place.
-spec fn Plan.keeps_apart(self, owner: Int, spots: [u32], slabs: [Slab]) -> Bool {
+spec fn Plan.keeps_apart(self, owner: Int, spots: [Spot], slabs: [Slab]) -> Bool {
   every j in 0..spots.size {
     every i in 0..j {
       if @block(owner, spots[i]).owner == owner and @block(owner, spots[j]).owner == owner {
@@ -474,7 +474,7 @@ spec fn Plan.is_stray_of(
   owner: Int,
   slabs: [Slab],
   stray: Stray,
-  spot: u32,
+  spot: Spot,
   row: Int,
 ) -> Bool {
   stray.owner == @block(owner, spot).owner
@@ -489,7 +489,7 @@ spec fn Plan.has_placed(
   owner: Int,
   first_row: Int,
   slabs: [Slab],
-  spots: [u32],
+  spots: [Spot],
   rows: [u32],
   bits: [u16],
   strays: [Stray],
@@ -549,14 +549,14 @@ spec fn Plan.has_all_rows(
     }
 }
 
-spec fn place_in(blocks: [Block], slabs: [Slab], spot: u32) -> Int {
+spec fn place_in(blocks: [Block], slabs: [Slab], spot: Spot) -> Int {
   block = blocks.get(spot >> 12) else return 0
   block.place(slabs, spot & 4095)
 }
 
 // Whether these cells are the owner's, and were written to their places and no others.
 spec fn is_placed(
-  spots: [u32],
+  spots: [Spot],
   blocks: [Block],
   owner: Int,
   slabs: [Slab],
@@ -584,7 +584,7 @@ proof fn own_run(
   first_row: Int,
   slabs: [Slab],
   replies: [Replies],
-  all: [u32],
+  all: [Spot],
   at: Int,
   count: Int,
   blocks: [Block],
@@ -631,7 +631,7 @@ proof fn newness(
   slabs: [Slab],
   replies: [Replies],
   segment: Int,
-  spot: u32,
+  spot: Spot,
 ) {
   require plan.is_for(surveys), plan.has_slabs(surveys, slabs, replies), 0 <= segment < surveys.size
   require surveys[segment].segment.spots.has(spot)

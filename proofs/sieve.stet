@@ -111,7 +111,7 @@ proof fn finding(
   }
 }
 
-proof fn found_earlier(repeats: Repeats, survey: Survey, spot: u32) {
+proof fn found_earlier(repeats: Repeats, survey: Survey, spot: Spot) {
   require repeats.are_in(survey), survey.segment.spots.has(spot)
 
   spec (number, slab, flag) = (Int(spot >> 12), Int((spot >> 6) & 63), Int(spot & 63))

@@ -441,72 +441,109 @@ simd fn Plan.fill_rows(
   proved require @keeps_apart(owner, segment.spots, slabs)
   claim @has_rows(segment, owner, first_row, slabs, replies, rows, result)
 
-  // Another core may have these in its cache. Fetching them in order is much quicker than waiting
-  // for each where it's needed.
+  // Another core may have the rows and slabs in its cache. Fetching them in order is much quicker
+  // than waiting for each where it's needed.
   rows.fill(0)
-  for at in @first_slab(@first_blocks[owner])..@first_slab(@first_blocks[owner + 1]) by 4 {
-    slabs.prefetch(at)
-  }
+  @prefetch_slabs(owner, slabs)
 
   visits = @visits[owner]
   blocks = visits.map(visit => @blocks[visit.number])
-  var spots = List<Spot>(), count = 0
-  spots.reserve_exact(segment.spots.size)
-  var bits = List.filled(rows.size + lanes, u16(0)), strays = List<Stray>()
-  var at = 0
-  while at < segment.spots.size {
-    invariant 0 <= at <= segment.spots.size and count == spots.size
-    invariant spots == @new_spots(owner, replies, segment.spots[..at])
-    invariant @has_placed(owner, first_row, slabs, spots, rows, bits, strays)
-
-    spec (earlier_rows, earlier_bits) = (rows, bits)
-
-    // Whole runs of the segment's own cells go through a loop that does nothing else.
-    placed = place_own(
-      segment.spots[at..],
-      blocks,
-      u32(owner),
-      slabs,
-      first_row + count,
-      edit rows,
-      edit bits,
-    )
-    proof own_run(
-      self, owner, first_row, slabs, replies, segment.spots, at, placed, blocks, strays,
-      earlier_rows, earlier_bits, rows, bits,
-    )
-    spots.extend(segment.spots[at..at + placed])
-    (at, count) = (at + placed, count + placed)
-    while segment.spots.get(at) is some(spot) and blocks[spot_block(spot)].owner != owner {
-      invariant 0 <= at <= segment.spots.size and count == spots.size
-      invariant spots == @new_spots(owner, replies, segment.spots[..at])
-      invariant @has_placed(owner, first_row, slabs, spots, rows, bits, strays)
-
-      prove segment.spots[..at + 1] == segment.spots[..at] + [spot]
-      (block, visit) = (blocks[spot_block(spot)], visits[spot_block(spot)])
-      (slab, flag) = (spot_slab(spot), spot_flag(spot))
-      fresh = replies[block.owner].masks[visit.reply_end - count_from(visit.occupied, slab)]
-      if has(fresh, flag) {
-        position = u32(slabs[block.slab_number(slab)].position(flag))
-        strays.push(Stray {
-          owner: block.owner,
-          position,
-          row: u32(first_row + count),
-          bit: u16(spot_bit(spot)),
-        })
-
-        spots.push(spot)
-        count += 1
-      }
-
-      at += 1
-    }
+  placer = Placer {
+    plan: self,
+    owner,
+    first_row,
+    spots: segment.spots,
+    visits,
+    blocks,
+    slabs,
+    replies,
   }
 
-  Filled { segment: Segment { keys: segment.keys, spots }, bits, strays }
+  var filled = Filled {
+    segment: Segment { keys: segment.keys, spots: [] },
+    bits: List.filled(rows.size + lanes, 0),
+    strays: [],
+  }
+
+  filled.segment.spots.reserve_exact(segment.spots.size)
+  var at = 0
+  while at < segment.spots.size {
+    invariant placer.has_done(at, rows, filled)
+
+    at = placer.add_own_run(at, edit rows, edit filled)
+    at = placer.add_guest_run(at, proof_only(rows), edit filled)
+  }
+
+  filled
+}
+
+// A cache line holds four slabs.
+inline fn Plan.prefetch_slabs(self, owner: Int, slabs: [Slab]) {
+  for at in @first_slab(@first_blocks[owner])..@first_slab(@first_blocks[owner + 1]) by 4 {
+    slabs.prefetch(at)
+  }
+}
+
+// One thread's job, which is to give a segment's cells their rows. They come in runs, of those in
+// its own blocks and of those where it's a guest.
+type Placer {
+  plan: read Plan,
+  owner: Int,
+  first_row: Int,
+  spots: [Spot],
+  visits: [Visit],  // These two go by a block's number in the segment.
+  blocks: [Block],
+  slabs: [Slab],
+  replies: [Replies],
+}
+  claim @plan.keeps_apart(@owner, @spots, @slabs) and @has_blocks()
+
+// Places the run of the segment's own cells that starts at `from`, and returns where it ends.
+inline fn Placer.add_own_run(self, from: Size, edit rows: [u32], edit filled: Filled) -> Size {
+  proved require @has_done(from, rows, filled)
+  claim @has_done(result, rows, filled)
+
+  spec (earlier_rows, earlier_bits) = (rows, filled.bits)
+  row = @first_row + filled.segment.spots.size
+  count = place_own(@spots[from..], @blocks, u32(@owner), @slabs, row, edit rows, edit filled.bits)
+  proof own_run(
+    @plan, @owner, @first_row, @slabs, @replies, @spots, from, count, @blocks, filled.strays,
+    earlier_rows, earlier_bits, rows, filled.bits,
+  )
+  filled.segment.spots.extend(@spots[from..from + count])
+  from + count
+}
+
+// Goes through the run of a guest's cells that starts at `from`, and returns where it ends. Their
+// rows are another thread's to write, so the new ones are listed as strays.
+inline fn Placer.add_guest_run(
+  self,
+  from: Size,
+  rows: ProofOnly<List<u32>>,
+  edit filled: Filled,
+) -> Size {
+  proved require @has_done(from, rows, filled)
+  claim @has_done(result, rows, filled)
+
+  var at = from
+  while @spots.get(at) is some(spot) and @blocks[spot_block(spot)].owner != @owner {
+    invariant @has_done(at, rows, filled)
+
+    prove @spots[..at + 1] == @spots[..at] + [spot]
+    (block, visit) = (@blocks[spot_block(spot)], @visits[spot_block(spot)])
+    if @replies[block.owner].is_new(visit, spot) {
+      filled.strays.push(block.stray(@slabs, spot, @first_row + filled.segment.spots.size))
+      filled.segment.spots.push(spot)
+    }
+
+    at += 1
+  }
+
+  at
 }
 
 // Places cells up to the first that's in another segment's block, and returns how many it placed.
+// Most cells come through this loop, so it does nothing else.
 inline fn place_own(
   spots: [Spot],
   blocks: [Block],
@@ -523,11 +560,27 @@ inline fn place_own(
   for i, spot in spots {
     block = blocks[spot_block(spot)]
     if block.owner != owner { return i }
-    position = slabs[block.slab_number(spot_slab(spot))].position(spot_flag(spot))
+    position = block.spot_position(slabs, spot)
     prove position == place_in(blocks, slabs, spot)
     rows[position] = u32(first_row + i)
     bits[position] = u16(spot_bit(spot))
   }
 
   spots.size
+}
+
+// Whether a guest is the first segment to have one of its cells.
+inline fn Replies.is_new(self, guest: Visit, spot: Spot) -> Bool {
+  has(@masks[guest.reply_end - count_from(guest.occupied, spot_slab(spot))], spot_flag(spot))
+}
+
+// Says where a guest's cell belongs in this block, for place_strays to put it there.
+inline fn Block.stray(self, slabs: [Slab], spot: Spot, row: Int) -> Stray {
+  position = u32(@spot_position(slabs, spot))
+  Stray { owner: @owner, position, row: u32(row), bit: u16(spot_bit(spot)) }
+}
+
+// Returns how far an occupied cell's row is from the block's base.
+inline fn Block.spot_position(self, slabs: [Slab], spot: Spot) -> Int {
+  slabs[@slab_number(spot_slab(spot))].position(spot_flag(spot))
 }

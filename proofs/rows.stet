@@ -523,6 +523,20 @@ spec fn Plan.has_rows(
     and @has_placed(owner, first_row, slabs, filled.segment.spots, rows, filled.bits, filled.strays)
 }
 
+spec fn Placer.has_blocks(self) -> Bool {
+  @plan.visits.get(@owner) == @visits
+    and @blocks.size == @visits.size
+    and every number, visit in @visits { @plan.blocks.get(visit.number) == @blocks[number] }
+}
+
+// Whether the new cells among the segment's first `count` are kept and placed.
+spec fn Placer.has_done(self, count: Int, rows: [u32], filled: Filled) -> Bool {
+  kept = filled.segment.spots
+  0 <= count <= @spots.size
+    and kept == @plan.new_spots(@owner, @replies, @spots[..count])
+    and @plan.has_placed(@owner, @first_row, @slabs, kept, rows, filled.bits, filled.strays)
+}
+
 spec fn Plan.has_all_rows(
   self,
   surveys: [Survey],

@@ -8,9 +8,9 @@ part proofs/clusters
 
 import ./cells { Cell, Offset, Stride, feeds }
 import ./flags { is_set }
-import ./keys { side }
+import ./keys { block_side }
 import ./table { Table }
-import ./tiles { Clip, margin, max_run, position_of, tile_position }
+import ./tiles { Clip, margin, max_run, position_of, tile_position, tile_side }
 
 // Offsets whose shifts all fit in one tile.
 pub data Cluster {
@@ -293,21 +293,21 @@ data Reach { step: Int, low: Int, high: Int, origin: Int }
 fn reaches(low: Int, high: Int, corner: Int) -> List<Reach> {
   proved require corner <= low <= high <= corner + margin
   claim every reach in result { reach.is_in_tile(corner) }
-  claim every n in low..high + side {
+  claim every n in low..high + block_side {
     any reach in result { reach.wants(n) }
   }
 
   var found = List<Reach>()
-  for step in low.floor_div(side)..high.ceil_div(side) + 1 {
-    invariant every n in low..min(step * side, high + side) {
+  for step in low.floor_div(block_side)..high.ceil_div(block_side) + 1 {
+    invariant every n in low..min(step * block_side, high + block_side) {
       any reach in found { reach.wants(n) }
     }
 
-    start = step * side
+    start = step * block_side
     found.push(Reach {
       step,
       low: max(low - start, 0),
-      high: min(high - start, 0) + side - 1,
+      high: min(high - start, 0) + block_side - 1,
       origin: start - corner,
     })
   }

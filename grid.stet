@@ -1,7 +1,7 @@
 // A set of occupied cells, each with a row number.
 
 part counting, families, growth, lookups, merging, rounds, search, steps
-part proofs/blocks, proofs/counting, proofs/inputs, proofs/outputs, proofs/plans, proofs/repeats
+part proofs/blocks, proofs/counting, proofs/first_rows, proofs/inputs, proofs/outputs, proofs/plans
 part proofs/rounds, proofs/rows, proofs/steps
 
 import parallel

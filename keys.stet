@@ -14,7 +14,7 @@ must not panic
 
 import ./cells { Cell, Offset, Stride, min_coordinate }
 
-pub const side = 16
+pub const block_side = 16
 
 pub type Key = u64 where it < 1 << 58
 pub type Bit = Int where 0 <= it < 4096
@@ -88,9 +88,9 @@ pub inline fn Place.cell(self) -> Cell {
 
   Cell {
     scan: Int(@key >> 42),
-    x: min_coordinate + Int((@key >> 28) & 0x3fff) * side + ((@bit >> 4) & 15),
-    y: min_coordinate + Int((@key >> 14) & 0x3fff) * side + (@bit >> 8),
-    z: min_coordinate + Int(@key & 0x3fff) * side + (@bit & 15),
+    x: min_coordinate + Int((@key >> 28) & 0x3fff) * block_side + ((@bit >> 4) & 15),
+    y: min_coordinate + Int((@key >> 14) & 0x3fff) * block_side + (@bit >> 8),
+    z: min_coordinate + Int(@key & 0x3fff) * block_side + (@bit & 15),
   }
 }
 
@@ -103,9 +103,9 @@ pub inline fn moved(key: Key, step: Offset) -> Key? {
   spec from = corner_of(key)
   spec to = Cell {
     scan: from.scan,
-    x: from.x + side * step.x,
-    y: from.y + side * step.y,
-    z: from.z + side * step.z,
+    x: from.x + block_side * step.x,
+    y: from.y + block_side * step.y,
+    z: from.z + block_side * step.z,
   }
 
   claim (result is not none) == to.is_in_range()
@@ -127,7 +127,7 @@ pub spec fn key_of(cell: Cell) -> u64 {
 
   if not cell.is_in_range() { return 0 }
   (x, y, z) = (cell.x - min_coordinate, cell.y - min_coordinate, cell.z - min_coordinate)
-  u64((cell.scan << 42) + ((x / side) << 28) + ((y / side) << 14) + z / side)
+  u64((cell.scan << 42) + ((x / block_side) << 28) + ((y / block_side) << 14) + z / block_side)
 }
 
 pub spec fn bit_in(cell: Cell) -> Int {
@@ -145,8 +145,8 @@ pub spec fn cell_at(key: u64, bit: Int) -> Cell {
 
   Cell {
     scan: Int((key >> 42) & 0xffff),
-    x: min_coordinate + Int((key >> 28) & 0x3fff) * side + ((bit >> 4) & 15),
-    y: min_coordinate + Int((key >> 14) & 0x3fff) * side + ((bit >> 8) & 15),
-    z: min_coordinate + Int(key & 0x3fff) * side + (bit & 15),
+    x: min_coordinate + Int((key >> 28) & 0x3fff) * block_side + ((bit >> 4) & 15),
+    y: min_coordinate + Int((key >> 14) & 0x3fff) * block_side + ((bit >> 8) & 15),
+    z: min_coordinate + Int(key & 0x3fff) * block_side + (bit & 15),
   }
 }

@@ -152,21 +152,31 @@ pub simd fn Matrices.add_products(
   for group in 0..@groups {
     spec before = tallies
     strips = @strips.chunk(k * @groups + group, @couples)[first_couple..].first_items(max_couples)
-    source = Source { strips, features: features[2 * first_couple..], couples: @couples }
+    operands = Operands { strips, features: features[2 * first_couple..], couples: @couples }
     if @needs_estimates {
-      source.add_products(inputs, outputs, edit tallies.chunk(group, tallies.size / @groups), true)
+      operands.add_products(
+        inputs,
+        outputs,
+        edit tallies.chunk(group, tallies.size / @groups),
+        true,
+      )
     } else {
-      source.add_products(inputs, outputs, edit tallies.chunk(group, tallies.size / @groups), false)
+      operands.add_products(
+        inputs,
+        outputs,
+        edit tallies.chunk(group, tallies.size / @groups),
+        false,
+      )
     }
 
-    proof one_more_group(job, source, group, inputs, outputs, old tallies, before, tallies)
+    proof one_more_group(job, operands, group, inputs, outputs, old tallies, before, tallies)
   }
 }
 
 // Some of a matrix, and the features that go with it. Their rows are `couples` couples apart.
-type Source { strips: [Strip], features: [i16], couples: Count } where strips.size <= max_couples
+type Operands { strips: [Strip], features: [i16], couples: Count } where strips.size <= max_couples
 
-inline fn Source.row(self, number: u32) -> [i16] {
+inline fn Operands.row(self, number: u32) -> [i16] {
   claim result.size == 2 * @strips.size
     and every i, feature in result { feature == @feature(number, i) and @features.has(feature) }
 
@@ -175,7 +185,7 @@ inline fn Source.row(self, number: u32) -> [i16] {
 }
 
 // Takes four pairs at a time, so that each weight is loaded less often.
-inline fn Source.add_products(
+inline fn Operands.add_products(
   self,
   inputs: [u32],
   outputs: [u32],
@@ -215,7 +225,7 @@ inline fn Source.add_products(
 }
 
 // Multiplies four rows of features by the strips.
-inline fn Source.tallies_of(
+inline fn Operands.tallies_of(
   self,
   row_a: u32,
   row_b: u32,

@@ -3,7 +3,7 @@
 part proofs/neighbors
 
 import ./cells { Offset, Stride, feeds }
-import ./grid { Found, Grid, are_lists_of, lists_turn_around, max_cells, search }
+import ./grid { Found, Grid, are_lists_of, max_cells, opposite_offsets_swap_lists, search }
 import ./vectors { Pair, are_distinct, item, listed_twice, times_listed }
 import ./windows { Window }
 
@@ -14,12 +14,12 @@ pub type NeighborMap {
   pub readonly output_size: Size,
   pub readonly probes: Int,  // How many times the search looked for a key.
   lists: List<List<u32>>,
-  sources: List<Source>,  // One for each offset.
+  list_numbers: List<ListNumbers>,  // One for each offset.
 }
   // An offset's lists are equally long, and have rows of the grids, but none twice.
-  claim every source in @sources {
-    @lists.get(source.gather) is some(gather)
-      and @lists.get(source.scatter) is some(scatter)
+  claim every numbers in @list_numbers {
+    @lists.get(numbers.gather) is some(gather)
+      and @lists.get(numbers.scatter) is some(scatter)
       and gather.size == scatter.size
       and are_rows(gather, @input_size)
       and are_rows(scatter, @output_size)
@@ -31,7 +31,7 @@ pub spec fn are_rows(list: [u32], size: Int) -> Bool {
 }
 
 // Which of the lists an offset uses.
-type Source { gather: Int, scatter: Int }
+type ListNumbers { gather: Int, scatter: Int }
 
 // Gives the same pairs as `between(grid, grid, window)`. Where the window has opposite offsets,
 // it takes less memory, and usually fewer probes.
@@ -60,14 +60,14 @@ pub fn NeighborMap.within(grid: Grid, window: Window) -> NeighborMap {
     found.lists.push(List.filled_by(grid.size(), row => u32(row)))
   }
 
-  sources = window.offsets.map(offset => match searched.get(forward(offset)) {
-    none => Source { gather: 2 * searched.size, scatter: 2 * searched.size }
-    some(n) if offset == forward(offset) => Source { gather: 2 * n, scatter: 2 * n + 1 }
-    some(n) => Source { gather: 2 * n + 1, scatter: 2 * n }
+  list_numbers = window.offsets.map(offset => match searched.get(forward(offset)) {
+    none => ListNumbers { gather: 2 * searched.size, scatter: 2 * searched.size }
+    some(n) if offset == forward(offset) => ListNumbers { gather: 2 * n, scatter: 2 * n + 1 }
+    some(n) => ListNumbers { gather: 2 * n + 1, scatter: 2 * n }
   })
 
   prove every k, offset in window.offsets {
-    sources[k].is_for(found.lists, grid, grid, offset, Stride(1))
+    list_numbers[k].is_for(found.lists, grid, grid, offset, Stride(1))
   } by {
     if offset == center {
       own_neighbors(found.lists[2 * searched.size], grid)
@@ -82,12 +82,12 @@ pub fn NeighborMap.within(grid: Grid, window: Window) -> NeighborMap {
         Stride(1),
       )
       if offset != forward(offset) {
-        lists_turn_around(found.lists[2 * n], found.lists[2 * n + 1], grid, grid, offset)
+        opposite_offsets_swap_lists(found.lists[2 * n], found.lists[2 * n + 1], grid, grid, offset)
       }
     }
   }
 
-  map_of(grid, grid, found, sources, proof_only(window), proof_only(Stride(1)))
+  map_of(grid, grid, found, list_numbers, proof_only(window), proof_only(Stride(1)))
 }
 
 const center = Offset { x: 0, y: 0, z: 0 }
@@ -108,32 +108,33 @@ pub fn NeighborMap.between(
   claim result.stays_in_scans(inputs, outputs)
 
   found = search(inputs, outputs, window.offsets, stride)
-  sources = List.filled_by(window.offsets.size, k => Source { gather: 2 * k, scatter: 2 * k + 1 })
-  map_of(inputs, outputs, found, sources, proof_only(window), proof_only(stride))
+  list_numbers =
+    List.filled_by(window.offsets.size, k => ListNumbers { gather: 2 * k, scatter: 2 * k + 1 })
+  map_of(inputs, outputs, found, list_numbers, proof_only(window), proof_only(stride))
 }
 
 fn map_of(
   inputs: Grid,
   outputs: Grid,
   take found: Found,
-  take sources: List<Source>,
+  take list_numbers: List<ListNumbers>,
   window: ProofOnly<Window>,
   stride: ProofOnly<Stride>,
 ) -> NeighborMap {
-  proved require sources.size == window.offsets.size
+  proved require list_numbers.size == window.offsets.size
   proved require every k, offset in window.offsets {
-    sources[k].is_for(found.lists, inputs, outputs, offset, stride)
+    list_numbers[k].is_for(found.lists, inputs, outputs, offset, stride)
   }
 
   claim result.has_pairs_of(inputs, outputs, window, stride)
     and result.stays_in_scans(inputs, outputs)
 
-  prove every k, source in sources {
-    are_sound(found.lists[source.gather], found.lists[source.scatter], inputs, outputs)
+  prove every k, numbers in list_numbers {
+    are_sound(found.lists[numbers.gather], found.lists[numbers.scatter], inputs, outputs)
   } by {
     no_row_twice(
-      found.lists[source.gather],
-      found.lists[source.scatter],
+      found.lists[numbers.gather],
+      found.lists[numbers.scatter],
       inputs,
       outputs,
       window.offsets[k],
@@ -146,7 +147,7 @@ fn map_of(
     output_size: outputs.size(),
     probes: found.probes,
     lists: found.lists,
-    sources,
+    list_numbers,
   }
 }
 
@@ -165,17 +166,20 @@ pub fn NeighborMap.turned(take self) -> NeighborMap {
     output_size: @input_size,
     probes: 0,
     lists: @lists,
-    sources: @sources.map(source => Source { gather: source.scatter, scatter: source.gather }),
+    list_numbers: @list_numbers.map(numbers => ListNumbers {
+      gather: numbers.scatter,
+      scatter: numbers.gather,
+    }),
   }
 }
 
-pub fn NeighborMap.offset_count(self) -> Size { @sources.size }
+pub fn NeighborMap.offset_count(self) -> Size { @list_numbers.size }
 
 // The number of pairs for all of the offsets together.
 pub fn NeighborMap.pair_count(self) -> Int {
   claim result == range_list(0, @offset_count()).sum(k => @gather(k).size)
 
-  @sources.sum(source => @lists[source.gather].size)
+  @list_numbers.sum(numbers => @lists[numbers.gather].size)
 }
 
 // Returns the input rows to read for offset number k.
@@ -183,7 +187,7 @@ pub fn NeighborMap.gather(self, k: Int) -> [u32] {
   require 0 <= k < @offset_count()
   claim are_rows(result, @input_size)
 
-  @lists[@sources[k].gather]
+  @lists[@list_numbers[k].gather]
 }
 
 // Returns the output rows to add to for offset number k.
@@ -191,7 +195,7 @@ pub fn NeighborMap.scatter(self, k: Int) -> [u32] {
   require 0 <= k < @offset_count()
   claim are_rows(result, @output_size) and result.size == @gather(k).size
 
-  @lists[@sources[k].scatter]
+  @lists[@list_numbers[k].scatter]
 }
 
 // Where an output row is in the lists of offset number k.

@@ -59,7 +59,13 @@ internal spec fn Found.has_lists(
 }
 
 // If A is at some offset from B, then B is at the opposite offset from A.
-internal proof fn lists_turn_around(left: [u32], right: [u32], a: Grid, b: Grid, offset: Offset) {
+internal proof fn opposite_offsets_swap_lists(
+  left: [u32],
+  right: [u32],
+  a: Grid,
+  b: Grid,
+  offset: Offset,
+) {
   require are_lists_of(left, right, a, b, offset.opposite(), Stride(1))
   claim are_lists_of(right, left, b, a, offset, Stride(1))
 
@@ -76,20 +82,20 @@ internal fn search(inputs: Grid, outputs: Grid, offsets: [Offset], stride: Strid
   }
 
   var found = walk(outputs, inputs, offsets.map(offset => offset.opposite()), stride)
-  spec turned = found.lists
+  spec unswapped = found.lists
   for k in 0..offsets.size {
-    invariant found.lists.size == turned.size and every j in 0..offsets.size {
-      found.lists[2 * j] == turned[2 * j + Int(j < k)]
-        and found.lists[2 * j + 1] == turned[2 * j + Int(j >= k)]
+    invariant found.lists.size == unswapped.size and every j in 0..offsets.size {
+      found.lists[2 * j] == unswapped[2 * j + Int(j < k)]
+        and found.lists[2 * j + 1] == unswapped[2 * j + Int(j >= k)]
     }
 
     found.lists.swap(2 * k, 2 * k + 1)
   }
 
   prove every k, offset in offsets {
-    are_lists_of(turned[2 * k + 1], turned[2 * k], inputs, outputs, offset, stride)
+    are_lists_of(unswapped[2 * k + 1], unswapped[2 * k], inputs, outputs, offset, stride)
   } by {
-    lists_turn_around(turned[2 * k], turned[2 * k + 1], outputs, inputs, offset)
+    opposite_offsets_swap_lists(unswapped[2 * k], unswapped[2 * k + 1], outputs, inputs, offset)
   }
 
   found

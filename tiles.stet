@@ -2,6 +2,7 @@
 
 part proofs/tiles
 
+import ./keys { block_side }
 import ./vectors {
   Columns, Pair, are_distinct, are_lanes_distinct, is_kept, is_picked, item, lanes, lanes_after,
   load, mask_of, same_pairs, times_listed,
@@ -9,8 +10,8 @@ import ./vectors {
 
 // A tile has room for a block, and for shifts that differ by this much on each axis.
 pub const margin = 4
-const side = 16 + margin
-const volume = side * side * side
+pub const tile_side = block_side + margin
+const volume = tile_side * tile_side * tile_side
 
 // How many positions, one after another, can be read with one load.
 pub const max_run = 3
@@ -23,10 +24,12 @@ pub const nowhere: u32 = volume
 pub inline fn position_of(x: Int, y: Int, z: Int) -> Int {
   claim result == tile_position(x, y, z)
 
-  (y * side + x) * side + z
+  (y * tile_side + x) * tile_side + z
 }
 
-pub inline spec fn tile_position(x: Int, y: Int, z: Int) -> Int { y * side * side + x * side + z }
+pub inline spec fn tile_position(x: Int, y: Int, z: Int) -> Int {
+  y * tile_side * tile_side + x * tile_side + z
+}
 
 // Where a cell is from its block's lowest corner.
 pub spec fn bit_position(bit: Int) -> Int {
@@ -38,11 +41,11 @@ pub spec fn halved_position(bit: Int) -> Int {
 }
 
 pub fn coordinates_at(position: u32) -> (Int, Int, Int) {
-  claim 0 <= result.0 < side
-    and 0 <= result.2 < side
+  claim 0 <= result.0 < tile_side
+    and 0 <= result.2 < tile_side
     and tile_position(result.0, result.1, result.2) == position
 
-  (position / side % side, position / (side * side), position % side)
+  (position / tile_side % tile_side, position / (tile_side * tile_side), position % tile_side)
 }
 
 // Returns the positions of some of a block's cells, if its lowest corner is at `origin`. With
@@ -63,7 +66,7 @@ pub inline fn positions_of(bits: [u16], at: Int, origin: u16, halving: Int = 0) 
   for lane in 0..lanes {
     bit = u32(part[lane])
     (y, x, z) = (((bit >> 8) & 15) >> halving, ((bit >> 4) & 15) >> halving, (bit & 15) >> halving)
-    positions[lane] = u32(origin) + y * (side * side) + x * side + z
+    positions[lane] = u32(origin) + y * (tile_side * tile_side) + x * tile_side + z
   }
 
   positions
@@ -182,7 +185,7 @@ inline fn clipped(bits: [u16], at: Int, clip: Clip) -> ([u32; lanes], u8) {
     (y, x, z) = (bit >> 8, (bit >> 4) & 15, bit & 15)
 
     // Only a lane that's dropped can be negative.
-    found[lane] = u32.wrap(y * (side * side) + x * side + z + i32(clip.origin))
+    found[lane] = u32.wrap(y * (tile_side * tile_side) + x * tile_side + z + i32(clip.origin))
     slack[lane] = (x - i32(clip.low_x))
       | (i32(clip.high_x) - x)
       | (z - i32(clip.low_z))

@@ -8,16 +8,16 @@ pub const lanes = 8
 pub type Lane = Int where 0 <= it < lanes
 
 // For each mask, the lanes whose bits are clear come first.
-const orders: List<[Source; lanes]> = List.filled_by(256, mask => order_of(mask))
+const orders: List<[PickedLane; lanes]> = List.filled_by(256, mask => order_of(mask))
 
-type Source = u32 where it < lanes
+type PickedLane = u32 where it < lanes
 
-fn order_of(mask: Int) -> [Source; lanes] {
+fn order_of(mask: Int) -> [PickedLane; lanes] {
   claim every lane in 0..lanes {
     if is_kept(mask, lane) { result.get(kept_before(mask, lane)) == lane }
   }
 
-  var order: [Source; lanes] = [0; lanes], count = 0
+  var order: [PickedLane; lanes] = [0; lanes], count = 0
   for lane in 0..lanes {
     invariant count == kept_before(mask, lane)
     invariant every done in 0..lane {

@@ -78,9 +78,9 @@ pub spec fn Neighbor.wants(self, point: Point) -> Bool {
 // Whether the neighbors want each cell that a block's cells reach by a shift from `low` to `high`.
 pub spec fn are_all_wanted(neighbors: [Neighbor], low: Offset, high: Offset) -> Bool {
   every point: Point {
-    if low.x <= point.x < high.x + side
-        and low.y <= point.y < high.y + side
-        and low.z <= point.z < high.z + side {
+    if low.x <= point.x < high.x + block_side
+        and low.y <= point.y < high.y + block_side
+        and low.z <= point.z < high.z + block_side {
       any neighbor in neighbors { neighbor.wants(point) }
     }
   }
@@ -88,25 +88,27 @@ pub spec fn are_all_wanted(neighbors: [Neighbor], low: Offset, high: Offset) -> 
 
 // Whether its origin is right, and all that's taken of it is inside the tile.
 pub spec fn Neighbor.is_in_tile(self, corner: Offset) -> Bool {
-  (x, y, z) = (@step.x * side - corner.x, @step.y * side - corner.y, @step.z * side - corner.z)
+  (x, y, z) = (
+    @step.x * block_side - corner.x,
+    @step.y * block_side - corner.y,
+    @step.z * block_side - corner.z,
+  )
   @clip.origin == tile_position(x, y, z)
     and (not @fits or (0 <= x <= margin and 0 <= y <= margin and 0 <= z <= margin))
     and 0 <= x + @clip.low_x
-    and x + @clip.high_x < side + margin
+    and x + @clip.high_x < tile_side
     and 0 <= z + @clip.low_z
-    and z + @clip.high_z < side + margin
-    and every slab in 0..64 {
-      not is_set(@slabs, slab) or 0 <= y + (slab >> 2) < side + margin
-    }
+    and z + @clip.high_z < tile_side
+    and every slab in 0..64 { not is_set(@slabs, slab) or 0 <= y + (slab >> 2) < tile_side }
 }
 
-spec fn Reach.is_in_block(self) -> Bool { 0 <= @low <= @high < side }
+spec fn Reach.is_in_block(self) -> Bool { 0 <= @low <= @high < block_side }
 
 spec fn Reach.is_in_tile(self, corner: Int) -> Bool {
   @is_in_block()
-    and @origin == @step * side - corner
+    and @origin == @step * block_side - corner
     and 0 <= @origin + @low
-    and @origin + @high < side + margin
+    and @origin + @high < tile_side
 }
 
 spec fn Reach.wants(self, n: Int) -> Bool { @step == n >> 4 and @low <= n & 15 <= @high }
@@ -147,24 +149,24 @@ proof fn spanning(
   high: Offset,
 ) {
   require are_spanned(neighbors, xs, ys, zs)
-  require every n in low.x..high.x + side {
+  require every n in low.x..high.x + block_side {
     any reach in xs { reach.wants(n) }
   }
 
-  require every n in low.y..high.y + side {
+  require every n in low.y..high.y + block_side {
     any reach in ys { reach.wants(n) }
   }
 
-  require every n in low.z..high.z + side {
+  require every n in low.z..high.z + block_side {
     any reach in zs { reach.wants(n) }
   }
 
   claim are_all_wanted(neighbors, low, high)
 
   prove every point: Point {
-    if low.x <= point.x < high.x + side
-        and low.y <= point.y < high.y + side
-        and low.z <= point.z < high.z + side {
+    if low.x <= point.x < high.x + block_side
+        and low.y <= point.y < high.y + block_side
+        and low.z <= point.z < high.z + block_side {
       any neighbor in neighbors { neighbor.wants(point) }
     }
   }

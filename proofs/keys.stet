@@ -25,7 +25,7 @@ pub proof fn blocks_stay_together(key: u64, bit: Int, stride: Stride) {
 }
 
 proof fn same_coarse_block(corner: Int, n: Int, length: Int, coarse_corner: Int, coarse: Int) {
-  require length > 0, corner & 15 == 0, corner <= n < corner + side
+  require length > 0, corner & 15 == 0, corner <= n < corner + block_side
   require coarse_corner * length <= corner < (coarse_corner + 1) * length
   require coarse * length <= n < (coarse + 1) * length
   claim coarse >> 4 == coarse_corner >> 4

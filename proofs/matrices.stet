@@ -45,12 +45,12 @@ spec fn Tally.is_sum_of(self, a: Tally, b: Tally, has_estimates: Bool) -> Bool {
   }
 }
 
-spec fn Source.feature(self, row: Int, channel: Int) -> Int {
+spec fn Operands.feature(self, row: Int, channel: Int) -> Int {
   @features.get(row * @couples * 2 + channel) else 0
 }
 
 // The exact sum for a row's first `count` couples.
-spec fn Source.dot(self, row: Int, lane: Int, count: Int) -> Int {
+spec fn Operands.dot(self, row: Int, lane: Int, count: Int) -> Int {
   if count <= 0 or count > @strips.size { return 0 }
   @dot(row, lane, count - 1) + couple_product(
     @feature(row, 2 * count - 2),
@@ -60,7 +60,7 @@ spec fn Source.dot(self, row: Int, lane: Int, count: Int) -> Int {
   )
 }
 
-spec fn Source.is_tally(self, tally: Tally, row: Int, count: Int, has_estimates: Bool) -> Bool {
+spec fn Operands.is_tally(self, tally: Tally, row: Int, count: Int, has_estimates: Bool) -> Bool {
   every lane in 0..width {
     tally.has_gained(Tally {}, lane, @dot(row, lane, count), count)
       and (has_estimates or tally.estimates[lane] == 0)
@@ -72,17 +72,23 @@ proof fn rounding(feature: Int, weight: Int, rounded: Int) {
   claim (feature * weight - 256 * (feature * rounded)).abs() <= max_error
 }
 
-proof fn one_more_couple(source: Source, tally: Tally, row: Int, count: Int, has_estimates: Bool) {
-  require 0 <= count < source.strips.size, source.is_tally(tally, row, count, has_estimates)
+proof fn one_more_couple(
+  operands: Operands,
+  tally: Tally,
+  row: Int,
+  count: Int,
+  has_estimates: Bool,
+) {
+  require 0 <= count < operands.strips.size, operands.is_tally(tally, row, count, has_estimates)
 
   spec (first, second, strip) =
-    (source.feature(row, 2 * count), source.feature(row, 2 * count + 1), source.strips[count])
+    (operands.feature(row, 2 * count), operands.feature(row, 2 * count + 1), operands.strips[count])
 
   require has_estimates or (strip.is_small_with(first) and strip.is_small_with(second))
 
   claim every next: Tally {
     if next.is_after(tally, first, second, strip, has_estimates) {
-      source.is_tally(next, row, count + 1, has_estimates)
+      operands.is_tally(next, row, count + 1, has_estimates)
     }
   }
 
@@ -94,24 +100,24 @@ proof fn one_more_couple(source: Source, tally: Tally, row: Int, count: Int, has
   }
 }
 
-spec fn Source.is_added(self, row: Int, before: Tally, after: Tally) -> Bool {
+spec fn Operands.is_added(self, row: Int, before: Tally, after: Tally) -> Bool {
   opaque
   every lane in 0..width {
     after.has_gained(before, lane, @dot(row, lane, @strips.size), @strips.size)
   }
 }
 
-proof fn adding(source: Source, tally: Tally, row: Int, has_estimates: Bool) {
-  require source.is_tally(tally, row, source.strips.size, has_estimates)
+proof fn adding(operands: Operands, tally: Tally, row: Int, has_estimates: Bool) {
+  require operands.is_tally(tally, row, operands.strips.size, has_estimates)
   claim every before: Tally {
     every after: Tally {
-      if after.is_sum_of(before, tally, has_estimates) { source.is_added(row, before, after) }
+      if after.is_sum_of(before, tally, has_estimates) { operands.is_added(row, before, after) }
     }
   }
 }
 
 // Whether the first `count` pairs' products were added to their outputs, and the rest left alone.
-spec fn Source.has_added(
+spec fn Operands.has_added(
   self,
   inputs: [u32],
   outputs: [u32],
@@ -353,7 +359,7 @@ pub spec fn Job.has_added(
   }
 }
 
-spec fn Source.is_for(self, job: Job, group: Int) -> Bool {
+spec fn Operands.is_for(self, job: Job, group: Int) -> Bool {
   0 <= 2 * job.first_couple <= job.features.size
     and @features == job.features[2 * job.first_couple..]
     and @couples == job.matrices.couples
@@ -363,37 +369,37 @@ spec fn Source.is_for(self, job: Job, group: Int) -> Bool {
     }
 }
 
-proof fn source_dots(job: Job, source: Source, group: Int, input: Int, lane: Int, count: Int) {
-  require source.is_for(job, group), input >= 0, 0 <= count <= source.strips.size
+proof fn operand_dots(job: Job, operands: Operands, group: Int, input: Int, lane: Int, count: Int) {
+  require operands.is_for(job, group), input >= 0, 0 <= count <= operands.strips.size
   decreases count
-  claim source.dot(input, lane, count)
+  claim operands.dot(input, lane, count)
     == job.matrices.dot(job.k, job.features, input, group, lane, job.first_couple + count)
       - job.matrices.dot(job.k, job.features, input, group, lane, job.first_couple)
 
-  if count > 0 { source_dots(job, source, group, input, lane, count - 1) }
+  if count > 0 { operand_dots(job, operands, group, input, lane, count - 1) }
 }
 
 proof fn source_adds(
   job: Job,
-  source: Source,
+  operands: Operands,
   group: Int,
   input: Int,
   before: Tally,
   after: Tally,
 ) {
-  require source.is_for(job, group), input >= 0, source.is_added(input, before, after)
+  require operands.is_for(job, group), input >= 0, operands.is_added(input, before, after)
   claim job.is_added(input, group, before, after)
 
   prove every lane in 0..width {
-    source.dot(input, lane, source.strips.size) == job.sum(input, group, lane)
+    operands.dot(input, lane, operands.strips.size) == job.sum(input, group, lane)
   } by {
-    source_dots(job, source, group, input, lane, source.strips.size)
+    operand_dots(job, operands, group, input, lane, operands.strips.size)
   }
 }
 
 proof fn one_more_group(
   job: Job,
-  source: Source,
+  operands: Operands,
   group: Int,
   inputs: [u32],
   outputs: [u32],
@@ -405,10 +411,10 @@ proof fn one_more_group(
   spec (low, high) = (group * rows, group * rows + rows)
 
   require 0 <= group < job.matrices.groups,
-    source.is_for(job, group),
+    operands.is_for(job, group),
     job.has_added(inputs, outputs, first, before, group)
   require after.size == before.size, 0 <= low <= high <= after.size
-  require source.has_added(inputs, outputs, before[low..high], after[low..high], outputs.size)
+  require operands.has_added(inputs, outputs, before[low..high], after[low..high], outputs.size)
   require every at in 0..after.size { low <= at < high or after[at] == before[at] }
 
   claim job.has_added(inputs, outputs, first, after, group + 1)
@@ -423,7 +429,7 @@ proof fn one_more_group(
   } by {
     source_adds(
       job,
-      source,
+      operands,
       group,
       item(inputs, at),
       before[low..high][item(outputs, at)],

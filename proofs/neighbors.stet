@@ -2,7 +2,7 @@
 
 part of neighbors
 
-spec fn Source.is_for(
+spec fn ListNumbers.is_for(
   self,
   lists: [List<u32>],
   inputs: Grid,

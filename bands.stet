@@ -14,6 +14,13 @@ import ./vectors {
 
 const stretch_size = 256
 
+// Bands are kept short enough for there to be this many, so that threads get even shares.
+const wanted_bands = 16
+
+// But they aren't cut below this many rows for that. Each band has a cost of its own, and so does
+// each stretch that it looks through.
+const short_height = 256
+
 // Bands are made tall enough for a stretch to reach about this many of them, at most. Otherwise
 // every band would look through every pair of a cloud that came in no order.
 const most_visits = 12
@@ -25,11 +32,13 @@ pub type Height = Int where it > 0
 
 pub type Bands { pub readonly height: Height, stretches: List<List<Stretch>> }
 
-pub fn Bands.new(map: NeighborMap, least_height: Height) -> Bands {
+// `cached_rows` is how many rows of the caller's results fit in a core's cache, which may be none.
+pub fn Bands.new(map: NeighborMap, cached_rows: Size) -> Bands {
   claim result.are_for(map)
 
   by_offset = parallel.filled_by(map.offset_count(), k => stretches_of(k, map.scatter(k)))
   spans = by_offset.sum(list => list.sum(stretch => Int(stretch.high - stretch.low)))
+  least_height = cached_rows.clamp(1, max(map.output_size / wanted_bands, short_height))
   height = max(least_height, spans / max(by_offset.sum(list => list.size), 1) / most_visits)
 
   var stretches = List.filled(map.output_size.ceil_div(height), List<Stretch>())

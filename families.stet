@@ -38,7 +38,7 @@ fn Grid.families(self, stride: Stride) -> Families {
     invariant parents.size == i and every j in 0..i { table.keys.get(parents[j]) == keys[j] }
     invariant every known in table.keys { known < 1 << 58 }
 
-    if keys.get(i + 16) is some(later) { table.prefetch(later) }
+    table.prefetch_ahead(keys, i)
     parents.push(table.add(key))
   }
 

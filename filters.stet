@@ -127,7 +127,7 @@ fn Filter.add_sums(
   claim @has_sums(map, unpadded, sums, map.output_size)
 
   matrices = Matrices(@weights, @input_channels, @output_channels, features)
-  bands = Bands(map, (band_tallies / matrices.groups).clamp(1, max(map.output_size / 16, 256)))
+  bands = Bands(map, band_tallies / matrices.groups)
   parallel.each_index(map.output_size.ceil_div(bands.height), number => {
     invariant @has_sums(map, unpadded, sums, min(number * bands.height, map.output_size))
 

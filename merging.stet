@@ -241,7 +241,7 @@ fn Plan.new(surveys: [Survey]) -> Plan {
       invariant every owner in segment + 1..reply_sizes.size { reply_sizes[owner] == 0 }
       invariant first_mask == ones_before(survey.occupied, i)
 
-      if survey.segment.keys.get(i + 16) is some(later) { plan.table.prefetch(later) }
+      plan.table.prefetch_ahead(survey.segment.keys, i)
       plan.add_visit(surveys, u32(segment), i, u32(first_mask), edit reply_sizes)
       first_mask += occupied.count_ones()
     }

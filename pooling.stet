@@ -29,7 +29,7 @@ pub fn MaxFilter.apply(self, map: NeighborMap, features: [i16]) -> List<i16> fai
   if map.offset_count() == 0 { return maximums }
 
   // Each thread takes a band of output rows at a time.
-  bands = Bands(map, (band_maximums / @channels).clamp(1, max(map.output_size / 16, 256)))
+  bands = Bands(map, band_maximums / @channels)
   parallel.each_index(map.output_size.ceil_div(bands.height), band => {
     // The earlier bands' rows are finished.
     invariant @has_maximums(map, features, maximums, min(band * bands.height, map.output_size))

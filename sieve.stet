@@ -93,7 +93,7 @@ fn Sieve.mark(edit self, survey: Survey) -> Repeats {
       record.is_among(@table.keys[n], if keys[..i].has(@table.keys[n]) { all } else { earlier })
     }
 
-    if survey.segment.keys.get(i + 16) is some(later) { @table.prefetch(later) }
+    @table.prefetch_ahead(survey.segment.keys, i)
     number = @table.add(survey.segment.keys[i])
     if number == @records.size { @records.push(:unmarked(0)) }
 

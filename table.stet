@@ -6,6 +6,10 @@ import ./repeats { is_distinct }
 
 const vacant = u32.max_value()
 
+// How many keys ahead a slot is fetched. A large table's slots are seldom in the cache, and this is
+// far enough for one to arrive by its turn, while the waits for the others overlap.
+const lookahead = 16
+
 // Returns how many slots some keys need at least. A large table is slowed more by its size than by
 // its collisions, so it's kept fuller.
 fn slots_needed(keys: Size) -> Int { min(8 * keys, 2 * keys + (1 << 17)) }
@@ -41,6 +45,11 @@ pub inline fn Table.find(self, key: u64) -> u32? {
 
 // Starts to bring a key's slot into the cache.
 pub inline fn Table.prefetch(self, key: u64) { @slots.prefetch(home(key, @slots.size)) }
+
+// Does that for a later key, in a loop that adds these keys in order and has come to number `at`.
+pub inline fn Table.prefetch_ahead(self, keys: [u64], at: Int) {
+  if keys.get(at + lookahead) is some(later) { @prefetch(later) }
+}
 
 // Returns the key's number. A new key gets the next one, counting from 0.
 pub inline fn Table.add(edit self, key: u64) -> u32 {

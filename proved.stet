@@ -1,4 +1,6 @@
-// The rules that take more than one call, in the words of the package's users.
+// The rules that take more than one call, in the words of the package's users. Each is a `pub proof
+// fn`, and promises just what its claims say, given what it requires. The rest of its body, and the
+// lemmas in proofs/proved.stet, are only the reasoning. A grid's `by_row` is its cells, by row.
 
 part proofs/proved
 
@@ -8,6 +10,33 @@ import ./grid { Grid }
 import ./neighbors { NeighborMap }
 import ./pooling { MaxFilter }
 import ./windows { Window }
+
+// ---- Rows and coarsening ----
+
+// Every cell that was given has a row of its own, and no other cell has one.
+pub proof fn only_given_cells_have_rows(cells: [Cell], cell: Cell) {
+  claim if Grid(cells) returns grid and grid.row_of(cell) returns found {
+    if found is some(row) {
+      cells.has(cell) and grid.by_row.get(row) == cell
+    } else {
+      not cells.has(cell)
+    }
+  }
+}
+
+// A coarse grid has a cell exactly when the block under it has a fine cell, in the same scan.
+pub proof fn coarse_cells_cover_blocks(grid: Grid, stride: Stride, coarse: Cell) {
+  claim if grid.coarsened(stride) returns coarser {
+    coarser.by_row.has(coarse) == any cell in grid.by_row {
+      cell.scan == coarse.scan
+        and 0 <= cell.x - coarse.x * stride.x < stride.x
+        and 0 <= cell.y - coarse.y * stride.y < stride.y
+        and 0 <= cell.z - coarse.z * stride.z < stride.z
+    }
+  }
+}
+
+// ---- Full grids, which every filter is compared with ----
 
 // A full grid has the features of the cells that are occupied, and zeros everywhere else.
 spec data FullGrid { cells: List<Cell>, features: List<i16>, channels: Int }
@@ -20,6 +49,8 @@ spec fn FullGrid.at(self, scan: Int, x: Int, y: Int, z: Int, channel: Int) -> In
 spec fn find_cell(cells: [Cell], scan: Int, x: Int, y: Int, z: Int) -> Int? {
   cells.find_where(cell => cell.scan == scan and cell.x == x and cell.y == y and cell.z == z)
 }
+
+// ---- Summing filters ----
 
 // The textbook filter, which knows nothing of lists or of which cells are empty.
 spec fn FullGrid.filtered(
@@ -42,6 +73,7 @@ spec fn FullGrid.filtered(
   )
 }
 
+// What one channel of an output cell gets at offset number k.
 spec fn FullGrid.tap(
   self,
   filter: Filter,
@@ -56,6 +88,7 @@ spec fn FullGrid.tap(
   range_list(0, @channels).sum(i => @at(cell.scan, x, y, z, i) * filter.weight(k, i, channel))
 }
 
+// Whether every output cell has the sums of the textbook filter.
 spec fn are_full_grids(
   sums: [Int],
   filter: Filter,
@@ -73,6 +106,46 @@ spec fn are_full_grids(
     }
   }
 }
+
+// On the lists between two grids, a summing filter gives what it would give on a full grid.
+pub proof fn sums_between_grids_match_full_grids(
+  filter: Filter,
+  features: [i16],
+  inputs: Grid,
+  outputs: Grid,
+  window: Window,
+  stride: Stride,
+) {
+  claim if NeighborMap.between(inputs, outputs, window, stride) returns map
+      and filter.apply(map, features) returns sums {
+    are_full_grids(sums, filter, features, inputs, outputs, window, stride)
+  }
+
+  if NeighborMap.between(inputs, outputs, window, stride) returns map
+      and filter.apply(map, features) returns sums {
+    sums_match(sums, filter, features, map, inputs, outputs, window, stride)
+  }
+}
+
+// On the lists within a grid, which use symmetry, a summing filter gives what it would give on a
+// full grid.
+pub proof fn sums_within_a_grid_match_full_grids(
+  filter: Filter,
+  features: [i16],
+  grid: Grid,
+  window: Window,
+) {
+  claim if NeighborMap.within(grid, window) returns map
+      and filter.apply(map, features) returns sums {
+    are_full_grids(sums, filter, features, grid, grid, window, Stride(1))
+  }
+
+  if NeighborMap.within(grid, window) returns map and filter.apply(map, features) returns sums {
+    sums_match(sums, filter, features, map, grid, grid, window, Stride(1))
+  }
+}
+
+// ---- Summing filters on turned lists ----
 
 // The transposed filter, in which each coarse cell adds to the fine cell at each of its offsets.
 // The empty ones are left out, since they'd add zero.
@@ -116,6 +189,7 @@ spec fn FullGrid.added(
     .sum(i => (@features.get(row * @channels + i) else 0) * filter.weight(k, i, channel))
 }
 
+// Whether every fine cell has the sums of the transposed filter.
 spec fn are_transposed(
   sums: [Int],
   filter: Filter,
@@ -133,6 +207,50 @@ spec fn are_transposed(
     }
   }
 }
+
+// On the turned lists between two grids, a summing filter gives what the transposed filter would.
+pub proof fn turned_sums_between_grids_are_transposed(
+  filter: Filter,
+  features: [i16],
+  fine: Grid,
+  coarse: Grid,
+  window: Window,
+  stride: Stride,
+) {
+  claim if NeighborMap.between(fine, coarse, window, stride) returns down
+      and down.turned() returns up
+      and filter.apply(up, features) returns sums {
+    are_transposed(sums, filter, features, fine, coarse, window, stride)
+  }
+
+  if NeighborMap.between(fine, coarse, window, stride) returns down
+      and down.turned() returns up
+      and filter.apply(up, features) returns sums {
+    turned_sums_match(sums, filter, features, up, fine, coarse, window, stride)
+  }
+}
+
+// On the turned lists within a grid, a summing filter gives what the transposed filter would.
+pub proof fn turned_sums_within_a_grid_are_transposed(
+  filter: Filter,
+  features: [i16],
+  grid: Grid,
+  window: Window,
+) {
+  claim if NeighborMap.within(grid, window) returns map
+      and map.turned() returns turned
+      and filter.apply(turned, features) returns sums {
+    are_transposed(sums, filter, features, grid, grid, window, Stride(1))
+  }
+
+  if NeighborMap.within(grid, window) returns map
+      and map.turned() returns turned
+      and filter.apply(turned, features) returns sums {
+    turned_sums_match(sums, filter, features, turned, grid, grid, window, Stride(1))
+  }
+}
+
+// ---- Max filters ----
 
 // One channel of the cell that an output reads at an offset, whether or not it's empty.
 spec fn FullGrid.read_by(self, cell: Cell, offset: Offset, stride: Stride, channel: Int) -> Int {
@@ -155,6 +273,7 @@ spec fn FullGrid.pools_to(
     and any offset in window.offsets { @read_by(cell, offset, stride, channel) == value }
 }
 
+// Whether every output cell has the maximums of the textbook max filter.
 spec fn are_full_maximums(
   maximums: [i16],
   filter: MaxFilter,
@@ -173,82 +292,8 @@ spec fn are_full_maximums(
   }
 }
 
-// At every output cell, a filter gives what it would give on a full grid.
-pub proof fn filters_match_full_grids(
-  filter: Filter,
-  features: [i16],
-  inputs: Grid,
-  outputs: Grid,
-  window: Window,
-  stride: Stride,
-) {
-  claim if NeighborMap.between(inputs, outputs, window, stride) returns map
-      and filter.apply(map, features) returns sums {
-    are_full_grids(sums, filter, features, inputs, outputs, window, stride)
-  }
-
-  if NeighborMap.between(inputs, outputs, window, stride) returns map
-      and filter.apply(map, features) returns sums {
-    sums_match(sums, filter, features, map, inputs, outputs, window, stride)
-  }
-}
-
-// Using symmetry doesn't change that.
-pub proof fn symmetry_matches_too(filter: Filter, features: [i16], grid: Grid, window: Window) {
-  claim if NeighborMap.within(grid, window) returns map
-      and filter.apply(map, features) returns sums {
-    are_full_grids(sums, filter, features, grid, grid, window, Stride(1))
-  }
-
-  if NeighborMap.within(grid, window) returns map and filter.apply(map, features) returns sums {
-    sums_match(sums, filter, features, map, grid, grid, window, Stride(1))
-  }
-}
-
-// At every fine cell, a filter on turned lists gives what the transposed filter would.
-pub proof fn turned_filters_are_transposed(
-  filter: Filter,
-  features: [i16],
-  fine: Grid,
-  coarse: Grid,
-  window: Window,
-  stride: Stride,
-) {
-  claim if NeighborMap.between(fine, coarse, window, stride) returns down
-      and down.turned() returns up
-      and filter.apply(up, features) returns sums {
-    are_transposed(sums, filter, features, fine, coarse, window, stride)
-  }
-
-  if NeighborMap.between(fine, coarse, window, stride) returns down
-      and down.turned() returns up
-      and filter.apply(up, features) returns sums {
-    turned_sums_match(sums, filter, features, up, fine, coarse, window, stride)
-  }
-}
-
-// So does one on the turned lists within a grid.
-pub proof fn turned_symmetry_matches_too(
-  filter: Filter,
-  features: [i16],
-  grid: Grid,
-  window: Window,
-) {
-  claim if NeighborMap.within(grid, window) returns map
-      and map.turned() returns turned
-      and filter.apply(turned, features) returns sums {
-    are_transposed(sums, filter, features, grid, grid, window, Stride(1))
-  }
-
-  if NeighborMap.within(grid, window) returns map
-      and map.turned() returns turned
-      and filter.apply(turned, features) returns sums {
-    turned_sums_match(sums, filter, features, turned, grid, grid, window, Stride(1))
-  }
-}
-
-// At every output cell, a max filter gives what it would give on a full grid.
-pub proof fn maximums_match_full_grids(
+// On the lists between two grids, a max filter gives what it would give on a full grid.
+pub proof fn maximums_between_grids_match_full_grids(
   filter: MaxFilter,
   features: [i16],
   inputs: Grid,
@@ -267,8 +312,8 @@ pub proof fn maximums_match_full_grids(
   }
 }
 
-// So it does within a grid.
-pub proof fn maximums_within_match_too(
+// On the lists within a grid, a max filter gives what it would give on a full grid.
+pub proof fn maximums_within_a_grid_match_full_grids(
   filter: MaxFilter,
   features: [i16],
   grid: Grid,
@@ -284,57 +329,14 @@ pub proof fn maximums_within_match_too(
   }
 }
 
-// No output is smaller than an input that the lists pair it with. That's for any map, turned or
-// not.
-pub proof fn no_input_is_above_its_output(
-  filter: MaxFilter,
-  features: [i16],
-  map: NeighborMap,
-  k: Int,
-  pair: Int,
-  channel: Int,
-) {
-  require 0 <= k < map.offset_count(),
-    0 <= pair < map.gather(k).size,
-    0 <= channel < filter.channels
-
-  spec (input, output) = (Int(map.gather(k)[pair]), Int(map.scatter(k)[pair]))
-  claim if filter.apply(map, features) returns maximums {
-    maximums[output * filter.channels + channel] >= features[input * filter.channels + channel]
-  }
-
-  sources_are_listed(map, k)
+spec fn have_same_offsets(a: Window, b: Window) -> Bool {
+  (every offset in a.offsets { b.offsets.has(offset) })
+    and every offset in b.offsets { a.offsets.has(offset) }
 }
 
-// A channel's results stay the same, whatever is in the other channels.
-pub proof fn channels_are_pooled_apart(
-  filter: MaxFilter,
-  features: [i16],
-  others: [i16],
-  map: NeighborMap,
-  channel: Int,
-) {
-  require 0 <= channel < filter.channels
-  require every row in 0..map.input_size {
-    features.get(row * filter.channels + channel) == others.get(row * filter.channels + channel)
-  }
-
-  claim if filter.apply(map, features) returns first and filter.apply(map, others) returns second {
-    every row in 0..map.output_size {
-      first[row * filter.channels + channel] == second[row * filter.channels + channel]
-    }
-  }
-
-  prove every k in 0..map.offset_count() {
-    every row in 0..map.output_size {
-      filter.feature(features, map.source(k, row), channel)
-        == filter.feature(others, map.source(k, row), channel)
-    }
-  }
-}
-
-// Windows with the same offsets give the same maximums, in any order and with any repeats.
-pub proof fn order_and_repeats_are_ignored(
+// Between two grids, windows with the same offsets give the same maximums, in any order and with
+// any repeats.
+pub proof fn maximums_between_grids_ignore_offset_order_and_repeats(
   filter: MaxFilter,
   features: [i16],
   inputs: Grid,
@@ -361,8 +363,9 @@ pub proof fn order_and_repeats_are_ignored(
   }
 }
 
-// So they do within a grid.
-pub proof fn order_and_repeats_are_ignored_within(
+// Within a grid, windows with the same offsets give the same maximums, in any order and with any
+// repeats.
+pub proof fn maximums_within_a_grid_ignore_offset_order_and_repeats(
   filter: MaxFilter,
   features: [i16],
   grid: Grid,
@@ -387,13 +390,58 @@ pub proof fn order_and_repeats_are_ignored_within(
   }
 }
 
-spec fn have_same_offsets(a: Window, b: Window) -> Bool {
-  (every offset in a.offsets { b.offsets.has(offset) })
-    and every offset in b.offsets { a.offsets.has(offset) }
+// On any map, turned or not, no maximum is smaller than an input that the lists pair it with.
+pub proof fn no_input_is_above_its_maximum(
+  filter: MaxFilter,
+  features: [i16],
+  map: NeighborMap,
+  k: Int,
+  pair: Int,
+  channel: Int,
+) {
+  require 0 <= k < map.offset_count(),
+    0 <= pair < map.gather(k).size,
+    0 <= channel < filter.channels
+
+  spec (input, output) = (Int(map.gather(k)[pair]), Int(map.scatter(k)[pair]))
+  claim if filter.apply(map, features) returns maximums {
+    maximums[output * filter.channels + channel] >= features[input * filter.channels + channel]
+  }
+
+  sources_are_listed(map, k)
 }
 
-// Outside a reached grid, the full grid's filter gives zero.
-pub proof fn nothing_is_lost_going_down(
+// On any map, a channel's maximums stay the same, whatever is in the other channels.
+pub proof fn maximums_ignore_other_channels(
+  filter: MaxFilter,
+  features: [i16],
+  others: [i16],
+  map: NeighborMap,
+  channel: Int,
+) {
+  require 0 <= channel < filter.channels
+  require every row in 0..map.input_size {
+    features.get(row * filter.channels + channel) == others.get(row * filter.channels + channel)
+  }
+
+  claim if filter.apply(map, features) returns first and filter.apply(map, others) returns second {
+    every row in 0..map.output_size {
+      first[row * filter.channels + channel] == second[row * filter.channels + channel]
+    }
+  }
+
+  prove every k in 0..map.offset_count() {
+    every row in 0..map.output_size {
+      filter.feature(features, map.source(k, row), channel)
+        == filter.feature(others, map.source(k, row), channel)
+    }
+  }
+}
+
+// ---- Reached and spread grids ----
+
+// Outside a reached grid, a full grid's summing filter gives zero.
+pub proof fn reached_grids_lose_nothing(
   filter: Filter,
   features: [i16],
   fine: Grid,
@@ -414,8 +462,8 @@ pub proof fn nothing_is_lost_going_down(
   }
 }
 
-// Outside a spread grid, its transposed filter does.
-pub proof fn nothing_is_lost_going_up(
+// Outside a spread grid, a full grid's transposed filter gives zero.
+pub proof fn spread_grids_lose_nothing(
   filter: Filter,
   features: [i16],
   coarse: Grid,
@@ -439,7 +487,7 @@ pub proof fn nothing_is_lost_going_up(
 }
 
 // Every cell of a reached grid is in a pair with the given grid.
-pub proof fn nothing_is_wasted_going_down(fine: Grid, window: Window, stride: Stride, row: u32) {
+pub proof fn reached_grids_waste_nothing(fine: Grid, window: Window, stride: Stride, row: u32) {
   claim if fine.reached(window, stride) returns coarse
       and NeighborMap.between(fine, coarse, window, stride) returns map
       and row < coarse.size() {
@@ -460,8 +508,8 @@ pub proof fn nothing_is_wasted_going_down(fine: Grid, window: Window, stride: St
   }
 }
 
-// So is every cell of a spread grid.
-pub proof fn nothing_is_wasted_going_up(coarse: Grid, window: Window, stride: Stride, row: u32) {
+// Every cell of a spread grid is in a pair with the given grid.
+pub proof fn spread_grids_waste_nothing(coarse: Grid, window: Window, stride: Stride, row: u32) {
   claim if coarse.spread(window, stride) returns fine
       and NeighborMap.between(fine, coarse, window, stride) returns map
       and row < fine.size() {
@@ -483,7 +531,7 @@ pub proof fn nothing_is_wasted_going_up(coarse: Grid, window: Window, stride: St
 }
 
 // Shuffling a cloud never changes which cells its reached or spread grid has.
-pub proof fn shuffling_keeps_grown_cells(
+pub proof fn shuffling_keeps_reached_and_spread_cells(
   cells: [Cell],
   shuffled: [Cell],
   window: Window,
@@ -508,28 +556,5 @@ pub proof fn shuffling_keeps_grown_cells(
   if Grid(cells) returns grid and Grid(shuffled) returns other {
     prove every given in grid.by_row { other.by_row.has(given) }
     prove every given in other.by_row { grid.by_row.has(given) }
-  }
-}
-
-// Every cell that was given has a row of its own, and no other cell has one.
-pub proof fn only_given_cells_have_rows(cells: [Cell], cell: Cell) {
-  claim if Grid(cells) returns grid and grid.row_of(cell) returns found {
-    if found is some(row) {
-      cells.has(cell) and grid.by_row.get(row) == cell
-    } else {
-      not cells.has(cell)
-    }
-  }
-}
-
-// A coarse grid has a cell exactly when the block under it has a fine cell, in the same scan.
-pub proof fn coarse_cells_cover_blocks(grid: Grid, stride: Stride, coarse: Cell) {
-  claim if grid.coarsened(stride) returns coarser {
-    coarser.by_row.has(coarse) == any cell in grid.by_row {
-      cell.scan == coarse.scan
-        and 0 <= cell.x - coarse.x * stride.x < stride.x
-        and 0 <= cell.y - coarse.y * stride.y < stride.y
-        and 0 <= cell.z - coarse.z * stride.z < stride.z
-    }
   }
 }

@@ -4,16 +4,11 @@ import random
 import unix
 import voxels { Cell, Grid, OutOfRange, Stride, Window }
 import ../bench/room
+import ../test_support/wrong { Wrong }
 
 const megabyte = 1_000_000
 
 type Way = reached | spread
-
-data Wrong { what: Text }
-
-Wrong is Shown {
-  fn text(self) -> Text { @what }
-}
 
 fn main() {
   [way_name, case] = Env.args().map(arg => "{arg}")

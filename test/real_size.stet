@@ -4,12 +4,8 @@ import random
 import voxels { Cell, Filter, Grid, MaxFilter, NeighborMap, Offset, Stride, Window, max_scan }
 import ../bench/room
 import ../demo/sensor
-
-data Wrong { what: Text }
-
-Wrong is Shown {
-  fn text(self) -> Text { @what }
-}
+import ../test_support/dust
+import ../test_support/wrong { Wrong }
 
 fn main() {
   check(sensor.frame(0, 640, 480, 0.01) + sensor.frame(1, 640, 480, 0.02))
@@ -26,13 +22,7 @@ fn main() {
   // This takes several rounds of segments, and has too many repeats to keep them all.
   check_growth(Grid(noisy), Window.box(7, 5, 5), 1)
 
-  // Some blocks of this dust get a tile, and some have too few cells.
-  check(List.filled_by(100_000, _ => Cell {
-    x: rng.between(-200, 200),
-    y: rng.between(-200, 200),
-    z: rng.between(-100, 100),
-  }))
-
+  check(dust.patchy(edit rng))
   check_long_list()
   check_wide_window()
 }

@@ -5,7 +5,7 @@ set -eu
 
 folder=$(mktemp -d)
 trap 'rm -rf "$folder"' EXIT
-stet build bench/order.stet -o "$folder/order"
+stet build test_support/order.stet -o "$folder/order"
 
 STET_CORES=1 "$folder/order" > "$folder/expected"
 test "$(wc -l < "$folder/expected")" -eq 60

@@ -1,7 +1,7 @@
 // Point clouds for the other tests. Cells that were drawn from the whole range would never meet, so
 // these are crowded around the places where a mistake is likely.
 import random
-import voxels { Cell, Offset, Stride, Window, max_coordinate, max_scan, min_coordinate }
+import voxels { Cell, Filter, Offset, Stride, Window, max_coordinate, max_scan, min_coordinate }
 
 // A cloud is described by a few numbers, so that a test can generate one.
 pub data Cloud { seed: u16, count: u8, width: Int where 1 <= it <= 12 }
@@ -45,8 +45,11 @@ pub fn on_line(xs: [Int]) -> List<Cell> { xs.map(x => at(x, 0, 0)) }
 
 pub fn along_x(xs: [Int]) -> Window { Window { offsets: xs.map(x => Offset { x, y: 0, z: 0 }) } }
 
-pub type Side = Int where 1 <= it <= 5
-pub data SmallStride { x: Side, y: Side, z: Side }
+// With small features, each of its three offsets has a digit of the sum to itself.
+pub fn line_filter() -> Filter { Filter { weights: [100, 10, 1] } }
+
+pub type StrideLength = Int where 1 <= it <= 5
+pub data SmallStride { x: StrideLength, y: StrideLength, z: StrideLength }
 
 pub fn SmallStride.stride(self) -> Stride { Stride { x: @x, y: @y, z: @z } }
 

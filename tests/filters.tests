@@ -1,6 +1,6 @@
 import random
 import voxels { Cell, Filter, Grid, Mismatch, NeighborMap, Stride, Window }
-import ./clouds { SmallStride, at, solid_cube }
+import ./clouds { SmallStride, at, line_filter, solid_cube }
 
 // The full grid has two scans, and runs from -reach up to reach on each axis.
 const reach = 5
@@ -90,7 +90,7 @@ fn Layer.expect_same_as_full_grid(
 test "a filter on a short line, worked by hand" {
   grid = Grid([at(0, 0, 0), at(-1, 0, 0), at(2, 0, 0)])
   map = NeighborMap.within(grid, Window.box(3, 1, 1))
-  expect Filter { weights: [100, 10, 1] }.apply(map, [1, 2, 3]) == [210, 21, 30]
+  expect line_filter().apply(map, [1, 2, 3]) == [210, 21, 30]
 }
 
 test "within a grid, the result is that of a full grid" (layer: Layer) {

@@ -1,12 +1,10 @@
 import voxels {
-  Cell, Filter, Grid, NeighborMap, Offset, OutOfRange, Refused, Stride, Window, max_coordinate,
+  Cell, Grid, NeighborMap, Offset, OutOfRange, Refused, Stride, Window, max_coordinate,
   max_distance, min_coordinate,
 }
-import ./clouds { Cloud, Shape, SmallStride, at, on_line, solid_cube }
+import ./clouds { Cloud, Shape, SmallStride, at, line_filter, on_line, solid_cube }
 
 fn line_window() -> Window { Window.box(3, 1, 1) }
-
-fn line_filter() -> Filter { Filter { weights: [100, 10, 1] } }
 
 // What a call gives, in a form that can be compared.
 type Outcome = cells(List<Cell>) | refused(Int, Cell)

@@ -2,7 +2,7 @@ import random
 import voxels {
   Cell, Grid, NeighborMap, Offset, Stride, Window, max_coordinate, max_distance, min_coordinate,
 }
-import ./clouds { Boxes, Cloud, Near, Shape, SmallStride, at, solid_cube }
+import ./clouds { Boxes, Cloud, Near, Shape, ShortSide, SmallStride, at, solid_cube }
 
 // Each offset's pairs as (output, input), in order.
 fn pairs_in(map: NeighborMap) -> List<List<(Int, Int)>> {
@@ -39,8 +39,6 @@ fn plain_pairs(
     pairs
   })
 }
-
-type Side = Int where 1 <= it <= 4
 
 test "the lists of a short line, worked by hand" {
   grid = Grid([at(0, 0, 0), at(-1, 0, 0), at(2, 0, 0)])
@@ -161,7 +159,7 @@ test "the lists of crowded blocks match the plain version" (
   far: Far,
   a: Near,
   b: Near,
-  length: Side,
+  length: ShortSide,
 ) {
   set_time_limit(120s)
   var window = Window.box(1, 1, 4)

@@ -1,6 +1,6 @@
 import random
-import voxels { Cell, Filter, Grid, MaxFilter, NeighborMap, Stride, Window }
-import ./clouds { Cloud, Shape, SmallStride, along_x, at, on_line, solid_cube }
+import voxels { Cell, Grid, MaxFilter, NeighborMap, Stride, Window }
+import ./clouds { Cloud, Shape, SmallStride, along_x, at, line_filter, on_line, solid_cube }
 
 fn onto_blocks(cells: [Cell], stride: Stride) -> NeighborMap {
   fine = Grid(cells)
@@ -61,8 +61,7 @@ test "maximums on a reached grid go straight into a summing filter" {
 
   pooled = MaxFilter {}.apply(NeighborMap.between(fine, coarse, window, Stride(2)), [1, 2, 3])
   expect pooled == [1, 1, 2, 3, 3]
-  expect Filter { weights: [100, 10, 1] }.apply(NeighborMap.within(coarse, window), pooled)
-    == [112, 11, 120, 330, 33]
+  expect line_filter().apply(NeighborMap.within(coarse, window), pooled) == [112, 11, 120, 330, 33]
 }
 
 test "a block of eight cells is pooled into one" {

@@ -1,7 +1,5 @@
 import voxels { Filter, Grid, NeighborMap, Stride, Window }
-import ./clouds { Cloud, SmallStride, along_x, on_line }
-
-fn line_filter() -> Filter { Filter { weights: [100, 10, 1] } }
+import ./clouds { Cloud, SmallStride, along_x, line_filter, on_line }
 
 // Each offset's gather list and scatter list.
 fn lists_in(map: NeighborMap) -> List<(List<u32>, List<u32>)> {

@@ -2,7 +2,8 @@
 // test/threads.sh compares them on different numbers of threads.
 import random
 import voxels { Cell, Filter, Grid, MaxFilter, NeighborMap, Stride, Window }
-import ./room
+import ../bench/room
+import ./dust
 
 fn main() {
   var rng = random.new(1), frame = room.frame(3)
@@ -10,12 +11,8 @@ fn main() {
   rng.shuffle(edit frame)
   print_checksums("shuffled", frame)
 
-  // Some blocks of this dust get a tile and some don't, which changes the order of their pairs.
-  print_checksums("dust", List.filled_by(100_000, _ => Cell {
-    x: rng.between(-200, 200),
-    y: rng.between(-200, 200),
-    z: rng.between(-100, 100),
-  }))
+  // Whether a block gets a tile changes the order of its pairs.
+  print_checksums("dust", dust.patchy(edit rng))
 }
 
 fn print_checksums(name: Str, points: [Cell]) {

@@ -1,0 +1,7 @@
+// How a script that runs the built package says what it found wrong.
+
+pub data Wrong { what: Text }
+
+pub Wrong is Shown {
+  fn text(self) -> Text { @what }
+}

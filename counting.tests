@@ -2,7 +2,7 @@
 // slow/many_cells.stet tries the real one.
 import ./tests/clouds { Cloud, SmallStride, at }
 
-test "too many cells are refused, and repeats don't count" (cloud: Cloud, by: SmallStride) {
+test "counting refuses too many cells, and leaves out repeats" (cloud: Cloud, by: SmallStride) {
   (grid, window) = (Grid(cloud.cells()).coarsened(Stride(6)), Window.box(3, 2, 2))
   offsets = window.offsets + window.offsets
   for way in Way.all {

@@ -17,7 +17,11 @@ test "a grid from segments agrees with a plain list" (cloud: Cloud, size: Segmen
   expect_cells(grid_of(cloud.cells(), size), cloud.cells())
 }
 
-test "so do its coarse grids" (cloud: Cloud, size: SegmentSize, by: SmallStride) {
+test "the coarse grids of a grid from segments agree with a plain list" (
+  cloud: Cloud,
+  size: SegmentSize,
+  by: SmallStride,
+) {
   var grid = grid_of(cloud.cells(), size), cells = cloud.cells()
   for stride in [by.stride(), Stride(2)] {
     grid = grid.coarsened(stride)

@@ -1,6 +1,6 @@
 import ./cells { max_coordinate, max_scan }
 
-test "the layout, worked by hand" {
+test "a cell's key and bit, worked by hand" {
   expect place_of(Cell { scan: 7, x: 0, y: -1, z: 22 })
     == Place { key: (7 << 42) | (0x2000 << 28) | (0x1fff << 14) | 0x2001, bit: 0xf06 }
 }

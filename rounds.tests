@@ -58,7 +58,7 @@ test "the first step that's out of range is refused, whichever segment it's in" 
   ) fails :out_of_range(OutOfRange { position: 2, cell: Cell { y: 131_073, .. } })
 }
 
-test "so is the first in a later round" {
+test "the first step that's out of range is refused, even in a later round" {
   grid = Grid(List.filled_by(100, x => at(x, 0, 0)) + [at(0, 131_071, 0), at(0, -131_072, 0)])
   window = Window.box(5, 5, 1)
   expect Growth { grid, offsets: window.offsets, stride: Stride(1), way: :spread }.surveys(

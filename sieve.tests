@@ -43,7 +43,7 @@ test "a survey that has few repeats is kept whole" {
   expect sieve.sift([survey_of(cells)]).map(cells_of) == [cells]
 }
 
-test "dust gets no masks" {
+test "a sieve gives dust no masks" {
   var sieve = Sieve()
   _ = sieve.sift([0, 1, 2].map(z => survey_of([at(0, 0, z), at(50, 0, z)])))
   expect sieve.records.all(record => record is :unmarked(_))

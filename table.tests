@@ -1,4 +1,4 @@
-test "it numbers keys as a plain list does" (keys: List<u64>, other: u64) {
+test "a table numbers keys as a plain list does" (keys: List<u64>, other: u64) {
   var table = Table.new(), model = List<u64>()
   for key in keys + keys {
     model.push_unique(key)

@@ -9,7 +9,7 @@ test "an odd side is centered, and an even one has its extra cell above zero" {
   expect triples(Window.box(1, 1, 4)) == [(0, 0, -1), (0, 0, 0), (0, 0, 1), (0, 0, 2)]
 }
 
-test "z varies fastest, and x slowest" {
+test "in a box, z varies fastest and x slowest" {
   var expected = List<(Int, Int, Int)>()
   for x in 0..=1 {
     for y in -1..=1 {
@@ -20,7 +20,7 @@ test "z varies fastest, and x slowest" {
   expect triples(Window.box(2, 3, 5)) == expected
 }
 
-test "a block starts at zero, and has z varying fastest" {
+test "a block window starts at zero, and has z varying fastest" {
   expect triples(Window.block(Stride { x: 2, y: 1, z: 3 }))
     == [(0, 0, 0), (0, 0, 1), (0, 0, 2), (1, 0, 0), (1, 0, 1), (1, 0, 2)]
 }

@@ -93,12 +93,12 @@ test "a filter on a short line, worked by hand" {
   expect line_filter().apply(map, [1, 2, 3]) == [210, 21, 30]
 }
 
-test "within a grid, the result is that of a full grid" (layer: Layer) {
+test "within a grid, the sums are those of a full grid" (layer: Layer) {
   grid = layer.grid()
   layer.expect_same_as_full_grid(NeighborMap.within(grid, layer.window()), grid, grid, Stride(1))
 }
 
-test "on a coarser grid, the result is that of a full grid" (
+test "on a coarser grid, the sums are those of a full grid" (
   layer: Layer,
   x: Small,
   y: Small,
@@ -163,12 +163,16 @@ fn Layer.expect_same_as_transposed(
     == @full_transposed(coarse.cells(), features, weights, stride, fine.cells())
 }
 
-test "on a turned map within a grid, the result is that of the transposed filter" (layer: Layer) {
+test "on a turned map within a grid, the sums are those of the transposed filter" (layer: Layer) {
   grid = layer.grid()
   layer.expect_same_as_transposed(NeighborMap.within(grid, layer.window()), grid, grid, Stride(1))
 }
 
-test "so it is on the way back up from any other grid" (layer: Layer, seed: u16, by: SmallStride) {
+test "on a turned map between any two grids, the sums are those of the transposed filter" (
+  layer: Layer,
+  seed: u16,
+  by: SmallStride,
+) {
   (fine, stride) = (layer.grid(), by.stride())
   coarse = Layer { ..layer, seed }.grid().coarsened(stride)
   down = NeighborMap.between(fine, coarse, layer.window(), stride)
@@ -198,7 +202,7 @@ test "a full grid's filter gives zero outside the reached grid, and only there" 
   }
 }
 
-test "its transposed filter gives zero outside the spread grid, and only there" (
+test "a full grid's transposed filter gives zero outside the spread grid, and only there" (
   drawn: Layer,
   by: SmallStride,
 ) {
@@ -225,7 +229,7 @@ test "a filter with no offsets gives zeros, however many channels it has" {
   expect widest.apply(empty, []) == []
 }
 
-test "on any other grid, the result is that of a full grid" (layer: Layer, length: Small) {
+test "between unrelated grids, the sums are those of a full grid" (layer: Layer, length: Small) {
   inputs = layer.grid()
   outputs = Grid(solid_cube(-6, 3) + solid_cube(-2, 4))
   map = NeighborMap.between(inputs, outputs, layer.window(), Stride(length))

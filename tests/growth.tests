@@ -61,7 +61,7 @@ test "a reached grid has every output that reads a cell, in the order that they 
   expect line_filter().apply(down, [1, 2, 3]) == [100, 1, 20, 300, 3]
 }
 
-test "rows follow the given cells' order, and not their coordinates" {
+test "reached and spread rows follow the given cells' order, and not their coordinates" {
   grid = Grid(on_line([5, 0, 6, 1]))
   expect grid.reached(line_window()).cells() == on_line([6, 5, 4, 1, 0, -1, 7, 2])
   expect grid.spread(line_window()).cells() == on_line([4, 5, 6, -1, 0, 1, 7, 2])
@@ -94,7 +94,7 @@ test "any block reaches the coarsened grid, row for row" (cloud: Cloud, by: Smal
   expect grid.reached(Window.block(stride), stride).cells() == grid.coarsened(stride).cells()
 }
 
-test "both grids and their refusals match the plain version" (
+test "reached and spread grids, and their refusals, match the plain version" (
   cloud: Cloud,
   shape: Shape,
   by: SmallStride,
@@ -106,7 +106,7 @@ test "both grids and their refusals match the plain version" (
   }
 }
 
-test "the largest strides and offsets match the plain version" {
+test "reached and spread grids match the plain version at the largest strides and offsets" {
   stride = Stride(each(1, 2, 3, max_coordinate, max_distance, max_distance + 1))
   window = Window.cube(3).dilated(each(1, max_coordinate, max_distance))
   grid = Grid(solid_cube(each(-1, min_coordinate, max_coordinate - 1), 2))
@@ -202,7 +202,11 @@ fn rows_fed(map: NeighborMap) -> Set<u32> {
   rows
 }
 
-test "every cell of either grid is in a pair" (cloud: Cloud, shape: Shape, by: SmallStride) {
+test "every cell of a reached or spread grid is in a pair" (
+  cloud: Cloud,
+  shape: Shape,
+  by: SmallStride,
+) {
   // Coarsening keeps the cloud far enough from the edges.
   (grid, window, stride) = (Grid(cloud.cells()).coarsened(Stride(6)), shape.window(), by.stride())
   coarse = grid.reached(window, stride)
@@ -217,13 +221,13 @@ test "an offset that the stride steps over isn't refused, however far it points"
   expect Grid([at(9, 0, 0)]).reached(window, Stride { x: 1, y: 2, z: 1 }).size() == 0
 }
 
-test "a repeated offset adds nothing" {
+test "a repeated offset adds nothing to a reached or spread grid" {
   window = Window { offsets: [5, 5, -2, 5].map(x => Offset { x, y: 0, z: 0 }) }
   expect Grid(on_line([0, 7])).reached(window).cells() == on_line([-5, 2, 9])
   expect Grid(on_line([0, 7])).spread(window).cells() == on_line([5, -2, 12])
 }
 
-test "an empty grid or window gives an empty grid" {
+test "an empty grid or window gives an empty reached or spread grid" {
   expect Grid([]).reached(Window.cube(3)).size() == 0
   expect Grid([at(0, 0, 0)]).reached(Window { offsets: [] }).size() == 0
   expect Grid([]).spread(Window.cube(3), Stride(2)).size() == 0

@@ -75,7 +75,10 @@ test "the lists with a stride match the plain version" (
   expect pairs_in(map) == plain_pairs(fine.cells(), coarse.cells(), shape.window(), by.stride())
 }
 
-test "so do the lists at a stride of 2, which has its own code" (cloud: Cloud, shape: Shape) {
+test "the lists at a stride of 2, which has its own code, match the plain version" (
+  cloud: Cloud,
+  shape: Shape,
+) {
   fine = Grid(cloud.cells())
   coarse = Grid(cloud.cells() + fine.coarsened(Stride(2)).cells())
   map = NeighborMap.between(fine, coarse, shape.window(), Stride(2))
@@ -93,7 +96,7 @@ test "a block pairs each fine cell with just its coarse cell" (cloud: Cloud, by:
   }
 }
 
-test "the largest strides and offsets match the plain version" {
+test "the lists match the plain version at the largest strides and offsets" {
   stride = Stride(each(max_coordinate, max_distance, max_distance + 1))
   window = Window.cube(3).dilated(each(1, max_coordinate, max_distance))
   fine = Grid(solid_cube(-1, 3) + solid_cube(min_coordinate, 2) + solid_cube(max_coordinate - 1, 2))
@@ -125,7 +128,7 @@ test "the lists of a larger cloud match the plain version" {
     == plain_pairs(fine.cells(), fine.cells(), window)
 }
 
-test "so do its lists with a stride, onto its own coarse cells or others" {
+test "a larger cloud's strided lists match the plain version, onto its own coarse cells or others" {
   stride = each(Stride(1), Stride(2), Stride { x: 3, y: 2, z: 1 })
   fine = Grid(sheet(1))
   coarse = Grid(sheet(each(1, 2))).coarsened(stride)

@@ -33,7 +33,7 @@ test "each channel has its own maximum" {
   expect MaxFilter { channels: 3 }.apply(in_twos([0, 1]), [1, 20, -3, 10, 2, -4]) == [10, 20, -3]
 }
 
-test "the features have to fit the map" {
+test "a max filter's features have to fit the map" {
   (filter, map) = (MaxFilter { channels: 3 }, in_twos([0, 1]))
   expect filter.apply(map, [1, 20, -3, 10, 2]) fails :feature_count(5)
   expect filter.apply(map, [1, 20, -3, 10, 2, -4, 0]) fails :feature_count(7)
@@ -78,14 +78,14 @@ test "no outputs give an empty result, and no offsets give zeros" {
   expect MaxFilter {}.apply(NeighborMap.within(grid, along_x([])), [-4, -5]) == [0, 0]
 }
 
-test "an empty cell counts as zero" {
+test "an empty cell counts as zero in a max filter" {
   expect MaxFilter {}.apply(in_twos([0, 1, 2]), [-5, -7, -5]) == [-5, 0]
 
   nothing_near = NeighborMap.between(Grid([]), Grid(on_line([0])), Window.cube(3))
   expect MaxFilter { channels: 2 }.apply(nothing_near, []) == [0, 0]
 }
 
-test "on turned lists, an offset with no pair counts as zero too" {
+test "on turned lists, an offset with no pair counts as zero in a max filter" {
   expect MaxFilter {}.apply(in_twos([0, 1, 2]).turned(), [7, -5]) == [7, 7, 0]
   expect MaxFilter {}.apply(in_twos([0, 1, 2]).turned(), [7, -5, 1]) fails :feature_count(3)
 
@@ -143,7 +143,7 @@ test "within a grid, the maximums are those of a full grid" (
     == features.full_maximums(grid, grid, window, Stride(1))
 }
 
-test "so they are between any two grids" (
+test "between any two grids, the maximums are those of a full grid" (
   cloud: Cloud,
   other: Cloud,
   shape: Shape,
@@ -156,7 +156,7 @@ test "so they are between any two grids" (
     == features.full_maximums(fine, coarse, window, stride)
 }
 
-test "shuffling and repeating offsets changes nothing" (
+test "shuffling and repeating offsets changes no maximum" (
   cloud: Cloud,
   shape: Shape,
   features: Features,

@@ -1,7 +1,27 @@
 # voxels
-Gather and scatter lists for running small filters over sparse point clouds. The package hashes the occupied cells of a 3D grid, and for each offset of a filter it lists which input cell feeds which output cell. It also builds coarser and finer grids, turns the lists around for the way back up, and applies integer filters by those lists, which sum or take maximums, so that you have exact results to check an accelerator against.
+This Stet package lets you run small filters over a sparse point cloud, such as a depth sensor's frame, without spending any arithmetic on empty space. You give it the occupied cells of a 3D grid, and for each position in a filter it lists which cell feeds which. It also builds coarser and finer grids, and applies integer filters by those lists, so that you have exact results to check an accelerator against.
 
-Add it to your program with `stet add PATH_TO_THIS_FOLDER local/voxels`. Your first `stet release` then takes over a minute, since it proves the package's claims that your calls rely on. Commit the proofs/found/ that it writes.
+It's proved that the lists have just the right pairs of cells, and that the filters give what they would on a full grid with zeros in its empty cells. That a call returns at all, and how much memory it takes, are only tested. The last three sections have the details.
+
+## The words that it uses
+- A **cell** has whole coordinates x, y and z, and belongs to a **scan**, which is the number of one frame or cloud. One grid can hold many scans, and cells of different scans are never neighbors.
+- A **grid** is a set of occupied cells. It numbers them from 0, and a cell's number is its **row**.
+- **Features** are your values for the cells, which you keep in a list in the order of their rows. A cell has one feature for each **channel**.
+- A **window** is a filter's shape, as a list of **offsets**. At each offset, an output cell reads the input cell at `output * stride + offset`, so a filter isn't flipped, just as in a neural network. The **stride** is 1, unless the outputs are on a coarser grid.
+- A **neighbor map** has two lists for each offset. The **gather** list has the input rows to read, and the **scatter** list has the output rows that they feed, in the same order.
+
+You choose which grid has the output cells. It can be the input grid itself or any other, and a filter never adds cells to it.
+
+## A first program
+These commands make a program that can import the package.
+
+```sh
+stet new example tool empty
+cd example
+stet add PATH_TO_THIS_FOLDER local/voxels
+```
+
+Put this in its src/main.stet, and run it with `stet run src/main.stet`. It makes a grid, lists its neighbors and applies a filter, and it prints the three lines that its comments show.
 
 ```stet
 import local/voxels { Cell, Filter, Grid, NeighborMap, Stride, Window }
@@ -28,10 +48,12 @@ fn main() {
 }
 ```
 
-demo/main.stet takes a depth sensor's frame through four grids. Build and run it with `stet build demo/main.stet -o tmp/demo && tmp/demo`.
+Your first `stet release` takes over a minute, since it proves the package's claims that your calls rely on. Commit the proofs/found/ that it writes.
+
+For a larger example, demo/main.stet takes a depth sensor's frame through four grids. Build and run it in this folder with `stet build demo/main.stet -o tmp/demo && tmp/demo`.
 
 ## Going down and back up
-A coarsened grid can lack outputs that a strided filter would give on a full grid. A reached grid has them all, and a turned map leads back up.
+A coarsened grid can lack outputs that a strided filter would give on a full grid. A **reached** grid has them all, since it has every cell whose window reads an occupied one. A **turned** map has its gather and scatter lists swapped, so it leads back up from the outputs to the inputs. A **spread** grid has every cell that the way back up adds to.
 
 ```stet
 import local/voxels { Cell, Filter, Grid, NeighborMap, Stride, Window }
@@ -91,31 +113,41 @@ fn main() {
 | `grid.coarsened(stride)`, `cell.coarsened(stride)` | Divide coordinates by the stride, rounding down. It's `Stride(2)`, or `Stride { x: 2, y: 2, z: 1 }`. |
 | `grid.reached(window, stride)` | Makes the grid of every cell for which some `cell * stride + offset` is occupied. The stride is 1 by default, which grows the cloud. |
 | `grid.spread(window, stride)` | Makes the grid of every `cell * stride + offset`, for this grid's cells. |
-| `Window.cube(3)`, `Window.box(3, 3, 1)` | A filter's offsets, with z varying fastest. A side of 3 runs from -1 to 1, and one of 2 from 0 to 1. |
-| `Window.block(stride)` | The cells under one coarse cell, for pooling. |
+| `Window.cube(3)`, `Window.box(3, 3, 1)` | Make a box of offsets, with z varying fastest. A side of 3 runs from -1 to 1, and one of 2 from 0 to 1. |
+| `Window.block(stride)` | Makes the window of the cells under one coarse cell, for pooling. |
 | `window.dilated(2)`, `Window { offsets }` | Spread a window out, or give it any shape. |
 | `NeighborMap.within(grid, window)` | Lists the pairs within one grid. Opposite offsets share one search and one pair of lists. |
 | `NeighborMap.between(inputs, outputs, window, stride)` | Lists the pairs between any two grids. An output reads the input at `output * stride + offset`. |
-| `map.gather(k)`, `map.scatter(k)` | The input rows and the matching output rows for `window.offsets[k]`, as u32s. No row is in a list twice. |
-| `map.turned()` | Swaps each offset's lists, and the input and output sizes, with no search. A summing filter on it is the transposed filter, whose input channels are the coarse cells'. It copies the lists, unless this is the last use of a map that you own. |
+| `map.gather(k)`, `map.scatter(k)` | Return the input rows and the matching output rows for `window.offsets[k]`, as u32s. No row is in a list twice. |
+| `map.offset_count()`, `pair_count()`, `probes` | Count the offsets, the pairs in all of the lists, and the times that the search looked for a block of cells. |
+| `map.turned()` | Swaps each offset's lists, and the input and output sizes, with no search, and can't fail. A summing filter on it is the transposed filter, whose input channels are the coarse cells'. The original stays usable, since the lists are copied unless this is the last use of a map that you own. |
 | `Filter { input_channels, output_channels, weights }` | Holds i16 weights by offset, then input channel, then output channel. |
 | `filter.apply(map, features)` | Takes i16 features by row and then channel, and returns exact 64-bit sums. It fails with `Mismatch` if there are too many or too few features or weights. |
 | `MaxFilter { channels }.apply(map, features)` | Takes i16 features by row and then channel, and returns i16 maximums in the same way. There can be 1 to 2^32 channels, and there's one by default. It fails with `Mismatch` if there are too many or too few features. |
 
-Coordinates run from -131,072 to 131,071, and scans from 0 to 65,535. A grid is made from at most 2^32 - 1 cells.
+Coordinates run from -131,072 to 131,071, and scans from 0 to 65,535. That fills a 64-bit key, and covers 262 m in cells of 1 mm. A grid is made from at most 2^32 - 1 cells.
 
-The rows of a reached or spread grid are in the order that their cells first come up, by the given grid's rows and then by offset. If one of those cells is out of range, the call fails with `Refused`, which has the first such cell, and as its `position` the row that led to it. Only different cells count toward the limit.
+The rows of a reached or spread grid are in the order that their cells first come up, by the given grid's rows and then by offset. If one of those cells is out of range, the call fails with `Refused`, which has the first such cell, and as its `position` the row that led to it. Only different cells count toward the limit. An empty grid or window gives an empty grid.
 
 A window keeps every offset in memory, so `Window.cube(2000)` ends the program with "The program ran out of memory", and not with a failure, although its side is allowed. If a side comes from outside input, limit it first.
 
 A wrapper for another language is rejected at release if it passes on `Refused` or `Mismatch`. It has to catch them, and fail with a type of its own.
 
 ## How it works
-- **Grids.** The flat table has one 64-bit key for each occupied block of 16 x 16 x 16 cells, and masks say which of a block's cells are occupied. A list of points is cut into segments, which threads go through separately and which are then merged.
-- **Reached and spread grids.** A thread goes through a few hundred thousand pairs of a row and an offset at a time, and drops their cells' repeats. A sieve then drops most of the cells that earlier segments had, and what's left is merged in the same way.
-- **Lists.** The cells in and around a block are laid out in a small full grid, from which eight cells at a time read their neighbors. Each thread takes some of the offsets.
-- **Filters.** Sums are worked out with 16-bit dot products, once modulo 2^32 and once roughly, and the two together give the exact sum. If no feature times a weight can pass 2^22, as with 8-bit weights, the rough one isn't needed. Each thread takes a band of output rows.
-- **Max filters.** These use the same bands, and count each row's pairs. A row with fewer pairs than offsets has an empty cell, so it's raised to zero.
+voxels.stet names all that's public, and cells.stet and windows.stet define cells, strides and windows. The code has four words of its own.
+- A **block** is a cube of 16 x 16 x 16 cells. The flat hash table has one 64-bit key for each occupied block, so one probe can find many cells.
+- A **slab** is 4 x 1 x 16 of a block's cells, so a block has 64 of them. A slab's 64-bit mask says which of its cells are occupied, and empty slabs aren't stored.
+- A **segment** is a stretch of a long list of cells, which one thread goes through by itself.
+- A **survey** is what that thread finds: the segment's cells without their repeats, its blocks, and the masks of their slabs.
+
+Each job has its own files.
+- **Storing a grid.** grid.stet defines a grid, and goes between cells and rows. keys.stet packs a cell into its block's key and its place in that block, table.stet is the hash table, and flags.stet counts a mask's bits.
+- **Making or coarsening a grid.** segments.stet surveys each segment, and keeps each cell in 32 bits, as spots.stet lays them out. merging.stet then merges the surveys, and gives each cell its row.
+- **Making reached and spread grids.** growth.stet has the two calls. A step tries one offset on one row, and steps.stet says which cell it leads to. rounds.stet surveys a few hundred thousand steps as one segment, and 32 segments at a time. sieve.stet drops most of the cells that earlier segments had, and what's left is merged in the same way. Only a call of 2^32 steps or more goes through counting.stet, which first makes sure that its cells will fit in a grid.
+- **Making lists.** neighbors.stet has the map, and searches just one of each two opposite offsets within a grid. clusters.stet shares the offsets among threads, and search.stet goes through the blocks, which families.stet groups by the coarse block that covers them. phases.stet picks out the inputs that an offset can read at a stride. tiles.stet lays out the cells in and around a block as a small full grid, from which eight cells at a time read their neighbors, with the help of vectors.stet. Where a block has too few cells for that, lookups.stet looks up each one.
+- **Summing filters.** filters.stet gives each thread a band of output rows, and bands.stet finds that band's pairs. matrices.stet works out the sums with 16-bit dot products, once modulo 2^32 and once roughly, and the two together give the exact sum. If no feature times a weight can pass 2^22, as with 8-bit weights, the rough one isn't needed.
+- **Max filters.** pooling.stet uses the same bands, and counts each row's pairs. A row with fewer pairs than offsets has an empty cell, so it's raised to zero.
+- **Proofs.** proved.stet has the rules that take more than one call, and repeats.stet has words for claims about lists. proofs/ has the reasoning, and a file there that shares its name with a source file is about that file.
 
 `row_of` is quickest when points are looked up in the order that the grid was made from. It only reads, so you can call it from a parallel loop.
 
@@ -154,7 +186,7 @@ Some calls give the right answer, but slowly:
 - **A few outputs with a stride.** Unless the stride is 1, `between` goes through all of the inputs, however few outputs there are. That's 50 ms for a million cells of dust and a 3 x 3 x 3 window.
 
 ## Memory for reached and spread grids
-It grows with the given grid, the window and the answer, and not with rows times offsets, whatever order the cells are in. On four cores, allow 100 bytes for each cell of either grid, 1 KB for each block of 16 x 16 x 16 that the answer has cells in, and 1.5 GB for the work in hand. That last part is usually under 300 MB, and is only needed in full when each cell of the answer has a block to itself. Each further core can then add 200 MB.
+The memory that these two calls take grows with the given grid, the window and the answer, and not with rows times offsets, whatever order the cells are in. On four cores, allow 100 bytes for each cell of either grid, 1 KB for each block of 16 x 16 x 16 that the answer has cells in, and 1.5 GB for the work in hand. That last part is usually under 300 MB, and is only needed in full when each cell of the answer has a block to itself. Each further core can then add 200 MB.
 
 These are peaks for a whole program that calls `reached` at a stride of 1, including its list of cells.
 
@@ -188,7 +220,7 @@ These hold for every call that returns, on any input, and they're about the tune
 - **They don't cover** the order in which a search lists an offset's pairs, its `probes`, which reason you get when two things are wrong, the wording of messages, time or memory.
 
 ## What's only tested
-It's tests that show that valid calls return without a panic. They check the answers too, on the built code and its threads.
+It's tests that show that valid calls return without a panic. They check the answers too, on the built code and its threads. `stet prove --thorough` checks the proofs, and `stet test --thorough --scripts` runs all of these but the ones in slow/.
 - Grids and lists are compared with plain versions, on generated clouds around zero and at the edges of the range, in several scans, and on boxes that fill whole blocks.
 - Reached and spread grids, and their refusals, are compared with plain versions on such clouds, with lopsided windows and the largest strides and offsets.
 - What those two calls keep for merging is checked against the size of the answer, on generated clouds and windows.
@@ -199,4 +231,5 @@ It's tests that show that valid calls return without a panic. They check the ans
 - slow/importers.sh releases eight programs that import the package, including the examples above. It takes several minutes, so `stet test --scripts` doesn't run it.
 - slow/many_cells.stet has a spread grid of 2^32 cells refused, and makes a reached grid from that many repeats. It takes two minutes, and is also run by hand.
 - slow/peaks.sh measures the memory for reached and spread grids. It takes shuffled cubes of up to 11 million cells, and checks the allowance above on solids, frames, subsamples and lattices in three orders. It takes a few minutes, and is run by hand too.
+- Examples check that a row or an offset number that doesn't exist panics, as does dilating an offset too far.
 - The message for a cell that's out of range is checked on generated clouds, for grids from lists and from other grids. Examples check `probes`, and the messages for a mismatch.

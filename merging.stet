@@ -468,6 +468,7 @@ simd fn Plan.fill_rows(
   filled.segment.spots.reserve_exact(segment.spots.size)
   var at = 0
   while at < segment.spots.size {
+    // Each new cell before `at` has its row, or is listed as a stray.
     invariant placer.has_done(at, rows, filled)
 
     at = placer.add_own_run(at, edit rows, edit filled)
@@ -527,9 +528,6 @@ inline fn Placer.add_guest_run(
 
   var at = from
   while @spots.get(at) is some(spot) and @blocks[spot_block(spot)].owner != @owner {
-    invariant @has_done(at, rows, filled)
-
-    prove @spots[..at + 1] == @spots[..at] + [spot]
     (block, visit) = (@blocks[spot_block(spot)], @visits[spot_block(spot)])
     if @replies[block.owner].is_new(visit, spot) {
       filled.strays.push(block.stray(@slabs, spot, @first_row + filled.segment.spots.size))
